@@ -1,0 +1,16 @@
+# Notes
+
+## Open questions about the spec
+- **When are a run's ingredients "as they stood at the time"?** We take the moment when the run starts. Until then, a queued run follows edits to its recipe. If the plant makes a mix long before it's frozen, ingredients should be fixed earlier.
+- **Should correcting an ingredient reach back?** We follow the spec's words, so it doesn't, in either direction. If an ingredient turns out to have had nuts all along, the runs that used it still count as nut-free, and a quality lead has to deal with them and their freezers by hand.
+- **What shows that a washdown was "done after" a run?** A cleaner begins it in the service, which is refused while a run is going, and signs it afterward. We don't accept a time that's typed in, so a washdown that nobody began in the service can't be signed late.
+- **Are all nuts alike?** We assume so. A peanut run may follow an almond run with no washdown.
+- **Is a new freezer clean?** We assume so.
+
+## What must always hold
+1. Once a run with nuts has started on a freezer, no nut-free run starts there until a washdown that began after it ended has been signed, however the queue is reshuffled. An abandoned run counts, and a voided washdown doesn't.
+2. Whether a run contains nuts is worked out from its ingredients when it starts, and no later edit changes that.
+3. A freezer does one thing at a time: one run, or one washdown.
+4. Only a quality lead releases a batch, and the record always shows who did.
+5. If a washdown is voided, a nut-free batch that relied on it isn't released unless a quality lead records why it's safe.
+6. What has been recorded about a run, a washdown or a release is never rewritten or lost.
