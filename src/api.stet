@@ -1,0 +1,25 @@
+// What the routes have in common.
+
+import error
+import json { Json }
+import server/http
+import server/store
+import ./records { Name }
+
+pub type Caller = http.SignedIn<Text>
+
+pub type PageSize = Int where 1 <= it <= 200
+pub data Paging is http.Query { from: Text = "", limit: PageSize = 50 }
+
+// One page of a list. Pass `next` as ?from= to get the following one.
+pub data Listing<T> { items: List<T>, next: Text? }
+pub Listing<T: Json> is Json { writes_null = true }
+
+pub fn Listing.new<T: Owned>(take page: store.Page<T>) -> Listing<T> {
+  Listing { items: page.items, next: page.next }
+}
+
+// Checks the name in the path of a PUT. As a parameter's type, a bad one would get a puzzling 404.
+pub fn new_name(name: Str) -> Name {
+  error.check_field("name", Name.of(name), "must be 1 to 64 lower-case letters, digits or hyphens")
+}

@@ -1,0 +1,49 @@
+// An HTTP service that sequences ice cream runs on each freezer, blocks nut-free runs until a
+// signed washdown, and lets only quality leads release batches.
+//
+// NOTES.md lists what must always hold, and rules.stet holds every change to it.
+
+import cores
+import settings
+import system
+import server/auth
+import server/config { LiveTokens, LiveTokensState }
+import server/http
+import server/saved_state
+import ./ingredients
+import ./state { database }
+
+fn add_routes(edit router: http.Router<Text>, staff_file: Path) {
+  ingredients.add_routes(edit router)
+  router.health("/healthz", () => true)
+  router.background(() => config.reload_tokens(staff_file, 1s))
+}
+
+fn sign_in(request: http.SignInRequest) -> auth.SignIn<Text> {
+  auth.by_token(request.bearer(), LiveTokens.tokens().value)
+}
+
+fn main() {
+  system.private_file_modes()  // so that this machine's other users can't read what it saves
+  host = settings.host("HOST") else "127.0.0.1"
+  port = settings.port("PORT") else 8080
+  staff_file = settings.path("STAFF_FILE") else "staff.txt"
+  http_config = http.Config { max_body: 65_536, logged_params: ["id", "name"] }
+
+  // Check the settings first, since opening the data may upgrade it, and that can't be undone.
+  http_config.validate(host)
+  staff = config.tokens_from_file(staff_file)
+  with LiveTokens = LiveTokensState(staff), saved_state.Store = database.open() {
+    cores.each(config.core_count(port), _ => {
+      http.serve(
+        host,
+        port,
+        http_config,
+        sign_in,
+        http.coded_errors,
+        router => add_routes(edit router, staff_file),
+        store: database.upkeep(),
+      )
+    })
+  }
+}

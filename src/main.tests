@@ -1,0 +1,47 @@
+// Scenes about the server as a whole: signing in, roles, and searches that try every route.
+
+import server/access_test { Customer }
+import server/request_search
+import server/scenarios { anonymous, becomes_true, write_file }
+import ./plant { cleaner, lead, operator, person, planner, viewer, with_server }
+
+with scenarios
+
+test "nothing can be read without a token from the staff file" {
+  with_server(() => {
+    expect anonymous().get("/ingredients").status() == 401
+    expect person("stranger").get("/ingredients").status() == 401
+    expect viewer().get("/ingredients").status() == 200
+  })
+}
+
+test "edits to the staff file take effect without a restart" {
+  with_server(() => {
+    write_file("staff.txt", plant.staff_file.replace("quinn", "rosa"))
+    expect becomes_true(5s, () => lead().get("/ingredients").status() == 401)
+    expect person("rosa").put("/ingredients/milk", `{"contains_nuts":false}`).status() == 200
+  })
+}
+
+// The next two tests find each route by themselves, starting from what this sends.
+fn set_up_plant(name: Str) -> Customer {
+  plant.declare("{name}-pecan", true)
+  Customer {
+    people: [lead(), planner(), operator(), cleaner(), viewer()],
+    refused: [
+      (planner(), "POST PUT /*"),
+      (operator(), "POST PUT /*"),
+      (cleaner(), "POST PUT /*"),
+      (viewer(), "POST PUT /*"),
+    ],
+  }
+}
+
+test "each role is refused the routes that aren't its own" {
+  set_time_limit(5m)
+  access_test.run(with_server, set_up_plant, [:shared("/*")])
+}
+
+test "no sequence of requests breaks a rule" (seed: request_search.Seed) {
+  request_search.run(with_server, seed, set_up_plant)
+}

@@ -1,0 +1,37 @@
+// What the scenes share: the real server on a simulated machine, and the plant's staff.
+
+import json
+import server/scenarios { Reply, TestClient, as_user }
+import ./main
+
+pub const staff_file: Str = """
+  pam 1 token-of-pam-for-tests
+  otto 2 token-of-otto-for-tests
+  cleo 3 token-of-cleo-for-tests
+  quinn 4 token-of-quinn-for-tests
+  vic 0 token-of-vic-for-tests
+
+  """
+
+pub fn with_server(scene: fn()) {
+  scenarios.run(main.main, files: [("staff.txt", staff_file)], scene)
+}
+
+pub fn person(name: Str) -> TestClient {
+  as_user(name).with_header("authorization", "Bearer token-of-{name}-for-tests")
+}
+
+pub fn planner() -> TestClient { person("pam") }
+pub fn operator() -> TestClient { person("otto") }
+pub fn cleaner() -> TestClient { person("cleo") }
+pub fn lead() -> TestClient { person("quinn") }
+pub fn viewer() -> TestClient { person("vic") }
+
+pub fn is_refused(reply: Reply, status: Int, code: Str) -> Bool {
+  reply.status() == status and reply.text_at("error") == code
+}
+
+pub fn declare(name: Str, contains_nuts: Bool) {
+  body = json.object().put("contains_nuts", contains_nuts).finish()
+  expect lead().put("/ingredients/{name}", body).status() == 200
+}

@@ -1,0 +1,16 @@
+// The rows that are stored.
+
+import json { Json }
+
+// The name of an ingredient, a recipe or a freezer. Each has only one spelling, so that "Pecan"
+// can't be declared nut-free beside "pecan".
+pub type Name = Text where is_name(it), "must be 1 to 64 lower-case letters, digits or hyphens"
+
+fn is_name(text: Str) -> Bool {
+  1 <= text.size <= 64 and text.bytes.all(byte => byte is 'a'..='z' | '0'..='9' | '-')
+}
+
+// Who did something, and when.
+pub data Stamp is Json { by: Text, at: Moment }
+
+pub data Ingredient { contains_nuts: Bool, edited: Stamp }
