@@ -14,11 +14,12 @@ pub table role_of(number: Int) -> Role? {
   else => none
 }
 
-pub type Action = edit_ingredient
+pub type Action = edit_ingredient | edit_recipe
 
 table may(role: Role, action: Action) -> Bool {
-  :quality_lead | :edit_ingredient => true
-  _             | _                => false
+  :quality_lead             | :edit_ingredient => true
+  :planner or :quality_lead | :edit_recipe     => true
+  _                         | _                => false
 }
 
 // Fails with 403 unless whoever the change is made for may do this.

@@ -11,10 +11,12 @@ import server/config { LiveTokens, LiveTokensState }
 import server/http
 import server/saved_state
 import ./ingredients
+import ./recipes
 import ./state { database }
 
 fn add_routes(edit router: http.Router<Text>, staff_file: Path) {
   ingredients.add_routes(edit router)
+  recipes.add_routes(edit router)
   router.health("/healthz", () => true)
   router.background(() => config.reload_tokens(staff_file, 1s))
 }

@@ -26,10 +26,11 @@ test "edits to the staff file take effect without a restart" {
 // The next two tests find each route by themselves, starting from what this sends.
 fn set_up_plant(name: Str) -> Customer {
   plant.declare("{name}-pecan", true)
+  plant.write_recipe("{name}-praline", ["{name}-pecan"])
   Customer {
     people: [lead(), planner(), operator(), cleaner(), viewer()],
     refused: [
-      (planner(), "POST PUT /*"),
+      (planner(), "POST PUT /* except /recipes/*"),
       (operator(), "POST PUT /*"),
       (cleaner(), "POST PUT /*"),
       (viewer(), "POST PUT /*"),

@@ -35,3 +35,16 @@ pub fn declare(name: Str, contains_nuts: Bool) {
   body = json.object().put("contains_nuts", contains_nuts).finish()
   expect lead().put("/ingredients/{name}", body).status() == 200
 }
+
+pub fn write_recipe(name: Str, ingredients: List<Text>) {
+  body = json.object().put("ingredients", ingredients).finish()
+  expect planner().put("/recipes/{name}", body).status() == 200
+}
+
+// Adds two recipes: vanilla, which is nut-free, and praline, which has pecans.
+pub fn add_menu() {
+  declare("milk", false)
+  declare("pecan", true)
+  write_recipe("vanilla", ["milk"])
+  write_recipe("praline", ["milk", "pecan"])
+}

@@ -14,3 +14,11 @@ fn is_name(text: Str) -> Bool {
 pub data Stamp is Json { by: Text, at: Moment }
 
 pub data Ingredient { contains_nuts: Bool, edited: Stamp }
+
+pub type IngredientNames = List<Name> where 1 <= it.size <= 100, "must have 1 to 100 names"
+pub data Recipe { ingredients: IngredientNames, edited: Stamp }
+
+// An ingredient as it stood at one moment.
+pub data Component is Json { name: Text, contains_nuts: Bool }
+
+pub fn has_nuts(mix: [Component]) -> Bool { mix.any(component => component.contains_nuts) }

@@ -2,7 +2,7 @@
 // rule were weakened or removed.
 
 import server/saved_state
-import ./records { Ingredient, Stamp }
+import ./records { Ingredient, Recipe, Stamp }
 
 const planner = 1
 const lead = 4
@@ -24,4 +24,15 @@ test "only a quality lead declares an ingredient, and none is removed" {
   expect is_allowed(before, lead, state => state.ingredients.put("pecan", nut_free))
   expect not is_allowed(before, planner, state => state.ingredients.put("pecan", nut_free))
   expect not is_allowed(before, lead, state => state.ingredients.remove("pecan"))
+}
+
+test "a recipe has only declared ingredients, and none is removed" {
+  var before = State {}
+  before.ingredients.put("milk", Ingredient { contains_nuts: false, edited: by("ann") })
+  plain = Recipe { ingredients: ["milk"], edited: by("ann") }
+  mystery = Recipe { ingredients: ["milk", "crunch"], edited: by("ann") }
+  before.recipes.put("vanilla", plain)
+  expect is_allowed(before, planner, state => state.recipes.put("other", plain))
+  expect not is_allowed(before, planner, state => state.recipes.put("other", mystery))
+  expect not is_allowed(before, planner, state => state.recipes.remove("vanilla"))
 }

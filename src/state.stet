@@ -3,10 +3,14 @@
 
 import server/saved_state { Tx }
 import server/store
-import ./records { Ingredient, Stamp }
+import ./records { Component, Ingredient, Recipe, Stamp }
 import ./rules
 
-pub type State { pub ingredients: store.Table<Text, Ingredient> = store.Table() }
+pub type State {
+  pub ingredients: store.Table<Text, Ingredient> = store.Table(),
+  pub recipes: store.Table<Text, Recipe> = store.Table(),
+}
+
 pub State is store.Tables
 
 pub const database = saved_state.Database<State>.new()
@@ -16,3 +20,12 @@ pub State is saved_state.Stored {
 }
 
 pub fn stamp(tx: Tx) -> Stamp { Stamp { by: tx.user_id, at: tx.now } }
+
+// Returns a recipe's ingredients as they stand now.
+pub fn State.mix_of(self, recipe_name: Str) -> List<Component> {
+  recipe = @recipes.get(recipe_name) else panic("recipes are never removed")
+  recipe.ingredients.map(name => {
+    ingredient = @ingredients.get(name) else panic("a recipe's ingredients are all declared")
+    Component { name, contains_nuts: ingredient.contains_nuts }
+  })
+}
