@@ -14,11 +14,12 @@ pub table role_of(number: Int) -> Role? {
   else => none
 }
 
-pub type Action = edit_ingredient | edit_recipe
+pub type Action = edit_ingredient | edit_recipe | plan
 
 table may(role: Role, action: Action) -> Bool {
   :quality_lead             | :edit_ingredient => true
   :planner or :quality_lead | :edit_recipe     => true
+  :planner                  | :plan            => true
   _                         | _                => false
 }
 

@@ -10,13 +10,17 @@ import server/auth
 import server/config { LiveTokens, LiveTokensState }
 import server/http
 import server/saved_state
+import ./freezers
 import ./ingredients
 import ./recipes
+import ./runs
 import ./state { database }
 
 fn add_routes(edit router: http.Router<Text>, staff_file: Path) {
   ingredients.add_routes(edit router)
   recipes.add_routes(edit router)
+  freezers.add_routes(edit router)
+  runs.add_routes(edit router)
   router.health("/healthz", () => true)
   router.background(() => config.reload_tokens(staff_file, 1s))
 }

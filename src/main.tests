@@ -27,10 +27,14 @@ test "edits to the staff file take effect without a restart" {
 fn set_up_plant(name: Str) -> Customer {
   plant.declare("{name}-pecan", true)
   plant.write_recipe("{name}-praline", ["{name}-pecan"])
+  plant.add_freezer(name)
+  (first, second) = (plant.plan("{name}-praline", name), plant.plan("{name}-praline", name))
+  expect plant.reorder([second, first], name).status() == 200
   Customer {
     people: [lead(), planner(), operator(), cleaner(), viewer()],
     refused: [
-      (planner(), "POST PUT /* except /recipes/*"),
+      (planner(), "POST PUT /* except /recipes/* /freezers/* /runs/:id/cancel"),
+      (lead(), "POST PUT /* except /ingredients/* /recipes/*"),
       (operator(), "POST PUT /*"),
       (cleaner(), "POST PUT /*"),
       (viewer(), "POST PUT /*"),

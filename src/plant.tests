@@ -48,3 +48,33 @@ pub fn add_menu() {
   write_recipe("vanilla", ["milk"])
   write_recipe("praline", ["milk", "pecan"])
 }
+
+pub fn add_freezer(name: Str) {
+  expect planner().post("/freezers", json.object().put("name", name).finish()).status() == 201
+}
+
+// Starts the server with the menu, and two freezers named f1 and f2.
+pub fn with_plant(scene: fn()) {
+  with_server(() => {
+    add_menu()
+    add_freezer("f1")
+    add_freezer("f2")
+    scene()
+  })
+}
+
+// Adds a run to the end of a freezer's queue, and returns its id.
+pub fn plan(recipe: Str, freezer: Str = "f1") -> Text {
+  added = planner().post("/freezers/{freezer}/runs", json.object().put("recipe", recipe).finish())
+  expect added.status() == 201
+  added.text_at("id")
+}
+
+pub fn reorder(runs: List<Text>, freezer: Str = "f1") -> Reply {
+  planner().put("/freezers/{freezer}/queue", json.object().put("runs", runs).finish())
+}
+
+pub fn queue(freezer: Str = "f1") -> List<Text> {
+  shown = viewer().get("/freezers/{freezer}")
+  List.filled_by(shown.int_at("queue.size"), i => shown.text_at("queue.{i}.id"))
+}

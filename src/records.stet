@@ -22,3 +22,11 @@ pub data Recipe { ingredients: IngredientNames, edited: Stamp }
 pub data Component is Json { name: Text, contains_nuts: Bool }
 
 pub fn has_nuts(mix: [Component]) -> Bool { mix.any(component => component.contains_nuts) }
+
+// The ids of a freezer's waiting runs. The first is the next to start.
+pub const max_queue_size = 500
+pub data Freezer { queue: List<Text> = [] }
+
+pub data Run { freezer: Text, recipe: Text, planned: Stamp, progress: Progress = :queued }
+
+pub type Progress = queued | canceled(Stamp)

@@ -3,11 +3,12 @@
 
 import server/saved_state { Tx }
 import ./access
+import ./records { Run }
 import ./state { State }
 
 pub fn enforce(before: State, after: State, edit tx: Tx) {
   // A new table won't compile until it's listed here.
-  State { ingredients, recipes } = after
+  State { ingredients, recipes, freezers, runs } = after
 
   is_lead = access.role_of(tx.role) == :quality_lead
   declared_by_lead =
@@ -19,4 +20,20 @@ pub fn enforce(before: State, after: State, edit tx: Tx) {
   })
 
   tx.guard_rule("a recipe has only declared ingredients, and none is removed", recipes_are_whole)
+
+  freezers_stay = freezers.all_changes(before.freezers, (_, _, new) => new is not none)
+  tx.guard_rule("no freezer is removed", freezers_stay)
+
+  runs_go_forward = runs.all_changes(before.runs, (_, was, now) => is_next_stage(was, now))
+  tx.guard_rule("a run's record is only added to", runs_go_forward)
+}
+
+fn is_next_stage(before: Run?, after: Run?) -> Bool {
+  now = after else return false
+  was = before else return now.progress is :queued
+  if now != (Run { ..was, progress: now.progress }) { return false }
+  match (was.progress, now.progress) {
+    (:queued, :canceled(_)) => true
+    else => was.progress == now.progress
+  }
 }

@@ -2,7 +2,7 @@
 // rule were weakened or removed.
 
 import server/saved_state
-import ./records { Ingredient, Recipe, Stamp }
+import ./records { Freezer, Ingredient, Progress, Recipe, Run, Stamp }
 
 const planner = 1
 const lead = 4
@@ -35,4 +35,29 @@ test "a recipe has only declared ingredients, and none is removed" {
   expect is_allowed(before, planner, state => state.recipes.put("other", plain))
   expect not is_allowed(before, planner, state => state.recipes.put("other", mystery))
   expect not is_allowed(before, planner, state => state.recipes.remove("vanilla"))
+}
+
+fn run(progress: Progress, freezer: Str = "f1") -> Run {
+  Run { freezer, recipe: "vanilla", planned: by("pam"), progress }
+}
+
+// A plant with one freezer, f1, and one run, r1.
+fn plant_with(progress: Progress) -> State {
+  var state = State {}
+  state.freezers.put("f1", Freezer {})
+  state.runs.put("r1", run(progress))
+  state
+}
+
+test "no freezer is removed" {
+  expect not is_allowed(plant_with(:queued), planner, state => state.freezers.remove("f1"))
+}
+
+test "a run's record is only added to" {
+  (queued, canceled) = (plant_with(:queued), plant_with(:canceled(by("pam"))))
+  expect is_allowed(queued, planner, state => state.runs.put("r1", run(:canceled(by("ann")))))
+  expect not is_allowed(queued, planner, state => state.runs.put("r1", run(:queued, "f2")))
+  expect not is_allowed(queued, planner, state => state.runs.remove("r1"))
+  expect not is_allowed(canceled, planner, state => state.runs.put("r1", run(:queued)))
+  expect not is_allowed(canceled, planner, state => state.runs.put("r1", run(:canceled(by("ann")))))
 }

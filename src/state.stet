@@ -3,12 +3,21 @@
 
 import server/saved_state { Tx }
 import server/store
-import ./records { Component, Ingredient, Recipe, Stamp }
+import ./records { Component, Freezer, Ingredient, Recipe, Run, Stamp }
 import ./rules
 
+pub data RunIndexes { freezer: store.Index<Text> }
+
+pub RunIndexes is store.Indexes<Text, Run> {
+  fn add_keys(edit self, _id: Text, run: Run) { @freezer.add(run.freezer) }
+}
+
+// Ingredients, recipes and freezers are found by name, and the rest by id.
 pub type State {
   pub ingredients: store.Table<Text, Ingredient> = store.Table(),
   pub recipes: store.Table<Text, Recipe> = store.Table(),
+  pub freezers: store.Table<Text, Freezer> = store.Table(),
+  pub runs: store.Table<Text, Run, store.InMemory, RunIndexes> = store.Table(),
 }
 
 pub State is store.Tables
@@ -29,3 +38,10 @@ pub fn State.mix_of(self, recipe_name: Str) -> List<Component> {
     Component { name, contains_nuts: ingredient.contains_nuts }
   })
 }
+
+// These are for a name or an id that comes from another row, and not from a request.
+pub fn State.freezer(self, name: Str) -> Freezer {
+  @freezers.get(name) else panic("freezers are never removed")
+}
+
+pub fn State.run(self, id: Str) -> Run { @runs.get(id) else panic("runs are never removed") }

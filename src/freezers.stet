@@ -1,0 +1,79 @@
+// The routes for freezers, and for the order of their queues.
+
+import error
+import format
+import json { Json }
+import server/http { Created, Reply, Request, Response }
+import server/verbs { Verbs }
+import ./access
+import ./api { Caller, Listing, Paging }
+import ./records { Freezer, Name, has_nuts }
+import ./state { State, database }
+
+pub fn add_routes(edit router: http.Router<Text>) {
+  router.read("GET /freezers", list)
+  router.read("GET /freezers/:name", show)
+  router.write("POST /freezers", add)
+  router.write("PUT /freezers/:name/queue", set_order)
+}
+
+data Summary is Json { name: Text, queued_runs: Int }
+
+fn summary(name: Str, freezer: Freezer) -> Summary {
+  Summary { name, queued_runs: freezer.queue.size }
+}
+
+data QueuedRun is Json { id: Text, recipe: Text, contains_nuts: Bool }
+data FreezerView is Json { summary: format.Flat<Summary>, queue: List<QueuedRun> }
+
+fn view(state: State, name: Str, freezer: Freezer) -> FreezerView {
+  queue = freezer.queue.map(id => {
+    run = state.run(id)
+    QueuedRun { id, recipe: run.recipe, contains_nuts: has_nuts(state.mix_of(run.recipe)) }
+  })
+
+  FreezerView { summary: format.Flat(summary(name, freezer)), queue }
+}
+
+fn list(_: Caller, request: Request, paging: Paging) -> Listing<Summary> {
+  database.read(request, state => {
+    rows = state.freezers.all()
+    Listing(rows.page(paging.from, paging.limit, (name, freezer) => summary(name, freezer)))
+  })
+}
+
+fn show(_: Caller, request: Request, name: Str) -> FreezerView {
+  database.read(request, state => view(state, name, error.found(state.freezers.get(name))))
+}
+
+data NewFreezer is Json { name: Name }
+
+fn add(caller: Caller, request: Request, new: NewFreezer) -> Response {
+  database.write(request, caller, (state, tx) => {
+    access.permit(tx, :plan)
+    if state.freezers.has(new.name) {
+      fail error.conflict("There's already a freezer with that name.", code: "name_taken")
+    }
+
+    state.freezers.insert(new.name, Freezer {})
+    Created(view(state, new.name, Freezer {})).respond()
+  })
+}
+
+data Order is Json { runs: List<Text> }
+
+// Any order is accepted, even one that will need a washdown. A planner who hasn't seen a new run
+// is refused, so that it isn't dropped.
+fn set_order(caller: Caller, request: Request, name: Str, order: Order) -> Response {
+  database.write(request, caller, (state, tx) => {
+    access.permit(tx, :plan)
+    var freezer = error.found(state.freezers.get(name))
+    if order.runs.sorted() != freezer.queue.sorted() {
+      fail error.conflict("List each run that's in the queue now, once.", code: "queue_differs")
+    }
+
+    freezer.queue = order.runs
+    state.freezers.put(name, freezer)
+    http.json_of(200, view(state, name, freezer))
+  })
+}

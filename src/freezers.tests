@@ -1,0 +1,31 @@
+import server/scenarios
+import ./plant { is_refused, plan, planner, queue, reorder, viewer, with_plant }
+
+with scenarios
+
+test "a freezer's name can't be used again" {
+  with_plant(() => {
+    run = plan("vanilla")
+    expect is_refused(planner().post("/freezers", `{"name":"f1"}`), 409, "name_taken")
+    expect queue() == [run]
+    expect viewer().get("/freezers").int_at("items.size") == 2
+  })
+}
+
+test "a planner can put a queue in any order" {
+  with_plant(() => {
+    (a, b, c) = (plan("vanilla"), plan("praline"), plan("vanilla"))
+    expect queue() == [a, b, c]
+    expect reorder([b, c, a]).status() == 200
+    expect queue() == [b, c, a]
+  })
+}
+
+test "reordering can't drop, repeat or move a run" {
+  with_plant(() => {
+    (a, b, elsewhere) = (plan("vanilla"), plan("praline"), plan("vanilla", "f2"))
+    orders: List<List<Text>> = [[], [b], [a, a], [b, a, a], [b, elsewhere], [b, a, elsewhere]]
+    for order in orders { expect is_refused(reorder(order), 409, "queue_differs") }
+    expect queue() == [a, b] and queue("f2") == [elsewhere]
+  })
+}
