@@ -14,12 +14,13 @@ pub table role_of(number: Int) -> Role? {
   else => none
 }
 
-pub type Action = edit_ingredient | edit_recipe | plan
+pub type Action = edit_ingredient | edit_recipe | plan | operate
 
 table may(role: Role, action: Action) -> Bool {
   :quality_lead             | :edit_ingredient => true
   :planner or :quality_lead | :edit_recipe     => true
   :planner                  | :plan            => true
+  :operator                 | :operate         => true
   _                         | _                => false
 }
 

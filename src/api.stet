@@ -4,9 +4,11 @@ import error
 import json { Json }
 import server/http
 import server/store
-import ./records { Name }
+import ./records { Name, Reason }
 
 pub type Caller = http.SignedIn<Text>
+
+pub data Why is Json { reason: Reason }
 
 pub type PageSize = Int where 1 <= it <= 200
 pub data Paging is http.Query { from: Text = "", limit: PageSize = 50 }

@@ -7,6 +7,8 @@ import server/http { Created, Reply, Request, Response }
 import server/verbs { Verbs }
 import ./access
 import ./api { Caller, Listing, Paging }
+import ./explanations { Explanation }
+import ./gate
 import ./records { Freezer, Name, has_nuts }
 import ./state { State, database }
 
@@ -17,19 +19,31 @@ pub fn add_routes(edit router: http.Router<Text>) {
   router.write("PUT /freezers/:name/queue", set_order)
 }
 
-data Summary is Json { name: Text, queued_runs: Int }
+data Summary is Json { name: Text, running: Text?, queued_runs: Int }
 
 fn summary(name: Str, freezer: Freezer) -> Summary {
-  Summary { name, queued_runs: freezer.queue.size }
+  running: Text? = if freezer.activity is :running(id) { id } else { none }
+  Summary { name, running, queued_runs: freezer.queue.size }
 }
 
-data QueuedRun is Json { id: Text, recipe: Text, contains_nuts: Bool }
+data QueuedRun is Json {
+  id: Text,
+  recipe: Text,
+  contains_nuts: Bool,
+  blocked_by: List<Explanation>,
+}
+
 data FreezerView is Json { summary: format.Flat<Summary>, queue: List<QueuedRun> }
 
 fn view(state: State, name: Str, freezer: Freezer) -> FreezerView {
   queue = freezer.queue.map(id => {
     run = state.run(id)
-    QueuedRun { id, recipe: run.recipe, contains_nuts: has_nuts(state.mix_of(run.recipe)) }
+    QueuedRun {
+      id,
+      recipe: run.recipe,
+      contains_nuts: has_nuts(state.mix_of(run.recipe)),
+      blocked_by: explanations.of(state, gate.blockers(state, id, run)),
+    }
   })
 
   FreezerView { summary: format.Flat(summary(name, freezer)), queue }

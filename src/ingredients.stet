@@ -6,7 +6,7 @@ import server/verbs { Verbs }
 import ./access
 import ./api { Caller, Listing, Paging }
 import ./records { Ingredient, Stamp }
-import ./state { database, stamp }
+import ./state { database }
 
 pub fn add_routes(edit router: http.Router<Text>) {
   router.read("GET /ingredients", list)
@@ -31,7 +31,7 @@ data Declaration is Json { contains_nuts: Bool }
 fn declare(caller: Caller, request: Request, name: Str, declaration: Declaration) -> Response {
   database.write(request, caller, (state, tx) => {
     access.permit(tx, :edit_ingredient)
-    ingredient = Ingredient { contains_nuts: declaration.contains_nuts, edited: stamp(tx) }
+    ingredient = Ingredient { contains_nuts: declaration.contains_nuts, edited: state.stamp(tx) }
     state.ingredients.put(api.new_name(name), ingredient)
     http.json_of(200, view(name, ingredient))
   })

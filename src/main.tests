@@ -30,12 +30,17 @@ fn set_up_plant(name: Str) -> Customer {
   plant.add_freezer(name)
   (first, second) = (plant.plan("{name}-praline", name), plant.plan("{name}-praline", name))
   expect plant.reorder([second, first], name).status() == 200
+  expect plant.try_start(second).status() == 200
+  expect operator().post("/runs/{second}/abandon", plant.why).status() == 200
+  expect plant.try_start(first).status() == 200
+  plant.finish_run(first)
+  _ = plant.plan("{name}-praline", name)
   Customer {
     people: [lead(), planner(), operator(), cleaner(), viewer()],
     refused: [
       (planner(), "POST PUT /* except /recipes/* /freezers/* /runs/:id/cancel"),
       (lead(), "POST PUT /* except /ingredients/* /recipes/*"),
-      (operator(), "POST PUT /*"),
+      (operator(), "POST PUT /* except /runs/:id/start /runs/:id/finish /runs/:id/abandon"),
       (cleaner(), "POST PUT /*"),
       (viewer(), "POST PUT /*"),
     ],

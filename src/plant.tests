@@ -78,3 +78,25 @@ pub fn queue(freezer: Str = "f1") -> List<Text> {
   shown = viewer().get("/freezers/{freezer}")
   List.filled_by(shown.int_at("queue.size"), i => shown.text_at("queue.{i}.id"))
 }
+
+pub const why: Str = `{"reason":"It was a mistake."}`
+
+pub fn try_start(run: Str) -> Reply { operator().post("/runs/{run}/start", "") }
+
+pub fn finish_run(run: Str) {
+  expect operator().post("/runs/{run}/finish", "").status() == 200
+}
+
+// Plans a run on a freezer whose queue is empty, starts it and returns its id.
+pub fn begin_run(recipe: Str, freezer: Str = "f1") -> Text {
+  run = plan(recipe, freezer)
+  expect try_start(run).status() == 200
+  run
+}
+
+// The same, but it's finished too.
+pub fn make(recipe: Str, freezer: Str = "f1") -> Text {
+  run = begin_run(recipe, freezer)
+  finish_run(run)
+  run
+}

@@ -7,7 +7,7 @@ import server/verbs { Verbs }
 import ./access
 import ./api { Caller, Listing, Paging }
 import ./records { Component, IngredientNames, Recipe, Stamp, has_nuts }
-import ./state { State, database, stamp }
+import ./state { State, database }
 
 pub fn add_routes(edit router: http.Router<Text>) {
   router.read("GET /recipes", list)
@@ -51,7 +51,7 @@ fn save(caller: Caller, request: Request, name: Str, new: NewRecipe) -> Response
       fail error.with_field(unknown, "ingredients[{at}]")
     }
 
-    recipe = Recipe { ingredients: new.ingredients, edited: stamp(tx) }
+    recipe = Recipe { ingredients: new.ingredients, edited: state.stamp(tx) }
     state.recipes.put(api.new_name(name), recipe)
     http.json_of(200, view(state, name, recipe))
   })

@@ -1,6 +1,7 @@
 // The rows that are stored.
 
 import json { Json }
+import unicode
 
 // The name of an ingredient, a recipe or a freezer. Each has only one spelling, so that "Pecan"
 // can't be declared nut-free beside "pecan".
@@ -10,8 +11,16 @@ fn is_name(text: Str) -> Bool {
   1 <= text.size <= 64 and text.bytes.all(byte => byte is 'a'..='z' | '0'..='9' | '-')
 }
 
-// Who did something, and when.
-pub data Stamp is Json { by: Text, at: Moment }
+// Why someone did something. It's kept for people to read.
+pub type Reason = Text where is_reason(it), "must have 1 to 1,000 characters, and not be blank"
+
+fn is_reason(text: Str) -> Bool {
+  not unicode.trim(text).is_empty() and text.char_count() <= 1_000
+}
+
+// Who did something, and when. `step` numbers the change that did it. The rules go by that and not
+// by `at`, since a clock can stand still or be set back.
+pub data Stamp is Json { by: Text, at: Moment, step: Int }
 
 pub data Ingredient { contains_nuts: Bool, edited: Stamp }
 
@@ -23,10 +32,28 @@ pub data Component is Json { name: Text, contains_nuts: Bool }
 
 pub fn has_nuts(mix: [Component]) -> Bool { mix.any(component => component.contains_nuts) }
 
-// The ids of a freezer's waiting runs. The first is the next to start.
 pub const max_queue_size = 500
-pub data Freezer { queue: List<Text> = [] }
+
+pub data Freezer {
+  queue: List<Text> = [],  // The ids of its waiting runs, beginning with the next to start.
+  activity: Activity = :idle,
+}
+
+pub type Activity = idle | running(run_id: Text)
 
 pub data Run { freezer: Text, recipe: Text, planned: Stamp, progress: Progress = :queued }
 
-pub type Progress = queued | canceled(Stamp)
+pub type Progress = queued | canceled(Stamp) | running(Start) | ended(Start, End)
+
+// `mix` is a copy, so later edits to the recipe or to an ingredient don't reach it.
+pub data Start { stamp: Stamp, mix: List<Component> }
+
+pub data End { stamp: Stamp, outcome: Outcome }
+pub type Outcome = finished | abandoned(Reason)
+
+pub fn Run.start(self) -> Start? {
+  match @progress {
+    :running(start) | :ended(start, _) => start
+    :queued | :canceled(_) => none
+  }
+}

@@ -3,13 +3,14 @@
 
 import server/saved_state { Tx }
 import ./access
-import ./records { Run }
+import ./records { Run, Stamp, Start }
 import ./state { State }
 
 pub fn enforce(before: State, after: State, edit tx: Tx) {
   // A new table won't compile until it's listed here.
-  State { ingredients, recipes, freezers, runs } = after
+  State { ingredients, recipes, freezers, runs, steps: _ } = after
 
+  stamp = before.stamp(tx)
   is_lead = access.role_of(tx.role) == :quality_lead
   declared_by_lead =
     ingredients.all_changes(before.ingredients, (_, _, new) => is_lead and new is not none)
@@ -24,16 +25,38 @@ pub fn enforce(before: State, after: State, edit tx: Tx) {
   freezers_stay = freezers.all_changes(before.freezers, (_, _, new) => new is not none)
   tx.guard_rule("no freezer is removed", freezers_stay)
 
-  runs_go_forward = runs.all_changes(before.runs, (_, was, now) => is_next_stage(was, now))
+  runs_go_forward = runs.all_changes(before.runs, (_, was, now) => is_next_stage(was, now, stamp))
   tx.guard_rule("a run's record is only added to", runs_go_forward)
+
+  starts_are_true =
+    all_starts(before, after, (run, start) => start.mix == before.mix_of(run.recipe))
+  tx.guard_rule("a run records its ingredients as they stand when it starts", starts_are_true)
+
+  starts_when_idle =
+    all_starts(before, after, (run, _) => before.freezers.get(run.freezer)?.activity == :idle)
+  tx.guard_rule("a run only starts on an idle freezer", starts_when_idle)
 }
 
-fn is_next_stage(before: Run?, after: Run?) -> Bool {
+// Tests each run that this change starts.
+fn all_starts(before: State, after: State, rule: fn(Run, Start) -> Bool) -> Bool {
+  after.runs.all_changes(before.runs, (_, was, now) => {
+    if was?.start() is none and now is some(run) and run.start() is some(start) {
+      rule(run, start)
+    } else {
+      true
+    }
+  })
+}
+
+// Each stage keeps what the earlier ones recorded, and has the stamp of the change that adds it.
+fn is_next_stage(before: Run?, after: Run?, stamp: Stamp) -> Bool {
   now = after else return false
-  was = before else return now.progress is :queued
+  was = before else return now.progress is :queued and now.planned == stamp
   if now != (Run { ..was, progress: now.progress }) { return false }
   match (was.progress, now.progress) {
-    (:queued, :canceled(_)) => true
+    (:queued, :canceled(canceled)) => canceled == stamp
+    (:queued, :running(start)) => start.stamp == stamp
+    (:running(start), :ended(kept, end)) => kept == start and end.stamp == stamp
     else => was.progress == now.progress
   }
 }

@@ -2,12 +2,13 @@
 // rule were weakened or removed.
 
 import server/saved_state
-import ./records { Freezer, Ingredient, Progress, Recipe, Run, Stamp }
+import ./records { Component, End, Freezer, Ingredient, Progress, Recipe }
 
 const planner = 1
+const operator = 2
 const lead = 4
 
-fn by(name: Str) -> Stamp { Stamp { by: name, at: Moment.epoch() } }
+fn by(name: Str) -> Stamp { Stamp { by: name, at: Moment.epoch(), step: 0 } }
 
 // Returns whether the rules let Ann make this edit, if she has this role.
 fn is_allowed(before: State, role: Int, make_edit: fn(edit State)) -> Bool {
@@ -44,6 +45,8 @@ fn run(progress: Progress, freezer: Str = "f1") -> Run {
 // A plant with one freezer, f1, and one run, r1.
 fn plant_with(progress: Progress) -> State {
   var state = State {}
+  state.ingredients.put("milk", Ingredient { contains_nuts: false, edited: by("quinn") })
+  state.recipes.put("vanilla", Recipe { ingredients: ["milk"], edited: by("pam") })
   state.freezers.put("f1", Freezer {})
   state.runs.put("r1", run(progress))
   state
@@ -60,4 +63,34 @@ test "a run's record is only added to" {
   expect not is_allowed(queued, planner, state => state.runs.remove("r1"))
   expect not is_allowed(canceled, planner, state => state.runs.put("r1", run(:queued)))
   expect not is_allowed(canceled, planner, state => state.runs.put("r1", run(:canceled(by("ann")))))
+}
+
+fn start_with(contains_nuts: Bool, name: Str = "ann") -> Start {
+  Start { stamp: by(name), mix: [Component { name: "milk", contains_nuts }] }
+}
+
+fn may_become(before: State, progress: Progress) -> Bool {
+  is_allowed(before, operator, state => state.runs.put("r1", run(progress)))
+}
+
+test "a run's start can't be forged, rewritten or undone" {
+  expect not may_become(plant_with(:queued), :running(start_with(false, "otto")))
+
+  (running, end) =
+    (plant_with(:running(start_with(true))), End { stamp: by("ann"), outcome: :abandoned("jam") })
+  expect may_become(running, :ended(start_with(true), end))
+  expect not may_become(running, :ended(start_with(false), end))
+  expect not may_become(running, :running(start_with(false)))
+  expect not may_become(running, :queued)
+}
+
+test "a run records its ingredients as they stand when it starts" {
+  expect may_become(plant_with(:queued), :running(start_with(false)))
+  expect not may_become(plant_with(:queued), :running(start_with(true)))
+}
+
+test "a run only starts on an idle freezer" {
+  var before = plant_with(:queued)
+  before.freezers.put("f1", Freezer { activity: :running("r0") })
+  expect not may_become(before, :running(start_with(false)))
 }

@@ -3,20 +3,26 @@
 import error
 import json { Json }
 import server/http { Created, Reply, Request, Response }
+import server/saved_state { Tx }
 import server/verbs { Verbs }
 import ./access
-import ./api { Caller, Listing, Paging }
-import ./records { Component, Name, Run, Stamp, has_nuts, max_queue_size }
-import ./state { State, database, stamp }
+import ./api { Caller, Listing, Paging, Why }
+import ./explanations { Explanation }
+import ./gate
+import ./records { Component, End, Name, Outcome, Run, Stamp, Start, has_nuts, max_queue_size }
+import ./state { State, database }
 
 pub fn add_routes(edit router: http.Router<Text>) {
   router.read("GET /freezers/:name/runs", list)
   router.read("GET /runs/:id", show)
   router.write("POST /freezers/:name/runs", add)
   router.write("POST /runs/:id/cancel", cancel)
+  router.write("POST /runs/:id/start", start_run)
+  router.write("POST /runs/:id/finish", finish)
+  router.write("POST /runs/:id/abandon", abandon)
 }
 
-type Status = queued | canceled
+type Status = queued | canceled | running | finished | abandoned
 
 data RunView is Json {
   id: Text,
@@ -26,19 +32,37 @@ data RunView is Json {
   contains_nuts: Bool? = none,
   ingredients: List<Component>? = none,
   planned: Stamp,
+  blocked_by: List<Explanation>? = none,
+  started: Stamp? = none,
   ended: Stamp? = none,
+  reason: Text? = none,
 }
 
 fn view(state: State, id: Str, run: Run) -> RunView {
   planned = RunView { id, freezer: run.freezer, recipe: run.recipe, planned: run.planned }
   match run.progress {
-    :queued => planned.with_mix(state.mix_of(run.recipe))
+    :queued => {
+      blocked_by = explanations.of(state, gate.blockers(state, id, run))
+      RunView { ..planned.with_mix(state.mix_of(run.recipe)), blocked_by }
+    }
     :canceled(ended) => RunView { ..planned, status: :canceled, ended }
+    :running(start) => RunView { ..planned.with_start(start), status: :running }
+    :ended(start, end) => {
+      ended = RunView { ..planned.with_start(start), ended: end.stamp }
+      match end.outcome {
+        :finished => RunView { ..ended, status: :finished }
+        :abandoned(reason) => RunView { ..ended, status: :abandoned, reason }
+      }
+    }
   }
 }
 
 fn RunView.with_mix(self, mix: List<Component>) -> RunView {
   RunView { ..self, contains_nuts: has_nuts(mix), ingredients: mix }
+}
+
+fn RunView.with_start(self, start: Start) -> RunView {
+  RunView { ..@with_mix(start.mix), started: start.stamp }
 }
 
 fn list(_: Caller, request: Request, name: Str, paging: Paging) -> Listing<RunView> {
@@ -69,7 +93,7 @@ fn add(caller: Caller, request: Request, name: Str, new: NewRun) -> Response {
     }
 
     id = tx.new_id()
-    run = Run { freezer: name, recipe: new.recipe, planned: stamp(tx) }
+    run = Run { freezer: name, recipe: new.recipe, planned: state.stamp(tx) }
     freezer.queue.push(id)
     state.freezers.put(name, freezer)
     state.runs.insert(id, run)
@@ -81,12 +105,64 @@ fn cancel(caller: Caller, request: Request, id: Str) -> Response {
   database.write(request, caller, (state, tx) => {
     access.permit(tx, :plan)
     var run = queued_run(state, id), freezer = state.freezer(run.freezer)
-    run.progress = :canceled(stamp(tx))
+    run.progress = :canceled(state.stamp(tx))
     freezer.queue.retain(other => other != id)
     state.freezers.put(run.freezer, freezer)
     state.runs.put(id, run)
     http.json_of(200, view(state, id, run))
   })
+}
+
+// The usual body of an error, which is about the first blocker, along with all of them.
+data Blocked is Json { error: Text, message: Text, blocked_by: List<Explanation> }
+
+fn start_run(caller: Caller, request: Request, id: Str) -> Response {
+  database.write(request, caller, (state, tx) => {
+    access.permit(tx, :operate)
+    var run = queued_run(state, id), freezer = state.freezer(run.freezer)
+    blockers = gate.blockers(state, id, run)
+    if not blockers.is_empty() { return refuse(explanations.of(state, blockers)) }
+
+    run.progress = :running(Start { stamp: state.stamp(tx), mix: state.mix_of(run.recipe) })
+    freezer.queue.retain(other => other != id)
+    freezer.activity = :running(id)
+    state.freezers.put(run.freezer, freezer)
+    state.runs.put(id, run)
+    http.json_of(200, view(state, id, run))
+  })
+}
+
+fn refuse(blocked_by: List<Explanation>) -> Response {
+  first = blocked_by[0]
+  http.json(409, json.encode(Blocked { error: first.code, message: first.message, blocked_by }))
+}
+
+fn finish(caller: Caller, request: Request, id: Str) -> Response {
+  database.write(request, caller, (state, tx) => {
+    access.permit(tx, :operate)
+    run = end_run(edit state, tx, id, :finished)
+    http.json_of(200, view(state, id, run))
+  })
+}
+
+fn abandon(caller: Caller, request: Request, id: Str, why: Why) -> Response {
+  database.write(request, caller, (state, tx) => {
+    access.permit(tx, :operate)
+    run = end_run(edit state, tx, id, :abandoned(why.reason))
+    http.json_of(200, view(state, id, run))
+  })
+}
+
+fn end_run(edit state: State, tx: Tx, id: Str, outcome: Outcome) -> Run {
+  var run = error.found(state.runs.get(id)), freezer = state.freezer(run.freezer)
+  :running(start) =
+    run.progress else fail error.conflict("This run isn't running.", code: "not_running")
+
+  run.progress = :ended(start, End { stamp: state.stamp(tx), outcome })
+  freezer.activity = :idle
+  state.freezers.put(run.freezer, freezer)
+  state.runs.put(id, run)
+  run
 }
 
 fn queued_run(state: State, id: Str) -> Run {

@@ -18,6 +18,7 @@ pub type State {
   pub recipes: store.Table<Text, Recipe> = store.Table(),
   pub freezers: store.Table<Text, Freezer> = store.Table(),
   pub runs: store.Table<Text, Run, store.InMemory, RunIndexes> = store.Table(),
+  pub steps: Int = 0,  // How many changes have been saved.
 }
 
 pub State is store.Tables
@@ -25,10 +26,14 @@ pub State is store.Tables
 pub const database = saved_state.Database<State>.new()
 
 pub State is saved_state.Stored {
+  fn add_to_change(before: State, edit after: State, edit _tx: Tx) {
+    after.steps = before.steps + 1
+  }
+
   fn rules(before: State, after: State, edit tx: Tx) { rules.enforce(before, after, edit tx) }
 }
 
-pub fn stamp(tx: Tx) -> Stamp { Stamp { by: tx.user_id, at: tx.now } }
+pub fn State.stamp(self, tx: Tx) -> Stamp { Stamp { by: tx.user_id, at: tx.now, step: @steps } }
 
 // Returns a recipe's ingredients as they stand now.
 pub fn State.mix_of(self, recipe_name: Str) -> List<Component> {
