@@ -14,13 +14,14 @@ pub table role_of(number: Int) -> Role? {
   else => none
 }
 
-pub type Action = edit_ingredient | edit_recipe | plan | operate
+pub type Action = edit_ingredient | edit_recipe | plan | operate | wash
 
 table may(role: Role, action: Action) -> Bool {
   :quality_lead             | :edit_ingredient => true
   :planner or :quality_lead | :edit_recipe     => true
   :planner                  | :plan            => true
   :operator                 | :operate         => true
+  :cleaner                  | :wash            => true
   _                         | _                => false
 }
 

@@ -4,8 +4,13 @@ import json { Json }
 import ./gate { Blocker }
 import ./state { State }
 
-// `code` is for programs, `message` is for people, and `run` is the id of the run that's the cause.
-pub data Explanation is Json { code: Text, message: Text, run: Text? = none }
+// `code` is for programs, `message` is for people, and `run` or `washdown` is the cause's id.
+pub data Explanation is Json {
+  code: Text,
+  message: Text,
+  run: Text? = none,
+  washdown: Text? = none,
+}
 
 pub fn of(state: State, blockers: [Blocker]) -> List<Explanation> {
   blockers.map(blocker => explain(state, blocker))
@@ -22,6 +27,24 @@ fn explain(state: State, blocker: Blocker) -> Explanation {
       code: "run_in_progress",
       message: "A run of {state.run(id).recipe} has to be finished or abandoned first.",
       run: id,
+    }
+    :washdown_unsigned(id) => {
+      washdown = state.washdowns.get(id) else panic("washdowns are never removed")
+      Explanation {
+        code: "washdown_unsigned",
+        message: "The washdown that {washdown.began.by} began hasn't been signed yet.",
+        washdown: id,
+      }
+    }
+    :needs_washdown(id) => {
+      nut_run = state.run(id)
+      start = nut_run.start() else panic("a freezer only remembers runs that started")
+      nuts = start.mix.filter(each => each.contains_nuts).map(each => each.name).join(", ")
+      Explanation {
+        code: "needs_washdown",
+        message: "This run is nut-free, and the freezer has had no signed washdown since a run of {nut_run.recipe}, which had nuts ({nuts}).",
+        run: id,
+      }
     }
   }
 }

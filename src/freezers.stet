@@ -19,11 +19,22 @@ pub fn add_routes(edit router: http.Router<Text>) {
   router.write("PUT /freezers/:name/queue", set_order)
 }
 
-data Summary is Json { name: Text, running: Text?, queued_runs: Int }
+data Summary is Json {
+  name: Text,
+  running: Text?,
+  washing: Text?,
+  needs_washdown: Bool,
+  queued_runs: Int,
+}
 
-fn summary(name: Str, freezer: Freezer) -> Summary {
-  running: Text? = if freezer.activity is :running(id) { id } else { none }
-  Summary { name, running, queued_runs: freezer.queue.size }
+fn summary(state: State, name: Str, freezer: Freezer) -> Summary {
+  Summary {
+    name,
+    running: if freezer.activity is :running(id) { id } else { none },
+    washing: if freezer.activity is :washing(id) { id } else { none },
+    needs_washdown: gate.unwashed_nut_run(state, name) is not none,
+    queued_runs: freezer.queue.size,
+  }
 }
 
 data QueuedRun is Json {
@@ -46,13 +57,13 @@ fn view(state: State, name: Str, freezer: Freezer) -> FreezerView {
     }
   })
 
-  FreezerView { summary: format.Flat(summary(name, freezer)), queue }
+  FreezerView { summary: format.Flat(summary(state, name, freezer)), queue }
 }
 
 fn list(_: Caller, request: Request, paging: Paging) -> Listing<Summary> {
   database.read(request, state => {
     rows = state.freezers.all()
-    Listing(rows.page(paging.from, paging.limit, (name, freezer) => summary(name, freezer)))
+    Listing(rows.page(paging.from, paging.limit, (name, freezer) => summary(state, name, freezer)))
   })
 }
 

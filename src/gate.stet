@@ -1,10 +1,14 @@
 // Decides whether a queued run may start. Operators are refused, and planners are told why, by the
 // same function.
 
-import ./records { Run }
+import ./records { NutRun, Run, has_nuts }
 import ./state { State }
 
-pub type Blocker = not_next(first_id: Text) | run_in_progress(run_id: Text)
+pub type Blocker =
+  | not_next(first_id: Text)
+  | run_in_progress(run_id: Text)
+  | washdown_unsigned(washdown_id: Text)
+  | needs_washdown(nut_run_id: Text)
 
 // Returns all that stops this run from starting now.
 pub fn blockers(state: State, id: Str, run: Run) -> List<Blocker> {
@@ -13,9 +17,35 @@ pub fn blockers(state: State, id: Str, run: Run) -> List<Blocker> {
   match freezer.activity {
     :idle => {}
     :running(run_id) => found.push(:run_in_progress(run_id))
+    :washing(washdown_id) => found.push(:washdown_unsigned(washdown_id))
+  }
+
+  if not has_nuts(state.mix_of(run.recipe))
+      and unwashed_nut_run(state, run.freezer) is some(nut_run) {
+    found.push(:needs_washdown(nut_run.id))
   }
 
   first_id = freezer.queue.first() else panic("a queued run is in its freezer's queue")
   if first_id != id { found.push(:not_next(first_id)) }
   found
+}
+
+// Returns the last run with nuts that ended on this freezer, unless it's been washed since.
+pub fn unwashed_nut_run(state: State, freezer_name: Str) -> NutRun? {
+  nut_run = try state.freezer(freezer_name).last_nut_run
+  if is_washed_between(state, freezer_name, nut_run.ended_step, state.steps) {
+    none
+  } else {
+    nut_run
+  }
+}
+
+// Returns whether a washdown that counts began on this freezer between these steps.
+fn is_washed_between(state: State, freezer_name: Str, after_step: Int, before_step: Int) -> Bool {
+  counting = state.washdowns.all_by(it => it.counting)
+  for _ in counting.after((freezer_name, after_step)).before((freezer_name, before_step)) {
+    return true
+  }
+
+  false
 }

@@ -15,12 +15,14 @@ import ./ingredients
 import ./recipes
 import ./runs
 import ./state { database }
+import ./washdowns
 
 fn add_routes(edit router: http.Router<Text>, staff_file: Path) {
   ingredients.add_routes(edit router)
   recipes.add_routes(edit router)
   freezers.add_routes(edit router)
   runs.add_routes(edit router)
+  washdowns.add_routes(edit router)
   router.health("/healthz", () => true)
   router.background(() => config.reload_tokens(staff_file, 1s))
 }

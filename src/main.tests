@@ -34,14 +34,18 @@ fn set_up_plant(name: Str) -> Customer {
   expect operator().post("/runs/{second}/abandon", plant.why).status() == 200
   expect plant.try_start(first).status() == 200
   plant.finish_run(first)
+  _ = plant.wash(name)
   _ = plant.plan("{name}-praline", name)
   Customer {
     people: [lead(), planner(), operator(), cleaner(), viewer()],
     refused: [
-      (planner(), "POST PUT /* except /recipes/* /freezers/* /runs/:id/cancel"),
+      (
+        planner(),
+        "POST PUT /* except /recipes/* /freezers /freezers/:name/queue /freezers/:name/runs /runs/:id/cancel",
+      ),
       (lead(), "POST PUT /* except /ingredients/* /recipes/*"),
       (operator(), "POST PUT /* except /runs/:id/start /runs/:id/finish /runs/:id/abandon"),
-      (cleaner(), "POST PUT /*"),
+      (cleaner(), "POST PUT /* except /freezers/:name/washdowns /washdowns/*"),
       (viewer(), "POST PUT /*"),
     ],
   }

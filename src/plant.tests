@@ -100,3 +100,16 @@ pub fn make(recipe: Str, freezer: Str = "f1") -> Text {
   finish_run(run)
   run
 }
+
+pub fn begin_washdown(freezer: Str = "f1") -> Text {
+  begun = cleaner().post("/freezers/{freezer}/washdowns", "")
+  expect begun.status() == 201
+  begun.text_at("id")
+}
+
+// Begins a washdown, signs it and returns its id.
+pub fn wash(freezer: Str = "f1") -> Text {
+  washdown = begin_washdown(freezer)
+  expect cleaner().post("/washdowns/{washdown}/sign", "").status() == 200
+  washdown
+}

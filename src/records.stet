@@ -37,9 +37,12 @@ pub const max_queue_size = 500
 pub data Freezer {
   queue: List<Text> = [],  // The ids of its waiting runs, beginning with the next to start.
   activity: Activity = :idle,
+  last_nut_run: NutRun? = none,  // The latest run with nuts that has ended here.
 }
 
-pub type Activity = idle | running(run_id: Text)
+pub type Activity = idle | running(run_id: Text) | washing(washdown_id: Text)
+
+pub data NutRun { id: Text, ended_step: Int }
 
 pub data Run { freezer: Text, recipe: Text, planned: Stamp, progress: Progress = :queued }
 
@@ -57,3 +60,8 @@ pub fn Run.start(self) -> Start? {
     :queued | :canceled(_) => none
   }
 }
+
+// A washdown has its freezer to itself from when it's begun until it's signed.
+pub data Washdown { freezer: Text, began: Stamp, signed: Stamp? = none }
+
+pub fn Washdown.counts(self) -> Bool { @signed is not none }

@@ -3,12 +3,13 @@
 
 import server/saved_state { Tx }
 import ./access
-import ./records { Run, Stamp, Start }
+import ./gate
+import ./records { Run, Stamp, Start, Washdown, has_nuts }
 import ./state { State }
 
 pub fn enforce(before: State, after: State, edit tx: Tx) {
   // A new table won't compile until it's listed here.
-  State { ingredients, recipes, freezers, runs, steps: _ } = after
+  State { ingredients, recipes, freezers, runs, washdowns, steps: _ } = after
 
   stamp = before.stamp(tx)
   is_lead = access.role_of(tx.role) == :quality_lead
@@ -35,6 +36,28 @@ pub fn enforce(before: State, after: State, edit tx: Tx) {
   starts_when_idle =
     all_starts(before, after, (run, _) => before.freezers.get(run.freezer)?.activity == :idle)
   tx.guard_rule("a run only starts on an idle freezer", starts_when_idle)
+
+  starts_when_clean = all_starts(before, after, (run, start) => {
+    has_nuts(start.mix) or gate.unwashed_nut_run(before, run.freezer) is none
+  })
+
+  tx.guard_rule("a nut-free run only starts on a clean freezer", starts_when_clean)
+
+  washes_when_idle = washdowns.all_changes(before.washdowns, (_, was, now) => {
+    was is not none or (now is some(new) and before.freezers.get(new.freezer)?.activity == :idle)
+  })
+
+  tx.guard_rule("a washdown only begins on an idle freezer", washes_when_idle)
+
+  is_cleaner = access.role_of(tx.role) == :cleaner
+  washdowns_go_forward = washdowns.all_changes(before.washdowns, (_, was, now) => {
+    is_cleaner and is_next_washdown_stage(was, now, stamp)
+  })
+
+  tx.guard_rule(
+    "a washdown's record is only added to, and a cleaner signs it",
+    washdowns_go_forward,
+  )
 }
 
 // Tests each run that this change starts.
@@ -59,4 +82,10 @@ fn is_next_stage(before: Run?, after: Run?, stamp: Stamp) -> Bool {
     (:running(start), :ended(kept, end)) => kept == start and end.stamp == stamp
     else => was.progress == now.progress
   }
+}
+
+fn is_next_washdown_stage(before: Washdown?, after: Washdown?, stamp: Stamp) -> Bool {
+  now = after else return false
+  was = before else return now == (Washdown { freezer: now.freezer, began: stamp })
+  now == was or (was.signed is none and now == (Washdown { ..was, signed: stamp }))
 }

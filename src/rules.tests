@@ -2,10 +2,11 @@
 // rule were weakened or removed.
 
 import server/saved_state
-import ./records { Component, End, Freezer, Ingredient, Progress, Recipe }
+import ./records { Component, End, Freezer, Ingredient, NutRun, Progress, Recipe }
 
 const planner = 1
 const operator = 2
+const cleaner = 3
 const lead = 4
 
 fn by(name: Str) -> Stamp { Stamp { by: name, at: Moment.epoch(), step: 0 } }
@@ -93,4 +94,32 @@ test "a run only starts on an idle freezer" {
   var before = plant_with(:queued)
   before.freezers.put("f1", Freezer { activity: :running("r0") })
   expect not may_become(before, :running(start_with(false)))
+}
+
+test "a nut-free run only starts on a clean freezer" {
+  var before = plant_with(:queued)
+  before.freezers.put("f1", Freezer { last_nut_run: NutRun { id: "r0", ended_step: -1 } })
+  expect not may_become(before, :running(start_with(false)))
+}
+
+test "a washdown only begins on an idle freezer" {
+  var before = plant_with(:queued)
+  begun = Washdown { freezer: "f1", began: by("ann") }
+  expect is_allowed(before, cleaner, state => state.washdowns.put("w1", begun))
+  before.freezers.put("f1", Freezer { activity: :running("r0") })
+  expect not is_allowed(before, cleaner, state => state.washdowns.put("w1", begun))
+}
+
+test "a washdown's record is only added to, and a cleaner signs it" {
+  var before = plant_with(:queued)
+  begun = Washdown { freezer: "f1", began: by("cleo") }
+  before.washdowns.put("w1", begun)
+  (signed, forged) =
+    (Washdown { ..begun, signed: by("ann") }, Washdown { ..begun, signed: by("cleo") })
+  moved = Washdown { ..signed, freezer: "f2" }
+  expect is_allowed(before, cleaner, state => state.washdowns.put("w1", signed))
+  expect not is_allowed(before, operator, state => state.washdowns.put("w1", signed))
+  expect not is_allowed(before, cleaner, state => state.washdowns.put("w1", forged))
+  expect not is_allowed(before, cleaner, state => state.washdowns.put("w1", moved))
+  expect not is_allowed(before, cleaner, state => state.washdowns.remove("w1"))
 }

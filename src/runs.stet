@@ -9,7 +9,9 @@ import ./access
 import ./api { Caller, Listing, Paging, Why }
 import ./explanations { Explanation }
 import ./gate
-import ./records { Component, End, Name, Outcome, Run, Stamp, Start, has_nuts, max_queue_size }
+import ./records {
+  Component, End, Name, NutRun, Outcome, Run, Stamp, Start, has_nuts, max_queue_size,
+}
 import ./state { State, database }
 
 pub fn add_routes(edit router: http.Router<Text>) {
@@ -157,6 +159,11 @@ fn end_run(edit state: State, tx: Tx, id: Str, outcome: Outcome) -> Run {
   var run = error.found(state.runs.get(id)), freezer = state.freezer(run.freezer)
   :running(start) =
     run.progress else fail error.conflict("This run isn't running.", code: "not_running")
+
+  // However it ended, its mix has been in the machine.
+  if has_nuts(start.mix) {
+    freezer.last_nut_run = NutRun { id, ended_step: state.steps }
+  }
 
   run.progress = :ended(start, End { stamp: state.stamp(tx), outcome })
   freezer.activity = :idle

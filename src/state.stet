@@ -3,7 +3,7 @@
 
 import server/saved_state { Tx }
 import server/store
-import ./records { Component, Freezer, Ingredient, Recipe, Run, Stamp }
+import ./records { Component, Freezer, Ingredient, Recipe, Run, Stamp, Washdown }
 import ./rules
 
 pub data RunIndexes { freezer: store.Index<Text> }
@@ -12,12 +12,23 @@ pub RunIndexes is store.Indexes<Text, Run> {
   fn add_keys(edit self, _id: Text, run: Run) { @freezer.add(run.freezer) }
 }
 
+// `counting` has just the washdowns that count, by their freezer and the step at which they began.
+pub data WashdownIndexes { freezer: store.Index<Text>, counting: store.Index<(Text, Int)> }
+
+pub WashdownIndexes is store.Indexes<Text, Washdown> {
+  fn add_keys(edit self, _id: Text, washdown: Washdown) {
+    @freezer.add(washdown.freezer)
+    if washdown.counts() { @counting.add((washdown.freezer, washdown.began.step)) }
+  }
+}
+
 // Ingredients, recipes and freezers are found by name, and the rest by id.
 pub type State {
   pub ingredients: store.Table<Text, Ingredient> = store.Table(),
   pub recipes: store.Table<Text, Recipe> = store.Table(),
   pub freezers: store.Table<Text, Freezer> = store.Table(),
   pub runs: store.Table<Text, Run, store.InMemory, RunIndexes> = store.Table(),
+  pub washdowns: store.Table<Text, Washdown, store.InMemory, WashdownIndexes> = store.Table(),
   pub steps: Int = 0,  // How many changes have been saved.
 }
 

@@ -1,0 +1,79 @@
+// The routes for washdowns. A cleaner begins one and later signs it, so the service sees for itself
+// that it was done after the last run ended.
+
+import error
+import json { Json }
+import server/http { Created, Reply, Request, Response }
+import server/verbs { Verbs }
+import ./access
+import ./api { Caller, Listing, Paging }
+import ./records { Activity, Stamp, Washdown }
+import ./state { State, database }
+
+pub fn add_routes(edit router: http.Router<Text>) {
+  router.read("GET /freezers/:name/washdowns", list)
+  router.read("GET /washdowns/:id", show)
+  router.write("POST /freezers/:name/washdowns", begin)
+  router.write("POST /washdowns/:id/sign", sign)
+}
+
+type Status = in_progress | signed
+
+data WashdownView is Json { id: Text, freezer: Text, status: Status, began: Stamp, signed: Stamp? }
+
+fn view(id: Str, washdown: Washdown) -> WashdownView {
+  Washdown { freezer, began, signed } = washdown
+  WashdownView { id, freezer, status: status_of(washdown), began, signed }
+}
+
+fn status_of(washdown: Washdown) -> Status {
+  if washdown.signed is none { :in_progress } else { :signed }
+}
+
+fn list(_: Caller, request: Request, name: Str, paging: Paging) -> Listing<WashdownView> {
+  database.read(request, state => {
+    if not state.freezers.has(name) { fail error.not_found() }
+    rows = state.washdowns.all_with_key(it => it.freezer, name).reversed()
+    Listing(rows.page(paging.from, paging.limit, (id, washdown) => view(id, washdown)))
+  })
+}
+
+fn show(_: Caller, request: Request, id: Str) -> WashdownView {
+  database.read(request, state => view(id, error.found(state.washdowns.get(id))))
+}
+
+fn begin(caller: Caller, request: Request, name: Str) -> Response {
+  database.write(request, caller, (state, tx) => {
+    access.permit(tx, :wash)
+    if error.found(state.freezers.get(name)).activity is not :idle {
+      fail error.conflict("A run or a washdown is in progress here.", code: "freezer_busy")
+    }
+
+    id = tx.new_id()
+    washdown = Washdown { freezer: name, began: state.stamp(tx) }
+    set_activity(edit state, name, :washing(id))
+    state.washdowns.insert(id, washdown)
+    Created(view(id, washdown)).respond()
+  })
+}
+
+fn sign(caller: Caller, request: Request, id: Str) -> Response {
+  database.write(request, caller, (state, tx) => {
+    access.permit(tx, :wash)
+    var washdown = error.found(state.washdowns.get(id))
+    if status_of(washdown) is not :in_progress {
+      fail error.conflict("This washdown is already over.", code: "not_in_progress")
+    }
+
+    washdown.signed = state.stamp(tx)
+    set_activity(edit state, washdown.freezer, :idle)
+    state.washdowns.put(id, washdown)
+    http.json_of(200, view(id, washdown))
+  })
+}
+
+fn set_activity(edit state: State, freezer_name: Str, take activity: Activity) {
+  var freezer = state.freezer(freezer_name)
+  freezer.activity = activity
+  state.freezers.put(freezer_name, freezer)
+}

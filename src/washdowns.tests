@@ -1,0 +1,27 @@
+import server/scenarios
+import ./plant {
+  begin_run, begin_washdown, cleaner, is_refused, plan, try_start, viewer, with_plant,
+}
+
+with scenarios
+
+test "a washdown can't begin while a run is going" {
+  with_plant(() => {
+    _ = begin_run("praline")
+    expect is_refused(cleaner().post("/freezers/f1/washdowns", ""), 409, "freezer_busy")
+  })
+}
+
+test "nothing else happens on a freezer until its washdown is signed, and that's only done once" {
+  with_plant(() => {
+    (washdown, run) = (begin_washdown(), plan("praline"))
+    expect is_refused(cleaner().post("/freezers/f1/washdowns", ""), 409, "freezer_busy")
+    expect is_refused(try_start(run), 409, "washdown_unsigned")
+    expect viewer().get("/freezers/f1").text_at("washing") == washdown
+
+    expect cleaner().post("/washdowns/{washdown}/sign", "").text_at("signed.by") == "cleo"
+    expect try_start(run).status() == 200
+    expect is_refused(cleaner().post("/washdowns/{washdown}/sign", ""), 409, "not_in_progress")
+    expect viewer().get("/freezers/f1/washdowns").text_at("items.0.status") == "signed"
+  })
+}
