@@ -14,7 +14,7 @@ pub table role_of(number: Int) -> Role? {
   else => none
 }
 
-pub type Action = edit_ingredient | edit_recipe | plan | operate | wash
+pub type Action = edit_ingredient | edit_recipe | plan | operate | wash | void_washdown
 
 table may(role: Role, action: Action) -> Bool {
   :quality_lead             | :edit_ingredient => true
@@ -22,6 +22,7 @@ table may(role: Role, action: Action) -> Bool {
   :planner                  | :plan            => true
   :operator                 | :operate         => true
   :cleaner                  | :wash            => true
+  :cleaner or :quality_lead | :void_washdown   => true
   _                         | _                => false
 }
 

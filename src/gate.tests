@@ -85,3 +85,15 @@ test "setting the clock back neither clears a freezer nor keeps it blocked" {
     expect try_start(vanilla).status() == 200
   })
 }
+
+test "a freezer is blocked again once every washdown since its nuts is void" {
+  with_plant(() => {
+    (_, first, second) = (make("praline"), wash(), wash())
+    plant.void_washdown(second)
+    _ = make("vanilla")
+
+    plant.void_washdown(first)
+    plant.void_washdown(plant.begin_washdown())
+    expect is_kept_from_nuts(plan("vanilla"))
+  })
+}

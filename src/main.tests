@@ -34,6 +34,7 @@ fn set_up_plant(name: Str) -> Customer {
   expect operator().post("/runs/{second}/abandon", plant.why).status() == 200
   expect plant.try_start(first).status() == 200
   plant.finish_run(first)
+  plant.void_washdown(plant.wash(name))
   _ = plant.wash(name)
   _ = plant.plan("{name}-praline", name)
   Customer {
@@ -43,7 +44,7 @@ fn set_up_plant(name: Str) -> Customer {
         planner(),
         "POST PUT /* except /recipes/* /freezers /freezers/:name/queue /freezers/:name/runs /runs/:id/cancel",
       ),
-      (lead(), "POST PUT /* except /ingredients/* /recipes/*"),
+      (lead(), "POST PUT /* except /ingredients/* /recipes/* /washdowns/:id/void"),
       (operator(), "POST PUT /* except /runs/:id/start /runs/:id/finish /runs/:id/abandon"),
       (cleaner(), "POST PUT /* except /freezers/:name/washdowns /washdowns/*"),
       (viewer(), "POST PUT /*"),

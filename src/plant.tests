@@ -113,3 +113,7 @@ pub fn wash(freezer: Str = "f1") -> Text {
   expect cleaner().post("/washdowns/{washdown}/sign", "").status() == 200
   washdown
 }
+
+pub fn void_washdown(washdown: Str) {
+  expect lead().post("/washdowns/{washdown}/void", why).status() == 200
+}

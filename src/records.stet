@@ -61,7 +61,8 @@ pub fn Run.start(self) -> Start? {
   }
 }
 
-// A washdown has its freezer to itself from when it's begun until it's signed.
-pub data Washdown { freezer: Text, began: Stamp, signed: Stamp? = none }
+// A washdown has its freezer to itself from when it's begun until it's signed or voided.
+pub data Washdown { freezer: Text, began: Stamp, signed: Stamp? = none, voided: Voiding? = none }
+pub data Voiding { stamp: Stamp, reason: Reason }
 
-pub fn Washdown.counts(self) -> Bool { @signed is not none }
+pub fn Washdown.counts(self) -> Bool { @signed is not none and @voided is none }

@@ -51,7 +51,7 @@ pub fn enforce(before: State, after: State, edit tx: Tx) {
 
   is_cleaner = access.role_of(tx.role) == :cleaner
   washdowns_go_forward = washdowns.all_changes(before.washdowns, (_, was, now) => {
-    is_cleaner and is_next_washdown_stage(was, now, stamp)
+    is_next_washdown_stage(was, now, stamp, is_cleaner)
   })
 
   tx.guard_rule(
@@ -84,8 +84,19 @@ fn is_next_stage(before: Run?, after: Run?, stamp: Stamp) -> Bool {
   }
 }
 
-fn is_next_washdown_stage(before: Washdown?, after: Washdown?, stamp: Stamp) -> Bool {
+fn is_next_washdown_stage(
+  before: Washdown?,
+  after: Washdown?,
+  stamp: Stamp,
+  is_cleaner: Bool,
+) -> Bool {
   now = after else return false
   was = before else return now == (Washdown { freezer: now.freezer, began: stamp })
-  now == was or (was.signed is none and now == (Washdown { ..was, signed: stamp }))
+  if now == was { return true }
+  if was.voided is not none { return false }
+  if now.voided is some(voided) {
+    return voided.stamp == stamp and now == (Washdown { ..was, voided })
+  }
+
+  is_cleaner and was.signed is none and now == (Washdown { ..was, signed: stamp })
 }

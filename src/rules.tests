@@ -2,7 +2,7 @@
 // rule were weakened or removed.
 
 import server/saved_state
-import ./records { Component, End, Freezer, Ingredient, NutRun, Progress, Recipe }
+import ./records { Component, End, Freezer, Ingredient, NutRun, Progress, Recipe, Voiding }
 
 const planner = 1
 const operator = 2
@@ -122,4 +122,16 @@ test "a washdown's record is only added to, and a cleaner signs it" {
   expect not is_allowed(before, cleaner, state => state.washdowns.put("w1", forged))
   expect not is_allowed(before, cleaner, state => state.washdowns.put("w1", moved))
   expect not is_allowed(before, cleaner, state => state.washdowns.remove("w1"))
+}
+
+test "voiding a washdown keeps its signature, and can't be undone" {
+  var before = plant_with(:queued)
+  signed = Washdown { freezer: "f1", began: by("cleo"), signed: by("cleo") }
+  voided = Washdown { ..signed, voided: Voiding { stamp: by("ann"), reason: "wrong freezer" } }
+  erased = Washdown { ..voided, signed: none }
+  before.washdowns.put("w1", signed)
+  expect is_allowed(before, lead, state => state.washdowns.put("w1", voided))
+  expect not is_allowed(before, lead, state => state.washdowns.put("w1", erased))
+  before.washdowns.put("w1", voided)
+  expect not is_allowed(before, cleaner, state => state.washdowns.put("w1", signed))
 }

@@ -6,8 +6,8 @@ import json { Json }
 import server/http { Created, Reply, Request, Response }
 import server/verbs { Verbs }
 import ./access
-import ./api { Caller, Listing, Paging }
-import ./records { Activity, Stamp, Washdown }
+import ./api { Caller, Listing, Paging, Why }
+import ./records { Activity, Stamp, Voiding, Washdown }
 import ./state { State, database }
 
 pub fn add_routes(edit router: http.Router<Text>) {
@@ -15,18 +15,36 @@ pub fn add_routes(edit router: http.Router<Text>) {
   router.read("GET /washdowns/:id", show)
   router.write("POST /freezers/:name/washdowns", begin)
   router.write("POST /washdowns/:id/sign", sign)
+  router.write("POST /washdowns/:id/void", void)
 }
 
-type Status = in_progress | signed
+type Status = in_progress | signed | voided
 
-data WashdownView is Json { id: Text, freezer: Text, status: Status, began: Stamp, signed: Stamp? }
+data WashdownView is Json {
+  id: Text,
+  freezer: Text,
+  status: Status,
+  began: Stamp,
+  signed: Stamp?,
+  voided: Stamp?,
+  reason: Text?,
+}
 
 fn view(id: Str, washdown: Washdown) -> WashdownView {
-  Washdown { freezer, began, signed } = washdown
-  WashdownView { id, freezer, status: status_of(washdown), began, signed }
+  Washdown { freezer, began, signed, voided } = washdown
+  WashdownView {
+    id,
+    freezer,
+    status: status_of(washdown),
+    began,
+    signed,
+    voided: voided?.stamp,
+    reason: voided?.reason,
+  }
 }
 
 fn status_of(washdown: Washdown) -> Status {
+  if washdown.voided is not none { return :voided }
   if washdown.signed is none { :in_progress } else { :signed }
 }
 
@@ -67,6 +85,24 @@ fn sign(caller: Caller, request: Request, id: Str) -> Response {
 
     washdown.signed = state.stamp(tx)
     set_activity(edit state, washdown.freezer, :idle)
+    state.washdowns.put(id, washdown)
+    http.json_of(200, view(id, washdown))
+  })
+}
+
+// This is for a washdown that was signed by mistake, and for one that was given up partway.
+fn void(caller: Caller, request: Request, id: Str, why: Why) -> Response {
+  database.write(request, caller, (state, tx) => {
+    access.permit(tx, :void_washdown)
+    var washdown = error.found(state.washdowns.get(id))
+    match status_of(washdown) {
+      :in_progress => set_activity(edit state, washdown.freezer, :idle)
+      :signed => {}
+      :voided => fail error.conflict("This washdown is already void.", code: "already_voided")
+    }
+
+    tx.allow_when_full()  // Until this is saved, a dirty freezer looks clean.
+    washdown.voided = Voiding { stamp: state.stamp(tx), reason: why.reason }
     state.washdowns.put(id, washdown)
     http.json_of(200, view(id, washdown))
   })

@@ -25,3 +25,36 @@ test "nothing else happens on a freezer until its washdown is signed, and that's
     expect viewer().get("/freezers/f1/washdowns").text_at("items.0.status") == "signed"
   })
 }
+
+test "a voided washdown keeps its signature, and shows who voided it and why" {
+  with_plant(() => {
+    washdown = plant.wash()
+    plant.void_washdown(washdown)
+    expect is_refused(
+      cleaner().post("/washdowns/{washdown}/void", plant.why),
+      409,
+      "already_voided",
+    )
+
+    shown = viewer().get("/washdowns/{washdown}")
+    expect shown.text_at("status") == "voided" and shown.text_at("reason") == "It was a mistake."
+    expect shown.text_at("signed.by") == "cleo" and shown.text_at("voided.by") == "quinn"
+  })
+}
+
+test "a washdown that's given up frees its freezer, and can't be signed later" {
+  with_plant(() => {
+    washdown = begin_washdown()
+    expect cleaner().post("/washdowns/{washdown}/void", plant.why).status() == 200
+    _ = plant.make("praline")
+    expect is_refused(cleaner().post("/washdowns/{washdown}/sign", ""), 409, "not_in_progress")
+  })
+}
+
+test "voiding an old washdown doesn't free a freezer that's in use" {
+  with_plant(() => {
+    (washdown, _) = (plant.wash(), begin_run("praline"))
+    plant.void_washdown(washdown)
+    expect is_refused(try_start(plan("vanilla")), 409, "run_in_progress")
+  })
+}
