@@ -14,7 +14,7 @@ pub table role_of(number: Int) -> Role? {
   else => none
 }
 
-pub type Action = edit_ingredient | edit_recipe | plan | operate | wash | void_washdown
+pub type Action = edit_ingredient | edit_recipe | plan | operate | wash | void_washdown | release
 
 table may(role: Role, action: Action) -> Bool {
   :quality_lead             | :edit_ingredient => true
@@ -23,6 +23,7 @@ table may(role: Role, action: Action) -> Bool {
   :operator                 | :operate         => true
   :cleaner                  | :wash            => true
   :cleaner or :quality_lead | :void_washdown   => true
+  :quality_lead             | :release         => true
   _                         | _                => false
 }
 

@@ -34,6 +34,8 @@ fn set_up_plant(name: Str) -> Customer {
   expect operator().post("/runs/{second}/abandon", plant.why).status() == 200
   expect plant.try_start(first).status() == 200
   plant.finish_run(first)
+  expect plant.try_release(first).status() == 200
+  _ = plant.make("{name}-praline", name)
   plant.void_washdown(plant.wash(name))
   _ = plant.wash(name)
   _ = plant.plan("{name}-praline", name)
@@ -44,7 +46,7 @@ fn set_up_plant(name: Str) -> Customer {
         planner(),
         "POST PUT /* except /recipes/* /freezers /freezers/:name/queue /freezers/:name/runs /runs/:id/cancel",
       ),
-      (lead(), "POST PUT /* except /ingredients/* /recipes/* /washdowns/:id/void"),
+      (lead(), "POST PUT /* except /ingredients/* /recipes/* /washdowns/:id/void /batches/*"),
       (operator(), "POST PUT /* except /runs/:id/start /runs/:id/finish /runs/:id/abandon"),
       (cleaner(), "POST PUT /* except /freezers/:name/washdowns /washdowns/*"),
       (viewer(), "POST PUT /*"),

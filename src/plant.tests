@@ -117,3 +117,5 @@ pub fn wash(freezer: Str = "f1") -> Text {
 pub fn void_washdown(washdown: Str) {
   expect lead().post("/washdowns/{washdown}/void", why).status() == 200
 }
+
+pub fn try_release(batch: Str) -> Reply { lead().post("/batches/{batch}/release", "") }

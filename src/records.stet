@@ -66,3 +66,13 @@ pub data Washdown { freezer: Text, began: Stamp, signed: Stamp? = none, voided: 
 pub data Voiding { stamp: Stamp, reason: Reason }
 
 pub fn Washdown.counts(self) -> Bool { @signed is not none and @voided is none }
+
+// What a finished run made. It has the same id as that run.
+pub data Batch { release: Release? = none }
+pub data Release { stamp: Stamp }
+
+pub type BatchStatus = awaiting_release | released
+
+pub fn Batch.status(self) -> BatchStatus {
+  if @release is none { :awaiting_release } else { :released }
+}

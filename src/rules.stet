@@ -9,7 +9,7 @@ import ./state { State }
 
 pub fn enforce(before: State, after: State, edit tx: Tx) {
   // A new table won't compile until it's listed here.
-  State { ingredients, recipes, freezers, runs, washdowns, steps: _ } = after
+  State { ingredients, recipes, freezers, runs, washdowns, batches, steps: _ } = after
 
   stamp = before.stamp(tx)
   is_lead = access.role_of(tx.role) == :quality_lead
@@ -57,6 +57,23 @@ pub fn enforce(before: State, after: State, edit tx: Tx) {
   tx.guard_rule(
     "a washdown's record is only added to, and a cleaner signs it",
     washdowns_go_forward,
+  )
+
+  batches_are_finished = batches.all_changes(before.batches, (id, was, _) => {
+    was is not none or (runs.get(id)?.progress is some(:ended(_, end)) and end.outcome is :finished)
+  })
+
+  tx.guard_rule("only a finished run makes a batch", batches_are_finished)
+
+  released_by_lead = batches.all_changes(before.batches, (_, was, now) => {
+    now is some(batch)
+      and (batch.release == was?.release
+        or (is_lead and was?.release is none and batch.release?.stamp == stamp))
+  })
+
+  tx.guard_rule(
+    "only a quality lead releases a batch, in their own name and for good",
+    released_by_lead,
   )
 }
 

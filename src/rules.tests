@@ -2,7 +2,9 @@
 // rule were weakened or removed.
 
 import server/saved_state
-import ./records { Component, End, Freezer, Ingredient, NutRun, Progress, Recipe, Voiding }
+import ./records {
+  Batch, Component, End, Freezer, Ingredient, NutRun, Outcome, Progress, Recipe, Release, Voiding,
+}
 
 const planner = 1
 const operator = 2
@@ -134,4 +136,36 @@ test "voiding a washdown keeps its signature, and can't be undone" {
   expect not is_allowed(before, lead, state => state.washdowns.put("w1", erased))
   before.washdowns.put("w1", voided)
   expect not is_allowed(before, cleaner, state => state.washdowns.put("w1", signed))
+}
+
+fn plant_after(outcome: Outcome) -> State {
+  plant_with(:ended(start_with(false), End { stamp: by("otto"), outcome }))
+}
+
+test "only a finished run makes a batch" {
+  for (before, has_batch) in [
+    (plant_after(:finished), true),
+    (plant_after(:abandoned("jam")), false),
+    (plant_with(:running(start_with(false))), false),
+  ] {
+    expect is_allowed(before, operator, state => state.batches.put("r1", Batch {})) == has_batch
+  }
+}
+
+fn released_by(name: Str) -> Batch { Batch { release: Release { stamp: by(name) } } }
+
+test "only a quality lead releases a batch, in their own name and for good" {
+  var before = plant_after(:finished)
+  before.batches.put("r1", Batch {})
+  for role in 0..=5 {
+    expect is_allowed(before, role, state => state.batches.put("r1", released_by("ann")))
+      == (role == lead)
+  }
+
+  expect not is_allowed(before, lead, state => state.batches.put("r1", released_by("quinn")))
+
+  before.batches.put("r1", released_by("quinn"))
+  expect not is_allowed(before, lead, state => state.batches.put("r1", released_by("ann")))
+  expect not is_allowed(before, lead, state => state.batches.put("r1", Batch {}))
+  expect not is_allowed(before, lead, state => state.batches.remove("r1"))
 }

@@ -10,7 +10,7 @@ import ./api { Caller, Listing, Paging, Why }
 import ./explanations { Explanation }
 import ./gate
 import ./records {
-  Component, End, Name, NutRun, Outcome, Run, Stamp, Start, has_nuts, max_queue_size,
+  Batch, Component, End, Name, NutRun, Outcome, Run, Stamp, Start, has_nuts, max_queue_size,
 }
 import ./state { State, database }
 
@@ -143,6 +143,7 @@ fn finish(caller: Caller, request: Request, id: Str) -> Response {
   database.write(request, caller, (state, tx) => {
     access.permit(tx, :operate)
     run = end_run(edit state, tx, id, :finished)
+    state.batches.insert(id, Batch {})
     http.json_of(200, view(state, id, run))
   })
 }

@@ -3,7 +3,7 @@
 
 import server/saved_state { Tx }
 import server/store
-import ./records { Component, Freezer, Ingredient, Recipe, Run, Stamp, Washdown }
+import ./records { Batch, Component, Freezer, Ingredient, Recipe, Run, Stamp, Washdown }
 import ./rules
 
 pub data RunIndexes { freezer: store.Index<Text> }
@@ -22,6 +22,12 @@ pub WashdownIndexes is store.Indexes<Text, Washdown> {
   }
 }
 
+pub data BatchIndexes { status: store.Index<Text> }
+
+pub BatchIndexes is store.Indexes<Text, Batch> {
+  fn add_keys(edit self, _id: Text, batch: Batch) { @status.add(batch.status().name) }
+}
+
 // Ingredients, recipes and freezers are found by name, and the rest by id.
 pub type State {
   pub ingredients: store.Table<Text, Ingredient> = store.Table(),
@@ -29,6 +35,7 @@ pub type State {
   pub freezers: store.Table<Text, Freezer> = store.Table(),
   pub runs: store.Table<Text, Run, store.InMemory, RunIndexes> = store.Table(),
   pub washdowns: store.Table<Text, Washdown, store.InMemory, WashdownIndexes> = store.Table(),
+  pub batches: store.Table<Text, Batch, store.InMemory, BatchIndexes> = store.Table(),
   pub steps: Int = 0,  // How many changes have been saved.
 }
 

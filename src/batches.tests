@@ -1,0 +1,48 @@
+import server/scenarios { becomes_true, write_file }
+import ./plant {
+  begin_run, cleaner, is_refused, make, operator, person, planner, try_release, viewer, why,
+  with_plant,
+}
+
+with scenarios
+
+fn ids_at(path: Str) -> List<Text> {
+  listed = viewer().get(path)
+  List.filled_by(listed.int_at("items.size"), i => listed.text_at("items.{i}.id"))
+}
+
+test "only a quality lead can release a batch" {
+  with_plant(() => {
+    (first, second) = (make("vanilla"), make("praline"))
+    for other in [planner(), operator(), cleaner(), viewer()] {
+      expect is_refused(other.post("/batches/{first}/release", ""), 403, "not_allowed")
+    }
+
+    expect ids_at("/batches?status=awaiting_release") == [second, first]
+    expect try_release(first).text_at("released.by") == "quinn"
+    expect ids_at("/batches?status=awaiting_release") == [second]
+    expect ids_at("/batches?status=released") == [first]
+    expect ids_at("/batches") == [second, first]
+  })
+}
+
+test "a batch still shows who released it after they've left, and another lead can't replace them" {
+  with_plant(() => {
+    batch = make("vanilla")
+    expect try_release(batch).status() == 200
+    write_file("staff.txt", plant.staff_file.replace("quinn", "rosa"))
+    expect becomes_true(5s, () => try_release(batch).status() == 401)
+
+    expect is_refused(person("rosa").post("/batches/{batch}/release", ""), 409, "already_released")
+    expect viewer().get("/batches/{batch}").text_at("released.by") == "quinn"
+  })
+}
+
+test "there's no batch to release while a run is going, or once it's abandoned" {
+  with_plant(() => {
+    run = begin_run("vanilla")
+    expect try_release(run).status() == 404
+    expect operator().post("/runs/{run}/abandon", why).status() == 200
+    expect try_release(run).status() == 404
+  })
+}
