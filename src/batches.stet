@@ -3,17 +3,20 @@
 import error
 import json { Json }
 import server/http { Request, Response }
+import server/saved_state { Tx }
 import server/store
 import server/verbs { Verbs }
 import ./access
-import ./api { Caller, Listing, PageSize }
-import ./records { Batch, BatchStatus, Release, Stamp, has_nuts }
+import ./api { Caller, Listing, PageSize, Why }
+import ./gate
+import ./records { Batch, BatchStatus, Reason, Release, Stamp, has_nuts }
 import ./state { State, database }
 
 pub fn add_routes(edit router: http.Router<Text>) {
   router.read("GET /batches", list)
   router.read("GET /batches/:id", show)
   router.write("POST /batches/:id/release", release)
+  router.write("POST /batches/:id/release-anyway", release_anyway)
 }
 
 data BatchView is Json {
@@ -23,7 +26,9 @@ data BatchView is Json {
   contains_nuts: Bool,
   status: BatchStatus,
   finished: Stamp,
+  exposed_to: Text?,
   released: Stamp?,
+  reason: Text?,
 }
 
 fn view(state: State, id: Str, batch: Batch) -> BatchView {
@@ -36,11 +41,18 @@ fn view(state: State, id: Str, batch: Batch) -> BatchView {
     contains_nuts: has_nuts(start.mix),
     status: batch.status(),
     finished: end.stamp,
+    exposed_to: gate.exposure(state, run)?.id,
     released: batch.release?.stamp,
+    reason: batch.release?.reason,
   }
 }
 
-data Search is http.Query { status: BatchStatus? = none, from: Text = "", limit: PageSize = 50 }
+data Search is http.Query {
+  status: BatchStatus? = none,
+  exposed: Bool? = none,
+  from: Text = "",
+  limit: PageSize = 50,
+}
 
 fn list(_: Caller, request: Request, search: Search) -> Listing<BatchView> {
   database.read(request, state => {
@@ -54,7 +66,11 @@ fn page_of<O: store.Order<Text, Batch, store.InMemory>>(
   take rows: store.Iter<Text, Batch, store.InMemory, O>,
   search: Search,
 ) -> Listing<BatchView> {
-  Listing(rows.reversed().page(search.from, search.limit, (id, batch) => view(state, id, batch)))
+  Listing(rows.reversed().page(search.from, search.limit, (id, batch) => {
+    shown = view(state, id, batch)
+    if search.exposed is some(wanted) and wanted != (shown.exposed_to is not none) { return none }
+    shown
+  }))
 }
 
 fn show(_: Caller, request: Request, id: Str) -> BatchView {
@@ -62,15 +78,34 @@ fn show(_: Caller, request: Request, id: Str) -> BatchView {
 }
 
 fn release(caller: Caller, request: Request, id: Str) -> Response {
-  database.write(request, caller, (state, tx) => {
-    access.permit(tx, :release)
-    var batch = error.found(state.batches.get(id))
-    if batch.release is not none {
-      fail error.conflict("This batch has already been released.", code: "already_released")
-    }
+  database.write(request, caller, (state, tx) => release_batch(edit state, tx, id, none))
+}
 
-    batch.release = Release { stamp: state.stamp(tx) }
-    state.batches.put(id, batch)
-    http.json_of(200, view(state, id, batch))
-  })
+fn release_anyway(caller: Caller, request: Request, id: Str, why: Why) -> Response {
+  database.write(request, caller, (state, tx) => release_batch(edit state, tx, id, why.reason))
+}
+
+fn release_batch(edit state: State, tx: Tx, id: Str, reason: Reason?) -> Response {
+  access.permit(tx, :release)
+  var batch = error.found(state.batches.get(id))
+  if batch.release is not none {
+    fail error.conflict("This batch has already been released.", code: "already_released")
+  }
+
+  is_exposed = gate.exposure(state, state.run(id)) is not none
+  if is_exposed and reason is none {
+    fail error.conflict(
+      "This batch may have traces of nuts, since a washdown before it was voided. If it's been shown to be safe, use release-anyway.",
+      code: "exposed_to_nuts",
+    )
+  }
+
+  // Otherwise a later voiding would look as if a lead had already weighed it.
+  if not is_exposed and reason is not none {
+    fail error.conflict("This batch isn't held, so release it as usual.", code: "not_exposed")
+  }
+
+  batch.release = Release { stamp: state.stamp(tx), reason }
+  state.batches.put(id, batch)
+  http.json_of(200, view(state, id, batch))
 }

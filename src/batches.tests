@@ -46,3 +46,41 @@ test "there's no batch to release while a run is going, or once it's abandoned" 
     expect try_release(run).status() == 404
   })
 }
+
+test "voiding a washdown flags each nut-free batch that relied on it, and no others" {
+  with_plant(() => {
+    (_, praline, mistaken) = (make("vanilla"), make("praline"), plant.wash())
+    (shipped, waiting) = (make("vanilla"), make("vanilla"))
+    _ = (plant.wash(), make("vanilla"), make("praline"), make("vanilla", "f2"))
+    expect try_release(shipped).status() == 200
+    expect ids_at("/batches?exposed=true").is_empty()
+
+    plant.void_washdown(mistaken)
+    expect ids_at("/batches?exposed=true") == [waiting, shipped]
+    expect ids_at("/batches?exposed=true&status=released") == [shipped]
+    expect ids_at("/batches?exposed=false").size == 5
+    expect viewer().get("/batches/{shipped}").text_at("exposed_to") == praline
+  })
+}
+
+test "an exposed batch is held until a quality lead says why it's safe" {
+  with_plant(() => {
+    (praline, mistaken, vanilla) = (make("praline"), plant.wash(), begin_run("vanilla"))
+    plant.void_washdown(mistaken)
+    expect viewer().get("/runs/{vanilla}").text_at("exposed_to") == praline
+    plant.finish_run(vanilla)
+    _ = plant.wash()
+    expect is_refused(try_release(vanilla), 409, "exposed_to_nuts")
+
+    tested = `{"reason":"The lab found no nuts."}`
+    expect operator().post("/batches/{vanilla}/release-anyway", tested).status() == 403
+    released = plant.lead().post("/batches/{vanilla}/release-anyway", tested)
+    expect released.text_at("released.by") == "quinn"
+    expect released.text_at("reason") == "The lab found no nuts."
+    expect is_refused(
+      plant.lead().post("/batches/{praline}/release-anyway", tested),
+      409,
+      "not_exposed",
+    )
+  })
+}

@@ -40,6 +40,16 @@ pub fn unwashed_nut_run(state: State, freezer_name: Str) -> NutRun? {
   }
 }
 
+// Returns the run whose nuts may have got into this nut-free one. That happens when every washdown
+// between the two has been voided since this one started.
+pub fn exposure(state: State, run: Run) -> NutRun? {
+  start = try run.start()
+  nut_run = try start.after_nuts
+  is_safe = has_nuts(start.mix)
+    or is_washed_between(state, run.freezer, nut_run.ended_step, start.stamp.step)
+  if is_safe { none } else { nut_run }
+}
+
 // Returns whether a washdown that counts began on this freezer between these steps.
 fn is_washed_between(state: State, freezer_name: Str, after_step: Int, before_step: Int) -> Bool {
   counting = state.washdowns.all_by(it => it.counting)

@@ -35,8 +35,13 @@ fn set_up_plant(name: Str) -> Customer {
   expect plant.try_start(first).status() == 200
   plant.finish_run(first)
   expect plant.try_release(first).status() == 200
+  plant.declare("{name}-milk", false)
+  plant.write_recipe("{name}-vanilla", ["{name}-milk"])
+  mistaken = plant.wash(name)
+  (exposed, _) = (plant.make("{name}-vanilla", name), plant.make("{name}-vanilla", name))
+  plant.void_washdown(mistaken)
+  expect lead().post("/batches/{exposed}/release-anyway", plant.why).status() == 200
   _ = plant.make("{name}-praline", name)
-  plant.void_washdown(plant.wash(name))
   _ = plant.wash(name)
   _ = plant.plan("{name}-praline", name)
   Customer {

@@ -48,8 +48,11 @@ pub data Run { freezer: Text, recipe: Text, planned: Stamp, progress: Progress =
 
 pub type Progress = queued | canceled(Stamp) | running(Start) | ended(Start, End)
 
-// `mix` is a copy, so later edits to the recipe or to an ingredient don't reach it.
-pub data Start { stamp: Stamp, mix: List<Component> }
+pub data Start {
+  stamp: Stamp,
+  mix: List<Component>,  // A copy, so later edits to the recipe or an ingredient don't reach it.
+  after_nuts: NutRun? = none,  // The freezer's `last_nut_run` at the time.
+}
 
 pub data End { stamp: Stamp, outcome: Outcome }
 pub type Outcome = finished | abandoned(Reason)
@@ -69,7 +72,9 @@ pub fn Washdown.counts(self) -> Bool { @signed is not none and @voided is none }
 
 // What a finished run made. It has the same id as that run.
 pub data Batch { release: Release? = none }
-pub data Release { stamp: Stamp }
+
+// `reason` says why the batch is safe, if it was known to be exposed to nuts when it was released.
+pub data Release { stamp: Stamp, reason: Reason? = none }
 
 pub type BatchStatus = awaiting_release | released
 

@@ -75,6 +75,16 @@ pub fn enforce(before: State, after: State, edit tx: Tx) {
     "only a quality lead releases a batch, in their own name and for good",
     released_by_lead,
   )
+
+  exposure_is_weighed = batches.all_changes(before.batches, (id, was, now) => {
+    if was?.release is none and now?.release is some(release) and release.reason is none {
+      runs.get(id) is some(run) and gate.exposure(after, run) is none
+    } else {
+      true
+    }
+  })
+
+  tx.guard_rule("an exposed batch is only released with a reason", exposure_is_weighed)
 }
 
 // Tests each run that this change starts.

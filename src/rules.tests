@@ -169,3 +169,12 @@ test "only a quality lead releases a batch, in their own name and for good" {
   expect not is_allowed(before, lead, state => state.batches.put("r1", Batch {}))
   expect not is_allowed(before, lead, state => state.batches.remove("r1"))
 }
+
+test "an exposed batch is only released with a reason" {
+  start = Start { ..start_with(false), after_nuts: NutRun { id: "r0", ended_step: -1 } }
+  var before = plant_with(:ended(start, End { stamp: by("otto"), outcome: :finished }))
+  before.batches.put("r1", Batch {})
+  tested = Batch { release: Release { stamp: by("ann"), reason: "The lab found no nuts." } }
+  expect is_allowed(before, lead, state => state.batches.put("r1", tested))
+  expect not is_allowed(before, lead, state => state.batches.put("r1", released_by("ann")))
+}

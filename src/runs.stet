@@ -38,10 +38,18 @@ data RunView is Json {
   started: Stamp? = none,
   ended: Stamp? = none,
   reason: Text? = none,
+  exposed_to: Text? = none,
 }
 
 fn view(state: State, id: Str, run: Run) -> RunView {
-  planned = RunView { id, freezer: run.freezer, recipe: run.recipe, planned: run.planned }
+  planned = RunView {
+    id,
+    freezer: run.freezer,
+    recipe: run.recipe,
+    planned: run.planned,
+    exposed_to: gate.exposure(state, run)?.id,
+  }
+
   match run.progress {
     :queued => {
       blocked_by = explanations.of(state, gate.blockers(state, id, run))
@@ -125,7 +133,12 @@ fn start_run(caller: Caller, request: Request, id: Str) -> Response {
     blockers = gate.blockers(state, id, run)
     if not blockers.is_empty() { return refuse(explanations.of(state, blockers)) }
 
-    run.progress = :running(Start { stamp: state.stamp(tx), mix: state.mix_of(run.recipe) })
+    run.progress = :running(Start {
+      stamp: state.stamp(tx),
+      mix: state.mix_of(run.recipe),
+      after_nuts: freezer.last_nut_run,
+    })
+
     freezer.queue.retain(other => other != id)
     freezer.activity = :running(id)
     state.freezers.put(run.freezer, freezer)
