@@ -32,32 +32,51 @@ fn summary(state: State, name: Str, freezer: Freezer) -> Summary {
     name,
     running: if freezer.activity is :running(id) { id } else { none },
     washing: if freezer.activity is :washing(id) { id } else { none },
-    needs_washdown: gate.unwashed_nut_run(state, name) is not none,
+    needs_washdown: holds_nuts(state, name, freezer),
     queued_runs: freezer.queue.size,
   }
 }
 
+// `blocked_by` is what stops the run now. `wash_before` looks ahead: if the order is kept, a
+// washdown has to be signed between the run before and this one.
 data QueuedRun is Json {
   id: Text,
   recipe: Text,
   contains_nuts: Bool,
+  wash_before: Bool,
   blocked_by: List<Explanation>,
 }
 
 data FreezerView is Json { summary: format.Flat<Summary>, queue: List<QueuedRun> }
 
 fn view(state: State, name: Str, freezer: Freezer) -> FreezerView {
-  queue = freezer.queue.map(id => {
+  var queue = List<QueuedRun>(), follows_nuts = holds_nuts(state, name, freezer)
+  for id in freezer.queue {
     run = state.run(id)
-    QueuedRun {
+    contains_nuts = has_nuts(state.mix_of(run.recipe))
+    queue.push(QueuedRun {
       id,
       recipe: run.recipe,
-      contains_nuts: has_nuts(state.mix_of(run.recipe)),
+      contains_nuts,
+      wash_before: follows_nuts and not contains_nuts,
       blocked_by: explanations.of(state, gate.blockers(state, id, run)),
-    }
-  })
+    })
+
+    follows_nuts = contains_nuts
+  }
 
   FreezerView { summary: format.Flat(summary(state, name, freezer)), queue }
+}
+
+// Returns whether a run with nuts is going on this freezer, or has left it unwashed.
+fn holds_nuts(state: State, name: Str, freezer: Freezer) -> Bool {
+  if freezer.activity is :running(id)
+      and state.run(id).start() is some(start)
+      and has_nuts(start.mix) {
+    return true
+  }
+
+  gate.unwashed_nut_run(state, name) is not none
 }
 
 fn list(_: Caller, request: Request, paging: Paging) -> Listing<Summary> {

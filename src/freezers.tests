@@ -29,3 +29,25 @@ test "reordering can't drop, repeat or move a run" {
     expect queue() == [a, b] and queue("f2") == [elsewhere]
   })
 }
+
+fn washes_before() -> List<Bool> {
+  shown = viewer().get("/freezers/f1")
+  List.filled_by(shown.int_at("queue.size"), i => shown.json_at("queue.{i}.wash_before") == "true")
+}
+
+test "a queue shows where its order will take a washdown" {
+  with_plant(() => {
+    (a, b, c, d) = (plan("vanilla"), plan("praline"), plan("vanilla"), plan("vanilla"))
+    expect washes_before() == [false, false, true, false]
+    expect reorder([a, c, d, b]).status() == 200
+    expect washes_before() == [false, false, false, false]
+
+    expect reorder([b, a, c, d]).status() == 200 and plant.try_start(b).status() == 200
+    expect viewer().get("/freezers/f1").json_at("needs_washdown") == "true"
+    expect washes_before() == [true, false, false]
+    plant.finish_run(b)
+    expect washes_before() == [true, false, false]
+    _ = plant.wash()
+    expect washes_before() == [false, false, false]
+  })
+}
