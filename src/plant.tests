@@ -9,6 +9,7 @@ pub const staff_file: Str = """
   otto 2 token-of-otto-for-tests
   cleo 3 token-of-cleo-for-tests
   quinn 4 token-of-quinn-for-tests
+  quade 4 token-of-quade-for-tests
   vic 0 token-of-vic-for-tests
 
   """

@@ -1,0 +1,109 @@
+// Scenes in which several people act at once, or the machine fails partway. `simulate` runs each
+// many times, with other orders of the server's tasks, or with a fault at each write in turn.
+
+import tasks
+import server/scenarios { Reply, power_loss, start }
+import ./plant {
+  cleaner, is_refused, lead, make, operator, plan, planner, try_start, viewer, why, with_plant,
+}
+
+with scenarios
+
+fn succeeded(reply: Reply) -> Bool { reply.end is :status(200) | :status(201) }
+
+test "of two starts, a reshuffle and a washdown at once, only one gets the freezer" {
+  with_plant(() => {
+    (praline, vanilla) = (plan("praline"), plan("vanilla"))
+    replies = simulate(only: [], () => tasks.map_index(4, i => match i {
+      0 => try_start(praline)
+      1 => try_start(vanilla)
+      2 => cleaner().post("/freezers/f1/washdowns", "")
+      else => plant.reorder([vanilla, praline])
+    }))
+
+    expect replies[..3].count(succeeded) == 1
+    expect replies.all(reply => succeeded(reply) or reply.status() == 409)
+  })
+}
+
+test "a nut-free run can't slip in as a nut run finishes" {
+  with_plant(() => {
+    (praline, vanilla) = (plant.begin_run("praline"), plan("vanilla"))
+    (_, started) =
+      simulate(only: [], () => tasks.all(() => plant.finish_run(praline), () => try_start(vanilla)))
+    expect started.status() == 409
+  })
+}
+
+test "if a washdown is voided as a run starts, the run is refused or flagged" {
+  with_plant(() => {
+    (praline, washdown, vanilla) = (make("praline"), plant.wash(), plan("vanilla"))
+    (_, started) = simulate(
+      only: [],
+      () => tasks.all(() => plant.void_washdown(washdown), () => try_start(vanilla)),
+    )
+    expect is_refused(started, 409, "needs_washdown")
+      or viewer().get("/runs/{vanilla}").text_at("exposed_to") == praline
+  })
+}
+
+test "if nuts are added to a recipe as its run starts, the freezer agrees with the run" {
+  with_plant(() => {
+    run = plan("vanilla")
+    (_, started) = simulate(
+      only: [],
+      () => tasks.all(() => plant.write_recipe("vanilla", ["pecan"]), () => try_start(run)),
+    )
+    plant.finish_run(run)
+    expect viewer().get("/freezers/f1").json_at("needs_washdown")
+      == started.json_at("contains_nuts")
+  })
+}
+
+test "when two leads release a batch at once, the record shows the one who succeeded" {
+  with_plant(() => {
+    (batch, names) = (make("vanilla"), ["quinn", "quade"])
+    replies = simulate(
+      only: [],
+      () => tasks.map_index(2, i => plant.person(names[i]).post("/batches/{batch}/release", "")),
+    )
+    expect replies.count(succeeded) == 1
+    expect viewer().get("/batches/{batch}").text_at("released.by")
+      == names[if succeeded(replies[0]) { 0 } else { 1 }]
+  })
+}
+
+test "whatever fails, a nut run that started is remembered, and one that finished has a batch" {
+  with_plant(() => {
+    (praline, vanilla) = (plan("praline"), plan("vanilla"))
+    (started, finished) =
+      simulate(() => (try_start(praline), operator().post("/runs/{praline}/finish", "")))
+
+    status = viewer().get("/runs/{praline}").text_at("status")
+    if succeeded(started) { expect status != "queued" }
+    if succeeded(finished) { expect status == "finished" }
+    expect viewer().get("/batches").int_at("items.size") == if status == "finished" { 1 } else { 0 }
+    expect viewer().get("/freezers/f1").json_at("needs_washdown") == "{status != "queued"}"
+    expect try_start(vanilla).status() == 409
+  })
+}
+
+test "whatever fails, a voiding and a release that are retried are each done once, and kept" {
+  with_plant(() => {
+    (batch, washdown) = (make("praline"), plant.wash())
+    _ = simulate(() => void_and_release(washdown, batch))
+    expect void_and_release(washdown, batch).all(succeeded)
+
+    power_loss()
+    start([])
+    expect viewer().get("/batches/{batch}").text_at("released.by") == "quinn"
+    expect is_refused(try_start(plan("vanilla")), 409, "needs_washdown")
+  })
+}
+
+fn void_and_release(washdown: Str, batch: Str) -> List<Reply> {
+  [
+    lead().with_header("idempotency-key", "void").post("/washdowns/{washdown}/void", why),
+    lead().with_header("idempotency-key", "release").post("/batches/{batch}/release", ""),
+  ]
+}
