@@ -48,7 +48,77 @@ pub State is saved_state.Stored {
     after.steps = before.steps + 1
   }
 
-  fn rules(before: State, after: State, edit tx: Tx) { rules.enforce(before, after, edit tx) }
+  // Each rule is proved of every route, and is also checked before a change is saved.
+  fn rules(before: State, after: State, edit tx: Tx) {
+    // A new table won't compile until it's listed here.
+    State { ingredients: _, recipes: _, freezers: _, runs: _, washdowns: _, batches: _, steps: _ } =
+      after
+
+    leads_declare_ingredients = tx.keeps_rule(
+      "only a quality lead declares an ingredient, and none is removed",
+      rules.leads_declare_ingredients(before, after, tx),
+    )
+    proved require leads_declare_ingredients
+
+    recipes_are_whole = tx.keeps_rule(
+      "a recipe has only declared ingredients, and none is removed",
+      rules.recipes_are_whole(before, after),
+    )
+    proved require recipes_are_whole
+
+    freezers_stay = tx.keeps_rule("no freezer is removed", rules.freezers_stay(before, after))
+    proved require freezers_stay
+
+    runs_go_forward =
+      tx.keeps_rule("a run's record is only added to", rules.runs_go_forward(before, after, tx))
+    proved require runs_go_forward
+
+    starts_record_their_mix = tx.keeps_rule(
+      "a run records its ingredients as they stand when it starts",
+      rules.starts_record_their_mix(before, after),
+    )
+    proved require starts_record_their_mix
+
+    runs_start_when_idle = tx.keeps_rule(
+      "a run only starts on an idle freezer",
+      rules.runs_start_when_idle(before, after),
+    )
+    proved require runs_start_when_idle
+
+    nut_free_runs_start_clean = tx.keeps_rule(
+      "a nut-free run only starts on a clean freezer",
+      rules.nut_free_runs_start_clean(before, after),
+    )
+    proved require nut_free_runs_start_clean
+
+    washdowns_begin_when_idle = tx.keeps_rule(
+      "a washdown only begins on an idle freezer",
+      rules.washdowns_begin_when_idle(before, after),
+    )
+    proved require washdowns_begin_when_idle
+
+    washdowns_go_forward = tx.keeps_rule(
+      "a washdown's record is only added to, and a cleaner signs it",
+      rules.washdowns_go_forward(before, after, tx),
+    )
+    proved require washdowns_go_forward
+
+    batches_are_finished =
+      tx.keeps_rule("only a finished run makes a batch", rules.batches_are_finished(before, after))
+    proved require batches_are_finished
+
+    leads_release_batches = tx.keeps_rule(
+      "only a quality lead releases a batch, in their own name and for good",
+      rules.leads_release_batches(before, after, tx),
+    )
+    proved require leads_release_batches
+
+    exposed_batches_are_held = tx.keeps_rule(
+      "an exposed batch is only released with a reason",
+      rules.exposed_batches_are_held(before, after),
+    )
+    proved require exposed_batches_are_held
+  }
 }
 
 pub fn State.stamp(self, tx: Tx) -> Stamp { Stamp { by: tx.user_id, at: tx.now, step: @steps } }
