@@ -52,6 +52,13 @@ pub fn exposure(state: State, run: Run) -> NutRun? {
 
 // Returns whether a washdown that counts began on this freezer between these steps.
 fn is_washed_between(state: State, freezer_name: Str, after_step: Int, before_step: Int) -> Bool {
+  claim result == any id: Text {
+    state.washdowns.row(id) is some(washdown)
+      and washdown.counts()
+      and washdown.freezer == freezer_name
+      and after_step < washdown.began.step < before_step
+  }
+
   counting = state.washdowns.all_by(it => it.counting)
   for _ in counting.after((freezer_name, after_step)).before((freezer_name, before_step)) {
     return true

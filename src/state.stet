@@ -5,6 +5,7 @@ import server/saved_state { Tx }
 import server/store
 import ./records { Batch, Component, Freezer, Ingredient, Recipe, Run, Stamp, Washdown }
 import ./rules
+import ./safety
 
 pub data RunIndexes { freezer: store.Index<Text> }
 
@@ -118,6 +119,13 @@ pub State is saved_state.Stored {
       rules.exposed_batches_are_held(before, after),
     )
     proved require exposed_batches_are_held
+
+    // Only the tests that break a rule on purpose skip proofs.
+    if not tx.skips_proof {
+      proved require if safety.is_valid(before) { safety.is_valid(after) }
+      proved require if safety.is_valid(before) { safety.no_start_follows_nuts(before, after) }
+      proved require if safety.is_valid(before) { safety.no_release_follows_nuts(before, after) }
+    }
   }
 }
 
@@ -125,6 +133,13 @@ pub fn State.stamp(self, tx: Tx) -> Stamp { Stamp { by: tx.user_id, at: tx.now, 
 
 // Returns a recipe's ingredients as they stand now.
 pub fn State.mix_of(self, recipe_name: Str) -> List<Component> {
+  claim @recipes.row(recipe_name) is some(saved)
+    and result.size == saved.ingredients.size
+    and every at, component in result {
+      component.name == saved.ingredients[at]
+        and @ingredients.row(component.name)?.contains_nuts == component.contains_nuts
+    }
+
   recipe = @recipes.get(recipe_name) else panic("recipes are never removed")
   recipe.ingredients.map(name => {
     ingredient = @ingredients.get(name) else panic("a recipe's ingredients are all declared")

@@ -1,0 +1,110 @@
+// The harm that must never happen, in terms of the record of runs and washdowns. These are for
+// proofs, and never run. They don't call the gate, and don't trust what a freezer's row remembers,
+// so a slip in either can't hide here.
+
+import ./records { Run, Start }
+import ./state { State }
+
+spec fn had_nuts(start: Start) -> Bool {
+  any component in start.mix { component.contains_nuts }
+}
+
+// If `earlier` is a run with nuts that has started on this freezer, then it has ended, and a
+// washdown that's signed and not void began there after that, and before `step`.
+spec fn is_washed_away(state: State, earlier: Run, freezer: Str, step: Int) -> Bool {
+  if earlier.freezer != freezer { return true }
+  match earlier.progress {
+    :queued | :canceled(_) => true
+    :running(start) => not had_nuts(start)
+    :ended(start, end) => not had_nuts(start) or any id: Text {
+      state.washdowns.row(id) is some(washdown)
+        and washdown.freezer == freezer
+        and washdown.signed is not none
+        and washdown.voided is none
+        and end.stamp.step < washdown.began.step < step
+    }
+  }
+}
+
+// When a nut-free run starts, the nuts of every earlier run on its freezer have been washed away.
+pub spec fn no_start_follows_nuts(before: State, after: State) -> Bool {
+  every id: Text, earlier_id: Text {
+    if before.runs.row(id)?.start() is none
+        and after.runs.row(id) is some(run)
+        and run.start() is some(start)
+        and not had_nuts(start)
+        and before.runs.row(earlier_id) is some(earlier) {
+      is_washed_away(before, earlier, run.freezer, start.stamp.step)
+    }
+  }
+}
+
+// The same is still true when its batch is released, unless the lead gives a reason.
+pub spec fn no_release_follows_nuts(before: State, after: State) -> Bool {
+  every id: Text, earlier_id: Text {
+    if before.batches.row(id)?.release is none
+        and after.batches.row(id)?.release is some(release)
+        and release.reason is none
+        and after.runs.row(id) is some(run)
+        and run.start() is some(start)
+        and not had_nuts(start)
+        and after.runs.row(earlier_id) is some(earlier)
+        and started_before(earlier, start) {
+      is_washed_away(after, earlier, run.freezer, start.stamp.step)
+    }
+  }
+}
+
+spec fn started_before(run: Run, start: Start) -> Bool {
+  run.start() is some(own) and own.stamp.step < start.stamp.step
+}
+
+// What every change keeps true, and the claims above rest on.
+pub spec fn is_valid(state: State) -> Bool {
+  freezers_know_their_work(state) and freezers_remember_nuts(state) and starts_remember_nuts(state)
+}
+
+pub proof fn new_state_is_valid() { claim is_valid(State {}) }
+
+// A freezer has just one activity, so no two runs or washdowns are in progress on it at once.
+spec fn freezers_know_their_work(state: State) -> Bool {
+  (every id: Text {
+    if state.runs.row(id) is some(run) and run.progress is :running(start) {
+      state.freezers.row(run.freezer)?.activity == :running(id) and start.stamp.step < state.steps
+    }
+  })
+    and (every id: Text {
+      if state.washdowns.row(id) is some(washdown)
+          and washdown.signed is none
+          and washdown.voided is none {
+        state.freezers.row(washdown.freezer)?.activity == :washing(id)
+      }
+    })
+}
+
+spec fn freezers_remember_nuts(state: State) -> Bool {
+  every id: Text {
+    if state.runs.row(id) is some(run) and run.progress is :ended(start, end) {
+      start.stamp.step < end.stamp.step < state.steps
+        and (not had_nuts(start)
+          or (state.freezers.row(run.freezer)?.last_nut_run is some(last)
+            and end.stamp.step <= last.ended_step))
+    }
+  }
+}
+
+spec fn starts_remember_nuts(state: State) -> Bool {
+  every id: Text, earlier_id: Text {
+    if state.runs.row(id) is some(run)
+        and run.start() is some(start)
+        and state.runs.row(earlier_id) is some(earlier)
+        and earlier.freezer == run.freezer
+        and started_before(earlier, start)
+        and earlier.start() is some(earlier_start)
+        and had_nuts(earlier_start) {
+      earlier.progress is :ended(_, end)
+        and start.after_nuts is some(last)
+        and end.stamp.step <= last.ended_step
+    }
+  }
+}
