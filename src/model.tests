@@ -145,11 +145,29 @@ fn actions_of(move: Move) -> List<Action> {
   }
 }
 
-test "the server agrees with a diary of each freezer" (moves: Moves) {
-  set_time_limit(5m)
+fn compare(moves: [Move]) {
   with_plant(() => {
     var model = Model {}
     for action in moves.flat_map(actions_of) { model.act(action) }
     model.check_records()
   })
+}
+
+test "the server agrees with a diary of each freezer" (moves: Moves) {
+  set_time_limit(5m)
+  compare(moves)
+}
+
+// Random moves rarely void the very washdown that a run relied on, so this tries every order.
+const few_moves: List<Move> = [
+  :whole_run(:f1, :praline),
+  :whole_run(:f1, :vanilla),
+  :whole_washdown(:f1),
+  :mistake(:f1),
+]
+
+test "the server agrees with the diary for any four moves after a nut run" {
+  set_time_limit(5m)
+  moves = [0, each(0..4), each(0..4), each(0..4), each(0..4)].map(at => few_moves[at])
+  compare(moves)
 }
