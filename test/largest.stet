@@ -1,0 +1,106 @@
+// Runs the built server at its limits: the longest names, the largest recipes and a full queue of
+// blocked runs. Then it kills the server, and checks that the freezer is still blocked.
+import exec
+import io
+import json { Json }
+import settings
+import web
+
+const queue_size = 500
+const recipe_size = 100
+
+fn start() -> exec.Child {
+  program = settings.program("PROGRAM") else panic("PROGRAM isn't set")
+  options = exec.Start { output: :pipe, error: :inherit, overrides: exec.any_environment() }
+  :started(server) = exec.start(program, options) else panic("the server didn't start")
+  if Exec.stream(server, :output)?.next() is none { panic("the server didn't start") }
+  server
+}
+
+fn token(role: Int) -> Text { "token-for-the-role-{role}" }
+
+fn client(role: Int) -> web.Client {
+  url = settings.url("URL") else panic("URL isn't set")
+  web.Client { site: web.site(url), auth: web.bearer_from_secret(token(role), url) }
+}
+
+fn longest(name: Str) -> Text { name.pad_end(64, 'x') }
+
+fn with_json(method: Literal, body: Str) -> web.Request {
+  web.Request { method, body: :bytes("application/json", body) }
+}
+
+fn put(client: web.Client, path: Url, body: Str) {
+  _ = client.request(path, with_json("PUT", body))
+}
+
+data Row is Json { id: Text }
+data Blocker is Json { code: Text }
+data Queued is Json { id: Text, blocked_by: List<Blocker> }
+data Freezer is Json { queue: List<Queued> }
+data Page is Json { items: List<json.RawJson> }
+
+fn post(client: web.Client, path: Url) -> Text { client.post_json<Row>(path, "\{}").id }
+
+fn add_recipe(lead: web.Client, name: Str, contains_nuts: Bool) {
+  ingredients = List.filled_by(recipe_size, i => longest("{name}-{i}"))
+  for each in ingredients {
+    put(lead, "/ingredients/{each}", json.object().put("contains_nuts", contains_nuts).finish())
+  }
+
+  put(lead, "/recipes/{longest(name)}", json.object().put("ingredients", ingredients).finish())
+}
+
+fn plan(planner: web.Client, freezer: Str, recipe: Str) -> Text {
+  planner.post_json<Row>(
+    "/freezers/{freezer}/runs",
+    json.object().put("recipe", longest(recipe)).finish(),
+  ).id
+}
+
+fn main() {
+  io.save("staff.txt", [1, 2, 3, 4].map(role => "person-{role} {role} {token(role)}\n").join(""))
+  var server = start()
+  (planner, operator, cleaner, lead) = (client(1), client(2), client(3), client(4))
+  freezer = longest("freezer")
+  _ = planner.post_json<Freezer>("/freezers", json.object().put("name", freezer).finish())
+  add_recipe(lead, "praline", true)
+  add_recipe(lead, "vanilla", false)
+
+  praline = plan(planner, freezer, "praline")
+  _ = post(operator, "/runs/{praline}/start")
+  _ = post(operator, "/runs/{praline}/finish")
+  washdown = post(cleaner, "/freezers/{freezer}/washdowns")
+  _ = post(cleaner, "/washdowns/{washdown}/sign")
+  _ = lead.post_json<Row>(
+    "/washdowns/{washdown}/void",
+    json.object().put("reason", "🥜".repeat(1_000)).finish(),
+  )
+
+  var order = List<Text>()
+  for _ in 0..queue_size { order.insert(0, plan(planner, freezer, "vanilla")) }
+  put(planner, "/freezers/{freezer}/queue", json.object().put("runs", order).finish())
+  one_more = json.object().put("recipe", longest("vanilla")).finish()
+  if planner.send("/freezers/{freezer}/runs", with_json("POST", one_more)).status() != 409 {
+    panic("a full queue took another run")
+  }
+
+  if planner.get_json<Page>("/freezers/{freezer}/runs?limit=200").items.is_empty() {
+    panic("no runs are listed")
+  }
+
+  _ = exec.stop(server, :kill, 0s)
+  server = start()
+  queue = planner.get_json<Freezer>("/freezers/{freezer}").queue
+  if queue.map(run => run.id) != order { panic("the queue isn't the full one that was saved") }
+  if not queue.all(run => run.blocked_by[0].code == "needs_washdown") {
+    panic("the nuts are forgotten")
+  }
+
+  second = post(cleaner, "/freezers/{freezer}/washdowns")
+  _ = post(cleaner, "/washdowns/{second}/sign")
+  _ = post(operator, "/runs/{order[0]}/start")
+  _ = post(operator, "/runs/{order[0]}/finish")
+  _ = post(lead, "/batches/{order[0]}/release")
+  if exec.stop(server, :term, 10s) is not :exited(0) { panic("the server didn't stop cleanly") }
+}
