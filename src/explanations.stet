@@ -42,7 +42,7 @@ fn explain(state: State, blocker: Blocker) -> Explanation {
       nuts = start.mix.filter(each => each.contains_nuts).map(each => each.name).join(", ")
       Explanation {
         code: "needs_washdown",
-        message: "This run is nut-free, and the freezer has had no signed washdown since a run of {nut_run.recipe}, which had nuts ({nuts}).",
+        message: "This run is nut-free, and the freezer still needs a signed washdown after a run of {nut_run.recipe}, which had nuts ({nuts}).",
         run: id,
       }
     }
