@@ -14,3 +14,13 @@
 4. Only a quality lead releases a batch, and the record always shows who did.
 5. If a washdown is voided, a nut-free batch that relied on it isn't released unless a quality lead records why it's safe.
 6. What has been recorded about a run, a washdown or a release is never rewritten or lost.
+
+## Other rules
+- A name is 1 to 64 lower-case letters, digits or hyphens. A recipe has 1 to 100 ingredients, a queue has at most 500 runs, and a reason has at most 1,000 characters and isn't blank.
+- An ingredient has to be declared before a recipe can use it.
+- Ingredients, recipes and freezers can't be renamed or removed. Only the last edit to an ingredient or a recipe is kept, apart from the copy in each run.
+- Work can change hands: any operator may end a run, and any cleaner may sign or void a washdown that another began.
+- A washdown that's given up is voided, which frees its freezer. Voiding can't be undone.
+- A freezer's `needs_washdown` is true from the moment that a run with nuts starts.
+- Voiding a washdown doesn't stop a run that's going, or take back a release. A later washdown doesn't clear a batch that's exposed.
+- A batch that's never released stays `awaiting_release`. There's no way to reject one.

@@ -1,7 +1,7 @@
 // An HTTP service that sequences ice cream runs on each freezer, blocks nut-free runs until a
 // signed washdown, and lets only quality leads release batches.
 //
-// NOTES.md lists what must always hold, and rules.stet holds every change to it.
+// NOTES.md lists what must always hold. rules.stet and safety.stet hold every change to it.
 
 import cores
 import settings
