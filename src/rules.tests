@@ -1,5 +1,6 @@
 // These tests break each rule on purpose. The routes never do, so nothing else would notice if a
-// rule were weakened or removed.
+// rule were weakened or removed. Each names the rule that has to refuse, since a bad change often
+// breaks a second one, which would hide the loss of the first.
 
 import server/saved_state
 import ./records {
@@ -13,32 +14,34 @@ const lead = 4
 
 fn by(name: Str) -> Stamp { Stamp { by: name, at: Moment.epoch(), step: 0 } }
 
-// Returns whether the rules let Ann make this edit, if she has this role.
-fn is_allowed(before: State, role: Int, make_edit: fn(edit State)) -> Bool {
+// Returns the first rule that refuses this edit, if Ann makes it and has this role.
+fn refusal(before: State, role: Int, make_edit: fn(edit State)) -> Text? {
   var after = copy before, tx = saved_state.fake_tx("ann", Moment.epoch(), role)
   make_edit(edit after)
   saved_state.run_rules(before, after, edit tx)
-  tx.broken_rule is none
+  tx.broken_rule.map(broken => "{broken.text()}")
 }
 
 test "only a quality lead declares an ingredient, and none is removed" {
+  rule: Text = "only a quality lead declares an ingredient, and none is removed"
   var before = State {}
   before.ingredients.put("pecan", Ingredient { contains_nuts: true, edited: by("ann") })
   nut_free = Ingredient { contains_nuts: false, edited: by("ann") }
-  expect is_allowed(before, lead, state => state.ingredients.put("pecan", nut_free))
-  expect not is_allowed(before, planner, state => state.ingredients.put("pecan", nut_free))
-  expect not is_allowed(before, lead, state => state.ingredients.remove("pecan"))
+  expect refusal(before, lead, state => state.ingredients.put("pecan", nut_free)) is none
+  expect refusal(before, planner, state => state.ingredients.put("pecan", nut_free)) == rule
+  expect refusal(before, lead, state => state.ingredients.remove("pecan")) == rule
 }
 
 test "a recipe has only declared ingredients, and none is removed" {
+  rule: Text = "a recipe has only declared ingredients, and none is removed"
   var before = State {}
   before.ingredients.put("milk", Ingredient { contains_nuts: false, edited: by("ann") })
   plain = Recipe { ingredients: ["milk"], edited: by("ann") }
   mystery = Recipe { ingredients: ["milk", "crunch"], edited: by("ann") }
   before.recipes.put("vanilla", plain)
-  expect is_allowed(before, planner, state => state.recipes.put("other", plain))
-  expect not is_allowed(before, planner, state => state.recipes.put("other", mystery))
-  expect not is_allowed(before, planner, state => state.recipes.remove("vanilla"))
+  expect refusal(before, planner, state => state.recipes.put("other", plain)) is none
+  expect refusal(before, planner, state => state.recipes.put("other", mystery)) == rule
+  expect refusal(before, planner, state => state.recipes.remove("vanilla")) == rule
 }
 
 fn run(progress: Progress, freezer: Str = "f1") -> Run {
@@ -56,86 +59,96 @@ fn plant_with(progress: Progress) -> State {
 }
 
 test "no freezer is removed" {
-  expect not is_allowed(plant_with(:queued), planner, state => state.freezers.remove("f1"))
+  rule: Text = "no freezer is removed"
+  expect refusal(plant_with(:queued), planner, state => state.freezers.remove("f1")) == rule
 }
 
 test "a run's record is only added to" {
+  rule: Text = "a run's record is only added to"
   (queued, canceled) = (plant_with(:queued), plant_with(:canceled(by("pam"))))
-  expect is_allowed(queued, planner, state => state.runs.put("r1", run(:canceled(by("ann")))))
-  expect not is_allowed(queued, planner, state => state.runs.put("r1", run(:queued, "f2")))
-  expect not is_allowed(queued, planner, state => state.runs.remove("r1"))
-  expect not is_allowed(canceled, planner, state => state.runs.put("r1", run(:queued)))
-  expect not is_allowed(canceled, planner, state => state.runs.put("r1", run(:canceled(by("ann")))))
+  expect refusal(queued, planner, state => state.runs.put("r1", run(:canceled(by("ann"))))) is none
+  expect refusal(queued, planner, state => state.runs.put("r1", run(:queued, "f2"))) == rule
+  expect refusal(queued, planner, state => state.runs.remove("r1")) == rule
+  expect refusal(canceled, planner, state => state.runs.put("r1", run(:queued))) == rule
+  expect refusal(canceled, planner, state => state.runs.put("r1", run(:canceled(by("ann")))))
+    == rule
 }
 
 fn start_with(contains_nuts: Bool, name: Str = "ann") -> Start {
   Start { stamp: by(name), mix: [Component { name: "milk", contains_nuts }] }
 }
 
-fn may_become(before: State, progress: Progress) -> Bool {
-  is_allowed(before, operator, state => state.runs.put("r1", run(progress)))
+fn refusal_to_become(before: State, progress: Progress) -> Text? {
+  refusal(before, operator, state => state.runs.put("r1", run(progress)))
 }
 
 test "a run's start can't be forged, rewritten or undone" {
-  expect not may_become(plant_with(:queued), :running(start_with(false, "otto")))
+  rule: Text = "a run's record is only added to"
+  expect refusal_to_become(plant_with(:queued), :running(start_with(false, "otto"))) == rule
 
   (running, end) =
     (plant_with(:running(start_with(true))), End { stamp: by("ann"), outcome: :abandoned("jam") })
-  expect may_become(running, :ended(start_with(true), end))
-  expect not may_become(running, :ended(start_with(false), end))
-  expect not may_become(running, :running(start_with(false)))
-  expect not may_become(running, :queued)
+  expect refusal_to_become(running, :ended(start_with(true), end)) is none
+  expect refusal_to_become(running, :ended(start_with(false), end)) == rule
+  expect refusal_to_become(running, :running(start_with(false))) == rule
+  expect refusal_to_become(running, :queued) == rule
 }
 
 test "a run records its ingredients as they stand when it starts" {
-  expect may_become(plant_with(:queued), :running(start_with(false)))
-  expect not may_become(plant_with(:queued), :running(start_with(true)))
+  rule: Text = "a run records its ingredients as they stand when it starts"
+  expect refusal_to_become(plant_with(:queued), :running(start_with(false))) is none
+  expect refusal_to_become(plant_with(:queued), :running(start_with(true))) == rule
 }
 
 test "a run only starts on an idle freezer" {
+  rule: Text = "a run only starts on an idle freezer"
   var before = plant_with(:queued)
   before.freezers.put("f1", Freezer { activity: :running("r0") })
-  expect not may_become(before, :running(start_with(false)))
+  expect refusal_to_become(before, :running(start_with(false))) == rule
 }
 
 test "a nut-free run only starts on a clean freezer" {
+  rule: Text = "a nut-free run only starts on a clean freezer"
   var before = plant_with(:queued)
   before.freezers.put("f1", Freezer { last_nut_run: NutRun { id: "r0", ended_step: -1 } })
-  expect not may_become(before, :running(start_with(false)))
+  expect refusal_to_become(before, :running(start_with(false))) == rule
 }
 
 test "a washdown only begins on an idle freezer" {
+  rule: Text = "a washdown only begins on an idle freezer"
   var before = plant_with(:queued)
   begun = Washdown { freezer: "f1", began: by("ann") }
-  expect is_allowed(before, cleaner, state => state.washdowns.put("w1", begun))
+  expect refusal(before, cleaner, state => state.washdowns.put("w1", begun)) is none
   before.freezers.put("f1", Freezer { activity: :running("r0") })
-  expect not is_allowed(before, cleaner, state => state.washdowns.put("w1", begun))
+  expect refusal(before, cleaner, state => state.washdowns.put("w1", begun)) == rule
 }
 
 test "a washdown's record is only added to, and a cleaner signs it" {
+  rule: Text = "a washdown's record is only added to, and a cleaner signs it"
   var before = plant_with(:queued)
   begun = Washdown { freezer: "f1", began: by("cleo") }
   before.washdowns.put("w1", begun)
   (signed, forged) =
     (Washdown { ..begun, signed: by("ann") }, Washdown { ..begun, signed: by("cleo") })
   moved = Washdown { ..signed, freezer: "f2" }
-  expect is_allowed(before, cleaner, state => state.washdowns.put("w1", signed))
-  expect not is_allowed(before, operator, state => state.washdowns.put("w1", signed))
-  expect not is_allowed(before, cleaner, state => state.washdowns.put("w1", forged))
-  expect not is_allowed(before, cleaner, state => state.washdowns.put("w1", moved))
-  expect not is_allowed(before, cleaner, state => state.washdowns.remove("w1"))
+  expect refusal(before, cleaner, state => state.washdowns.put("w1", signed)) is none
+  expect refusal(before, operator, state => state.washdowns.put("w1", signed)) == rule
+  expect refusal(before, cleaner, state => state.washdowns.put("w1", forged)) == rule
+  expect refusal(before, cleaner, state => state.washdowns.put("w1", moved)) == rule
+  expect refusal(before, cleaner, state => state.washdowns.remove("w1")) == rule
 }
 
 test "voiding a washdown keeps its signature, and can't be undone" {
+  rule: Text = "a washdown's record is only added to, and a cleaner signs it"
   var before = plant_with(:queued)
   signed = Washdown { freezer: "f1", began: by("cleo"), signed: by("cleo") }
   voided = Washdown { ..signed, voided: Voiding { stamp: by("ann"), reason: "wrong freezer" } }
   erased = Washdown { ..voided, signed: none }
   before.washdowns.put("w1", signed)
-  expect is_allowed(before, lead, state => state.washdowns.put("w1", voided))
-  expect not is_allowed(before, lead, state => state.washdowns.put("w1", erased))
+  expect refusal(before, lead, state => state.washdowns.put("w1", voided)) is none
+  expect refusal(before, lead, state => state.washdowns.put("w1", erased)) == rule
   before.washdowns.put("w1", voided)
-  expect not is_allowed(before, cleaner, state => state.washdowns.put("w1", signed))
+  expect refusal(before, cleaner, state => state.washdowns.put("w1", signed)) == rule
 }
 
 fn plant_after(outcome: Outcome) -> State {
@@ -143,38 +156,39 @@ fn plant_after(outcome: Outcome) -> State {
 }
 
 test "only a finished run makes a batch" {
-  for (before, has_batch) in [
-    (plant_after(:finished), true),
-    (plant_after(:abandoned("jam")), false),
-    (plant_with(:running(start_with(false))), false),
-  ] {
-    expect is_allowed(before, operator, state => state.batches.put("r1", Batch {})) == has_batch
+  rule: Text = "only a finished run makes a batch"
+  expect refusal(plant_after(:finished), operator, state => state.batches.put("r1", Batch {}))
+    is none
+  for before in [plant_after(:abandoned("jam")), plant_with(:running(start_with(false)))] {
+    expect refusal(before, operator, state => state.batches.put("r1", Batch {})) == rule
   }
 }
 
 fn released_by(name: Str) -> Batch { Batch { release: Release { stamp: by(name) } } }
 
 test "only a quality lead releases a batch, in their own name and for good" {
+  rule: Text = "only a quality lead releases a batch, in their own name and for good"
   var before = plant_after(:finished)
   before.batches.put("r1", Batch {})
   for role in 0..=5 {
-    expect is_allowed(before, role, state => state.batches.put("r1", released_by("ann")))
-      == (role == lead)
+    expect refusal(before, role, state => state.batches.put("r1", released_by("ann")))
+      == if role == lead { none } else { some(rule) }
   }
 
-  expect not is_allowed(before, lead, state => state.batches.put("r1", released_by("quinn")))
+  expect refusal(before, lead, state => state.batches.put("r1", released_by("quinn"))) == rule
 
   before.batches.put("r1", released_by("quinn"))
-  expect not is_allowed(before, lead, state => state.batches.put("r1", released_by("ann")))
-  expect not is_allowed(before, lead, state => state.batches.put("r1", Batch {}))
-  expect not is_allowed(before, lead, state => state.batches.remove("r1"))
+  expect refusal(before, lead, state => state.batches.put("r1", released_by("ann"))) == rule
+  expect refusal(before, lead, state => state.batches.put("r1", Batch {})) == rule
+  expect refusal(before, lead, state => state.batches.remove("r1")) == rule
 }
 
 test "an exposed batch is only released with a reason" {
+  rule: Text = "an exposed batch is only released with a reason"
   start = Start { ..start_with(false), after_nuts: NutRun { id: "r0", ended_step: -1 } }
   var before = plant_with(:ended(start, End { stamp: by("otto"), outcome: :finished }))
   before.batches.put("r1", Batch {})
   tested = Batch { release: Release { stamp: by("ann"), reason: "The lab found no nuts." } }
-  expect is_allowed(before, lead, state => state.batches.put("r1", tested))
-  expect not is_allowed(before, lead, state => state.batches.put("r1", released_by("ann")))
+  expect refusal(before, lead, state => state.batches.put("r1", tested)) is none
+  expect refusal(before, lead, state => state.batches.put("r1", released_by("ann"))) == rule
 }
