@@ -9,7 +9,9 @@ import ./state { State }
 
 pub fn leads_declare_ingredients(before: State, after: State, tx: Tx) -> Bool {
   is_lead = access.role_of(tx.role) == :quality_lead
-  after.ingredients.all_changes(before.ingredients, (_, _, now) => is_lead and now is not none)
+  after.ingredients.all_changes(before.ingredients, (_, _, now) => {
+    is_lead and now?.edited == before.stamp(tx)
+  })
 }
 
 pub fn recipes_are_whole(before: State, after: State) -> Bool {
@@ -76,6 +78,35 @@ pub fn exposed_batches_are_held(before: State, after: State) -> Bool {
     } else {
       true
     }
+  })
+}
+
+// The next four name the roles for themselves, so a slip in access.stet's table can't get past.
+pub fn recipes_have_their_editors(before: State, after: State, tx: Tx) -> Bool {
+  is_editor = access.role_of(tx.role) is some(:planner | :quality_lead)
+  after.recipes.all_changes(before.recipes, (_, _, now) => {
+    is_editor and now?.edited == before.stamp(tx)
+  })
+}
+
+pub fn planners_add_freezers(before: State, after: State, tx: Tx) -> Bool {
+  is_planner = access.role_of(tx.role) == :planner
+  after.freezers.all_changes(before.freezers, (_, was, _) => is_planner or was is not none)
+}
+
+pub fn runs_have_their_roles(before: State, after: State, tx: Tx) -> Bool {
+  role = access.role_of(tx.role)
+  after.runs.all_changes(before.runs, (_, _, now) => match now?.progress {
+    some(:queued | :canceled(_)) => role == :planner
+    some(:running(_) | :ended(_, _)) => role == :operator
+    none => false
+  })
+}
+
+pub fn washdowns_have_their_roles(before: State, after: State, tx: Tx) -> Bool {
+  role = access.role_of(tx.role)
+  after.washdowns.all_changes(before.washdowns, (_, _, now) => {
+    role == :cleaner or (role == :quality_lead and now?.voided is not none)
   })
 }
 

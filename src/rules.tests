@@ -23,12 +23,14 @@ fn refusal(before: State, role: Int, make_edit: fn(edit State)) -> Text? {
 }
 
 test "only a quality lead declares an ingredient, and none is removed" {
-  rule: Text = "only a quality lead declares an ingredient, and none is removed"
+  rule: Text = "only a quality lead declares an ingredient, in their own name, and none is removed"
   var before = State {}
   before.ingredients.put("pecan", Ingredient { contains_nuts: true, edited: by("ann") })
   nut_free = Ingredient { contains_nuts: false, edited: by("ann") }
   expect refusal(before, lead, state => state.ingredients.put("pecan", nut_free)) is none
   expect refusal(before, planner, state => state.ingredients.put("pecan", nut_free)) == rule
+  forged = Ingredient { ..nut_free, edited: by("quinn") }
+  expect refusal(before, lead, state => state.ingredients.put("pecan", forged)) == rule
   expect refusal(before, lead, state => state.ingredients.remove("pecan")) == rule
 }
 
@@ -191,4 +193,65 @@ test "an exposed batch is only released with a reason" {
   tested = Batch { release: Release { stamp: by("ann"), reason: "The lab found no nuts." } }
   expect refusal(before, lead, state => state.batches.put("r1", tested)) is none
   expect refusal(before, lead, state => state.batches.put("r1", released_by("ann"))) == rule
+}
+
+// Returns the roles that may make this edit, and expects this rule to refuse the others.
+fn roles_for(rule: Str, before: State, make_edit: fn(edit State)) -> List<Int> {
+  var allowed = List<Int>()
+  for role in 0..=5 {
+    if refusal(before, role, make_edit) is some(broken) {
+      expect broken == rule
+    } else {
+      allowed.push(role)
+    }
+  }
+
+  allowed
+}
+
+test "only a planner or a quality lead edits a recipe, in their own name" {
+  rule: Text = "only a planner or a quality lead edits a recipe, in their own name"
+  before = plant_with(:queued)
+  edited = Recipe { ingredients: ["milk", "milk"], edited: by("ann") }
+  for name in ["vanilla", "new"] {
+    expect roles_for(rule, before, state => state.recipes.put(name, edited)) == [planner, lead]
+  }
+
+  forged = Recipe { ..edited, edited: by("pam") }
+  expect refusal(before, planner, state => state.recipes.put("vanilla", forged)) == rule
+}
+
+test "only a planner adds a freezer" {
+  rule = "only a planner adds a freezer"
+  expect roles_for(rule, State {}, state => state.freezers.put("f1", Freezer {})) == [planner]
+}
+
+test "only a planner plans or cancels a run, and only an operator starts or ends one" {
+  rule = "only a planner plans or cancels a run, and only an operator starts or ends one"
+  (queued, running) = (plant_with(:queued), plant_with(:running(start_with(false))))
+  planned = Run { ..run(:queued), planned: by("ann") }
+  expect roles_for(rule, queued, state => state.runs.put("r2", planned)) == [planner]
+  expect roles_for(rule, queued, state => state.runs.put("r1", run(:canceled(by("ann")))))
+    == [planner]
+  expect roles_for(rule, queued, state => state.runs.put("r1", run(:running(start_with(false)))))
+    == [operator]
+
+  outcomes: List<Outcome> = [:finished, :abandoned("jam")]
+  for outcome in outcomes {
+    ended = run(:ended(start_with(false), End { stamp: by("ann"), outcome }))
+    expect roles_for(rule, running, state => state.runs.put("r1", ended)) == [operator]
+  }
+}
+
+test "only a cleaner begins a washdown, and only a cleaner or a quality lead voids one" {
+  rule = "only a cleaner begins a washdown, and only a cleaner or a quality lead voids one"
+  var before = plant_with(:queued)
+  begun = Washdown { freezer: "f1", began: by("ann") }
+  expect roles_for(rule, before, state => state.washdowns.put("w1", begun)) == [cleaner]
+
+  for washdown in [begun, Washdown { ..begun, signed: by("cleo") }] {
+    before.washdowns.put("w1", washdown)
+    voided = Washdown { ..washdown, voided: Voiding { stamp: by("ann"), reason: "wrong freezer" } }
+    expect roles_for(rule, before, state => state.washdowns.put("w1", voided)) == [cleaner, lead]
+  }
 }

@@ -56,7 +56,7 @@ pub State is saved_state.Stored {
       after
 
     leads_declare_ingredients = tx.keeps_rule(
-      "only a quality lead declares an ingredient, and none is removed",
+      "only a quality lead declares an ingredient, in their own name, and none is removed",
       rules.leads_declare_ingredients(before, after, tx),
     )
     proved require leads_declare_ingredients
@@ -120,6 +120,28 @@ pub State is saved_state.Stored {
     )
     proved require exposed_batches_are_held
 
+    recipes_have_their_editors = tx.keeps_rule(
+      "only a planner or a quality lead edits a recipe, in their own name",
+      rules.recipes_have_their_editors(before, after, tx),
+    )
+    proved require recipes_have_their_editors
+
+    planners_add_freezers =
+      tx.keeps_rule("only a planner adds a freezer", rules.planners_add_freezers(before, after, tx))
+    proved require planners_add_freezers
+
+    runs_have_their_roles = tx.keeps_rule(
+      "only a planner plans or cancels a run, and only an operator starts or ends one",
+      rules.runs_have_their_roles(before, after, tx),
+    )
+    proved require runs_have_their_roles
+
+    washdowns_have_their_roles = tx.keeps_rule(
+      "only a cleaner begins a washdown, and only a cleaner or a quality lead voids one",
+      rules.washdowns_have_their_roles(before, after, tx),
+    )
+    proved require washdowns_have_their_roles
+
     // Only the tests that break a rule on purpose skip proofs.
     if not tx.skips_proof {
       proved require if safety.is_valid(before) { safety.is_valid(after) }
@@ -129,7 +151,12 @@ pub State is saved_state.Stored {
   }
 }
 
-pub fn State.stamp(self, tx: Tx) -> Stamp { Stamp { by: tx.user_id, at: tx.now, step: @steps } }
+pub fn State.stamp(self, tx: Tx) -> Stamp {
+  // The routes and the rules both call this, so they'd agree on a wrong name.
+  claim result.by == tx.user_id and result.at == tx.now and result.step == @steps
+
+  Stamp { by: tx.user_id, at: tx.now, step: @steps }
+}
 
 // Returns a recipe's ingredients as they stand now.
 pub fn State.mix_of(self, recipe_name: Str) -> List<Component> {
