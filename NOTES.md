@@ -14,6 +14,8 @@
 4. Only a quality lead releases a batch, and the record always shows who did.
 5. If a washdown is voided, a nut-free batch that relied on it isn't released unless a quality lead records why it's safe.
 6. What has been recorded about a run, a washdown or a release is never rewritten or lost.
+7. Each queued run is in its own freezer's queue exactly once, and nothing else is in a queue. Only a planner changes the order, and a run only starts from the front.
+8. Each change is made by a role that README.md's table of routes allows.
 
 ## Other rules
 - A name is 1 to 64 lower-case letters, digits or hyphens. A recipe has 1 to 100 ingredients, a queue has at most 500 runs, and a reason has at most 1,000 characters and isn't blank.

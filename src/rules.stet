@@ -29,15 +29,15 @@ pub fn runs_go_forward(before: State, after: State, tx: Tx) -> Bool {
 }
 
 pub fn starts_record_their_mix(before: State, after: State) -> Bool {
-  all_starts(before, after, (run, start) => start.mix == before.mix_of(run.recipe))
+  all_starts(before, after, (_, run, start) => start.mix == before.mix_of(run.recipe))
 }
 
 pub fn runs_start_when_idle(before: State, after: State) -> Bool {
-  all_starts(before, after, (run, _) => before.freezers.get(run.freezer)?.activity == :idle)
+  all_starts(before, after, (_, run, _) => before.freezers.get(run.freezer)?.activity == :idle)
 }
 
 pub fn nut_free_runs_start_clean(before: State, after: State) -> Bool {
-  all_starts(before, after, (run, start) => {
+  all_starts(before, after, (_, run, start) => {
     has_nuts(start.mix) or gate.unwashed_nut_run(before, run.freezer) is none
   })
 }
@@ -110,11 +110,51 @@ pub fn washdowns_have_their_roles(before: State, after: State, tx: Tx) -> Bool {
   })
 }
 
+// This can be broken by saving a run, or by saving a freezer, so it looks from both sides.
+pub fn queues_match_runs(before: State, after: State) -> Bool {
+  runs_are_placed = after.runs.all_changes(before.runs, (id, _, now) => {
+    run = now else return false
+    freezer = after.freezers.get(run.freezer) else return false
+    freezer.queue.has(id) == (run.progress is :queued)
+  })
+
+  runs_are_placed and after.freezers.all_changes(before.freezers, (name, was, now) => {
+    freezer = now else return false
+    if was?.queue == freezer.queue { return true }
+    ids = Set.of(freezer.queue)
+    if ids.size != freezer.queue.size { return false }
+    if not freezer.queue.all(id => is_waiting(after, id, name)) { return false }
+    earlier = was else return true
+    earlier.queue.all(id => ids.has(id) or not is_waiting(after, id, name))
+  })
+}
+
+pub fn runs_start_from_the_front(before: State, after: State) -> Bool {
+  all_starts(before, after, (id, run, _) => {
+    before.freezers.get(run.freezer) is some(freezer) and freezer.queue.first() == id
+  })
+}
+
+// Anyone else's change leaves a queue as it was, or takes the first run off it.
+pub fn planners_order_queues(before: State, after: State, tx: Tx) -> Bool {
+  is_planner = access.role_of(tx.role) == :planner
+  is_planner or after.freezers.all_changes(before.freezers, (_, was, now) => {
+    was is some(earlier)
+      and now is some(later)
+      and (later.queue == earlier.queue
+        or (earlier.queue.size > 0 and later.queue == earlier.queue[1..]))
+  })
+}
+
+fn is_waiting(state: State, id: Str, freezer_name: Str) -> Bool {
+  state.runs.get(id) is some(run) and run.progress is :queued and run.freezer == freezer_name
+}
+
 // Tests each run that this change starts.
-fn all_starts(before: State, after: State, rule: fn(Run, Start) -> Bool) -> Bool {
-  after.runs.all_changes(before.runs, (_, was, now) => {
+fn all_starts(before: State, after: State, rule: fn(Text, Run, Start) -> Bool) -> Bool {
+  after.runs.all_changes(before.runs, (id, was, now) => {
     if was?.start() is none and now is some(run) and run.start() is some(start) {
-      rule(run, start)
+      rule(id, run, start)
     } else {
       true
     }

@@ -50,13 +50,22 @@ fn run(progress: Progress, freezer: Str = "f1") -> Run {
   Run { freezer, recipe: "vanilla", planned: by("pam"), progress }
 }
 
+// Saves a run, and keeps f1 in step with it, as a route would.
+fn State.save_run(edit self, id: Str, run: Run) {
+  var freezer = @freezer("f1")
+  freezer.queue.retain(other => other != id)
+  if run.progress is :queued { freezer.queue.push(id) }
+  @freezers.put("f1", freezer)
+  @runs.put(id, run)
+}
+
 // A plant with one freezer, f1, and one run, r1.
 fn plant_with(progress: Progress) -> State {
   var state = State {}
   state.ingredients.put("milk", Ingredient { contains_nuts: false, edited: by("quinn") })
   state.recipes.put("vanilla", Recipe { ingredients: ["milk"], edited: by("pam") })
   state.freezers.put("f1", Freezer {})
-  state.runs.put("r1", run(progress))
+  state.save_run("r1", run(progress))
   state
 }
 
@@ -68,11 +77,11 @@ test "no freezer is removed" {
 test "a run's record is only added to" {
   rule: Text = "a run's record is only added to"
   (queued, canceled) = (plant_with(:queued), plant_with(:canceled(by("pam"))))
-  expect refusal(queued, planner, state => state.runs.put("r1", run(:canceled(by("ann"))))) is none
-  expect refusal(queued, planner, state => state.runs.put("r1", run(:queued, "f2"))) == rule
+  expect refusal(queued, planner, state => state.save_run("r1", run(:canceled(by("ann"))))) is none
+  expect refusal(queued, planner, state => state.save_run("r1", run(:queued, "f2"))) == rule
   expect refusal(queued, planner, state => state.runs.remove("r1")) == rule
-  expect refusal(canceled, planner, state => state.runs.put("r1", run(:queued))) == rule
-  expect refusal(canceled, planner, state => state.runs.put("r1", run(:canceled(by("ann")))))
+  expect refusal(canceled, planner, state => state.save_run("r1", run(:queued))) == rule
+  expect refusal(canceled, planner, state => state.save_run("r1", run(:canceled(by("ann")))))
     == rule
 }
 
@@ -81,7 +90,7 @@ fn start_with(contains_nuts: Bool, name: Str = "ann") -> Start {
 }
 
 fn refusal_to_become(before: State, progress: Progress) -> Text? {
-  refusal(before, operator, state => state.runs.put("r1", run(progress)))
+  refusal(before, operator, state => state.save_run("r1", run(progress)))
 }
 
 test "a run's start can't be forged, rewritten or undone" {
@@ -230,16 +239,16 @@ test "only a planner plans or cancels a run, and only an operator starts or ends
   rule = "only a planner plans or cancels a run, and only an operator starts or ends one"
   (queued, running) = (plant_with(:queued), plant_with(:running(start_with(false))))
   planned = Run { ..run(:queued), planned: by("ann") }
-  expect roles_for(rule, queued, state => state.runs.put("r2", planned)) == [planner]
-  expect roles_for(rule, queued, state => state.runs.put("r1", run(:canceled(by("ann")))))
+  expect roles_for(rule, queued, state => state.save_run("r2", planned)) == [planner]
+  expect roles_for(rule, queued, state => state.save_run("r1", run(:canceled(by("ann")))))
     == [planner]
-  expect roles_for(rule, queued, state => state.runs.put("r1", run(:running(start_with(false)))))
+  expect roles_for(rule, queued, state => state.save_run("r1", run(:running(start_with(false)))))
     == [operator]
 
   outcomes: List<Outcome> = [:finished, :abandoned("jam")]
   for outcome in outcomes {
     ended = run(:ended(start_with(false), End { stamp: by("ann"), outcome }))
-    expect roles_for(rule, running, state => state.runs.put("r1", ended)) == [operator]
+    expect roles_for(rule, running, state => state.save_run("r1", ended)) == [operator]
   }
 }
 
@@ -254,4 +263,73 @@ test "only a cleaner begins a washdown, and only a cleaner or a quality lead voi
     voided = Washdown { ..washdown, voided: Voiding { stamp: by("ann"), reason: "wrong freezer" } }
     expect roles_for(rule, before, state => state.washdowns.put("w1", voided)) == [cleaner, lead]
   }
+}
+
+fn State.set_queue(edit self, name: Str, queue: List<Text>) {
+  @freezers.put(name, Freezer { ..@freezer(name), queue })
+}
+
+// r1, r2 and r3 wait on f1, r4 waits on f2, and r0 was canceled.
+fn plant_with_queues() -> State {
+  var state = plant_with(:queued)
+  for id in ["r2", "r3"] { state.save_run(id, run(:queued)) }
+  state.save_run("r0", run(:canceled(by("pam"))))
+  state.freezers.put("f2", Freezer { queue: ["r4"] })
+  state.runs.put("r4", run(:queued, "f2"))
+  state
+}
+
+test "a reshuffle can't lose, repeat, move or make up a run" {
+  rule: Text = "a queue has each of its freezer's waiting runs once, and nothing else"
+  before = plant_with_queues()
+  expect refusal(before, planner, state => state.set_queue("f1", ["r3", "r1", "r2"])) is none
+
+  queues: List<List<Text>> = [
+    [],
+    ["r1", "r2"],
+    ["r1", "r2", "r2"],
+    ["r1", "r2", "r3", "r1"],
+    ["r1", "r2", "r3", "r0"],
+    ["r1", "r2", "r3", "r4"],
+    ["r1", "r2", "r3", "r9"],
+  ]
+  for queue in queues {
+    expect refusal(before, planner, state => state.set_queue("f1", queue)) == rule
+  }
+
+  expect refusal(before, planner, state => state.freezers.put("f3", Freezer { queue: ["r1"] }))
+    == rule
+}
+
+test "a run joins its queue when it's planned, and leaves it when it's canceled or started" {
+  rule: Text = "a queue has each of its freezer's waiting runs once, and nothing else"
+  before = plant_with_queues()
+  for freezer in ["f1", "f9"] {
+    planned = Run { ..run(:queued, freezer), planned: by("ann") }
+    expect refusal(before, planner, state => state.runs.put("r5", planned)) == rule
+  }
+
+  expect refusal(before, planner, state => state.runs.put("r1", run(:canceled(by("ann"))))) == rule
+  expect refusal(before, operator, state => state.runs.put("r1", run(:running(start_with(false)))))
+    == rule
+}
+
+test "a run only starts from the front of its queue" {
+  rule: Text = "a run only starts from the front of its queue"
+  (before, started) = (plant_with_queues(), run(:running(start_with(false))))
+  expect refusal(before, operator, state => state.save_run("r1", started)) is none
+  expect refusal(before, operator, state => state.save_run("r2", started)) == rule
+}
+
+test "only a planner changes the order of a queue" {
+  rule: Text = "only a planner changes the order of a queue"
+  before = plant_with_queues()
+  expect roles_for(rule, before, state => state.set_queue("f1", ["r2", "r1", "r3"])) == [planner]
+
+  broken = refusal(before, operator, state => {
+    state.save_run("r1", run(:running(start_with(false))))
+    state.set_queue("f1", ["r3", "r2"])
+  })
+
+  expect broken == rule
 }

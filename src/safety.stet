@@ -61,7 +61,10 @@ spec fn started_before(run: Run, start: Start) -> Bool {
 
 // What every change keeps true, and the claims above rest on.
 pub spec fn is_valid(state: State) -> Bool {
-  freezers_know_their_work(state) and freezers_remember_nuts(state) and starts_remember_nuts(state)
+  freezers_know_their_work(state)
+    and freezers_remember_nuts(state)
+    and starts_remember_nuts(state)
+    and queues_are_exact(state)
 }
 
 pub proof fn new_state_is_valid() { claim is_valid(State {}) }
@@ -107,4 +110,20 @@ spec fn starts_remember_nuts(state: State) -> Bool {
         and end.stamp.step <= last.ended_step
     }
   }
+}
+
+// Each queued run is in its own freezer's queue exactly once, and nothing else is in a queue.
+spec fn queues_are_exact(state: State) -> Bool {
+  (every id: Text {
+    if state.runs.row(id) is some(run) and run.progress is :queued {
+      state.freezers.row(run.freezer) is some(freezer) and freezer.queue.has(id)
+    }
+  })
+    and (every name: Text {
+      if state.freezers.row(name) is some(freezer) {
+        freezer.queue.all_distinct(id => id) and every id in freezer.queue {
+          state.runs.row(id) is some(run) and run.progress is :queued and run.freezer == name
+        }
+      }
+    })
 }

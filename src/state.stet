@@ -142,9 +142,27 @@ pub State is saved_state.Stored {
     )
     proved require washdowns_have_their_roles
 
+    runs_start_from_the_front = tx.keeps_rule(
+      "a run only starts from the front of its queue",
+      rules.runs_start_from_the_front(before, after),
+    )
+    proved require runs_start_from_the_front
+
+    // The proofs of these need a valid State to start from, so they're below.
+    queues_match_runs = rules.queues_match_runs(before, after)
+    tx.guard_rule(
+      "a queue has each of its freezer's waiting runs once, and nothing else",
+      queues_match_runs,
+    )
+
+    planners_order_queues = rules.planners_order_queues(before, after, tx)
+    tx.guard_rule("only a planner changes the order of a queue", planners_order_queues)
+
     // Only the tests that break a rule on purpose skip proofs.
     if not tx.skips_proof {
       proved require if safety.is_valid(before) { safety.is_valid(after) }
+      proved require if safety.is_valid(before) { queues_match_runs }
+      proved require if safety.is_valid(before) { planners_order_queues }
       proved require if safety.is_valid(before) { safety.no_start_follows_nuts(before, after) }
       proved require if safety.is_valid(before) { safety.no_release_follows_nuts(before, after) }
     }
