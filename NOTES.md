@@ -10,12 +10,13 @@
 ## What must always hold
 1. Once a run with nuts has started on a freezer, no nut-free run starts there until a washdown that began after it ended has been signed, however the queue is reshuffled. An abandoned run counts, and a voided washdown doesn't.
 2. Whether a run contains nuts is worked out from its ingredients when it starts, and no later edit changes that.
-3. A freezer does one thing at a time: one run, or one washdown.
+3. A freezer does one thing at a time: one run, or one washdown. It's shown as busy exactly while one is in progress.
 4. Only a quality lead releases a batch, and the record always shows who did.
 5. If a washdown is voided, a nut-free batch that relied on it isn't released unless a quality lead records why it's safe.
 6. What has been recorded about a run, a washdown or a release is never rewritten or lost.
 7. Each queued run is in its own freezer's queue exactly once, and nothing else is in a queue. Only a planner changes the order, and a run only starts from the front.
 8. Each change is made by a role that README.md's table of routes allows.
+9. Every finished run has a batch, and no other run does.
 
 ## Other rules
 - A name is 1 to 64 lower-case letters, digits or hyphens. A recipe has 1 to 100 ingredients, a queue has at most 500 runs, and a reason has at most 1,000 characters and isn't blank.

@@ -4,7 +4,7 @@
 import server/saved_state { Tx }
 import ./access
 import ./gate
-import ./records { Run, Stamp, Start, Washdown, has_nuts }
+import ./records { Activity, Run, Stamp, Start, Washdown, has_nuts }
 import ./state { State }
 
 pub fn leads_declare_ingredients(before: State, after: State, tx: Tx) -> Bool {
@@ -145,6 +145,54 @@ pub fn planners_order_queues(before: State, after: State, tx: Tx) -> Bool {
         or (earlier.queue.size > 0 and later.queue == earlier.queue[1..]))
   })
 }
+
+// A freezer that was left busy by mistake could never be used again, and one that was freed by
+// mistake could be given a second job. A change to any of three tables can do either.
+pub fn activities_match_work(before: State, after: State) -> Bool {
+  runs_are_shown = after.runs.all_changes(before.runs, (id, _, now) => {
+    run = now else return false
+    (after.freezers.get(run.freezer)?.activity == :running(id)) == (run.progress is :running(_))
+  })
+
+  washdowns_are_shown = after.washdowns.all_changes(before.washdowns, (id, _, now) => {
+    washdown = now else return false
+    (after.freezers.get(washdown.freezer)?.activity == :washing(id)) == is_open(washdown)
+  })
+
+  activities_are_real = after.freezers.all_changes(before.freezers, (name, was, now) => {
+    activity = now?.activity else return false
+    earlier = was?.activity else :idle
+    (activity is :idle or is_going(after, activity, name))
+      and (activity == earlier or not is_going(after, earlier, name))
+  })
+
+  runs_are_shown and washdowns_are_shown and activities_are_real
+}
+
+pub fn finished_runs_have_batches(before: State, after: State) -> Bool {
+  after.runs.all_changes(before.runs, (id, _, now) => {
+    is_finished = now?.progress is some(:ended(_, end)) and end.outcome is :finished
+    not is_finished or after.batches.has(id)
+  })
+}
+
+fn is_going(state: State, activity: Activity, freezer_name: Str) -> Bool {
+  match activity {
+    :idle => false
+    :running(id) => {
+      state.runs.get(id) is some(run)
+        and run.progress is :running(_)
+        and run.freezer == freezer_name
+    }
+    :washing(id) => {
+      state.washdowns.get(id) is some(washdown)
+        and is_open(washdown)
+        and washdown.freezer == freezer_name
+    }
+  }
+}
+
+fn is_open(washdown: Washdown) -> Bool { washdown.signed is none and washdown.voided is none }
 
 fn is_waiting(state: State, id: Str, freezer_name: Str) -> Bool {
   state.runs.get(id) is some(run) and run.progress is :queued and run.freezer == freezer_name

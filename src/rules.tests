@@ -4,7 +4,8 @@
 
 import server/saved_state
 import ./records {
-  Batch, Component, End, Freezer, Ingredient, NutRun, Outcome, Progress, Recipe, Release, Voiding,
+  Activity, Batch, Component, End, Freezer, Ingredient, NutRun, Outcome, Progress, Recipe, Release,
+  Voiding,
 }
 
 const planner = 1
@@ -50,13 +51,27 @@ fn run(progress: Progress, freezer: Str = "f1") -> Run {
   Run { freezer, recipe: "vanilla", planned: by("pam"), progress }
 }
 
-// Saves a run, and keeps f1 in step with it, as a route would.
+// Saves a run, and keeps f1 and the batches in step with it, as a route would.
 fn State.save_run(edit self, id: Str, run: Run) {
   var freezer = @freezer("f1")
   freezer.queue.retain(other => other != id)
   if run.progress is :queued { freezer.queue.push(id) }
+  if freezer.activity == :running(id) { freezer.activity = :idle }
+  if run.progress is :running(_) { freezer.activity = :running(id) }
+  if run.progress is :ended(_, end) and end.outcome is :finished { @batches.put(id, Batch {}) }
   @freezers.put("f1", freezer)
   @runs.put(id, run)
+}
+
+// The same for a washdown.
+fn State.save_washdown(edit self, id: Str, washdown: Washdown) {
+  is_open = washdown.signed is none and washdown.voided is none
+  @set_activity(if is_open { :washing(id) } else { :idle })
+  @washdowns.put(id, washdown)
+}
+
+fn State.set_activity(edit self, activity: Activity, name: Str = "f1") {
+  @freezers.put(name, Freezer { ..@freezer(name), activity })
 }
 
 // A plant with one freezer, f1, and one run, r1.
@@ -129,23 +144,23 @@ test "a washdown only begins on an idle freezer" {
   rule: Text = "a washdown only begins on an idle freezer"
   var before = plant_with(:queued)
   begun = Washdown { freezer: "f1", began: by("ann") }
-  expect refusal(before, cleaner, state => state.washdowns.put("w1", begun)) is none
+  expect refusal(before, cleaner, state => state.save_washdown("w1", begun)) is none
   before.freezers.put("f1", Freezer { activity: :running("r0") })
-  expect refusal(before, cleaner, state => state.washdowns.put("w1", begun)) == rule
+  expect refusal(before, cleaner, state => state.save_washdown("w1", begun)) == rule
 }
 
 test "a washdown's record is only added to, and a cleaner signs it" {
   rule: Text = "a washdown's record is only added to, and a cleaner signs it"
   var before = plant_with(:queued)
   begun = Washdown { freezer: "f1", began: by("cleo") }
-  before.washdowns.put("w1", begun)
+  before.save_washdown("w1", begun)
   (signed, forged) =
     (Washdown { ..begun, signed: by("ann") }, Washdown { ..begun, signed: by("cleo") })
   moved = Washdown { ..signed, freezer: "f2" }
-  expect refusal(before, cleaner, state => state.washdowns.put("w1", signed)) is none
-  expect refusal(before, operator, state => state.washdowns.put("w1", signed)) == rule
-  expect refusal(before, cleaner, state => state.washdowns.put("w1", forged)) == rule
-  expect refusal(before, cleaner, state => state.washdowns.put("w1", moved)) == rule
+  expect refusal(before, cleaner, state => state.save_washdown("w1", signed)) is none
+  expect refusal(before, operator, state => state.save_washdown("w1", signed)) == rule
+  expect refusal(before, cleaner, state => state.save_washdown("w1", forged)) == rule
+  expect refusal(before, cleaner, state => state.save_washdown("w1", moved)) == rule
   expect refusal(before, cleaner, state => state.washdowns.remove("w1")) == rule
 }
 
@@ -155,11 +170,11 @@ test "voiding a washdown keeps its signature, and can't be undone" {
   signed = Washdown { freezer: "f1", began: by("cleo"), signed: by("cleo") }
   voided = Washdown { ..signed, voided: Voiding { stamp: by("ann"), reason: "wrong freezer" } }
   erased = Washdown { ..voided, signed: none }
-  before.washdowns.put("w1", signed)
-  expect refusal(before, lead, state => state.washdowns.put("w1", voided)) is none
-  expect refusal(before, lead, state => state.washdowns.put("w1", erased)) == rule
-  before.washdowns.put("w1", voided)
-  expect refusal(before, cleaner, state => state.washdowns.put("w1", signed)) == rule
+  before.save_washdown("w1", signed)
+  expect refusal(before, lead, state => state.save_washdown("w1", voided)) is none
+  expect refusal(before, lead, state => state.save_washdown("w1", erased)) == rule
+  before.save_washdown("w1", voided)
+  expect refusal(before, cleaner, state => state.save_washdown("w1", signed)) == rule
 }
 
 fn plant_after(outcome: Outcome) -> State {
@@ -168,8 +183,9 @@ fn plant_after(outcome: Outcome) -> State {
 
 test "only a finished run makes a batch" {
   rule: Text = "only a finished run makes a batch"
-  expect refusal(plant_after(:finished), operator, state => state.batches.put("r1", Batch {}))
-    is none
+  var finished = plant_after(:finished)
+  finished.batches.remove("r1")
+  expect refusal(finished, operator, state => state.batches.put("r1", Batch {})) is none
   for before in [plant_after(:abandoned("jam")), plant_with(:running(start_with(false)))] {
     expect refusal(before, operator, state => state.batches.put("r1", Batch {})) == rule
   }
@@ -256,12 +272,12 @@ test "only a cleaner begins a washdown, and only a cleaner or a quality lead voi
   rule = "only a cleaner begins a washdown, and only a cleaner or a quality lead voids one"
   var before = plant_with(:queued)
   begun = Washdown { freezer: "f1", began: by("ann") }
-  expect roles_for(rule, before, state => state.washdowns.put("w1", begun)) == [cleaner]
+  expect roles_for(rule, before, state => state.save_washdown("w1", begun)) == [cleaner]
 
   for washdown in [begun, Washdown { ..begun, signed: by("cleo") }] {
-    before.washdowns.put("w1", washdown)
+    before.save_washdown("w1", washdown)
     voided = Washdown { ..washdown, voided: Voiding { stamp: by("ann"), reason: "wrong freezer" } }
-    expect roles_for(rule, before, state => state.washdowns.put("w1", voided)) == [cleaner, lead]
+    expect roles_for(rule, before, state => state.save_washdown("w1", voided)) == [cleaner, lead]
   }
 }
 
@@ -332,4 +348,65 @@ test "only a planner changes the order of a queue" {
   })
 
   expect broken == rule
+}
+
+test "every finished run makes a batch" {
+  rule: Text = "every finished run makes a batch"
+  broken = refusal(plant_with(:running(start_with(false))), operator, state => {
+    state.save_run("r1", run(:ended(start_with(false), End {
+      stamp: by("ann"),
+      outcome: :finished,
+    })))
+
+    state.batches.remove("r1")
+  })
+
+  expect broken == rule
+}
+
+const busy_rule: Text = "a freezer is busy with just the run or washdown that's in progress there"
+
+test "a freezer can't be freed from its work, or given work that isn't its own" {
+  var (running, washing) = (plant_with(:running(start_with(false))), plant_with(:queued))
+  washing.save_washdown("w1", Washdown { freezer: "f1", began: by("cleo") })
+  activities: List<Activity> = [
+    :idle,
+    :running("r1"),
+    :washing("w1"),
+    :running("r9"),
+    :washing("w9"),
+  ]
+  for before in [plant_with(:queued), running, washing] {
+    for activity in activities {
+      expect refusal(before, planner, state => state.set_activity(activity))
+        == if activity == before.freezer("f1").activity { none } else { some(busy_rule) }
+      expect refusal(before, planner, state => state.freezers.put("f2", Freezer { activity }))
+        == if activity is :idle { none } else { some(busy_rule) }
+    }
+  }
+}
+
+test "a run takes its freezer when it starts, and frees it when it ends" {
+  started = refusal(plant_with(:queued), operator, state => {
+    state.save_run("r1", run(:running(start_with(false))))
+    state.set_activity(:idle)
+  })
+
+  expect started == busy_rule
+
+  ended = run(:ended(start_with(false), End { stamp: by("ann"), outcome: :abandoned("jam") }))
+  running = plant_with(:running(start_with(false)))
+  expect refusal(running, operator, state => state.runs.put("r1", ended)) == busy_rule
+}
+
+test "a washdown takes its freezer when it's begun, and frees it when it's signed or voided" {
+  var before = plant_with(:queued)
+  begun = Washdown { freezer: "f1", began: by("ann") }
+  expect refusal(before, cleaner, state => state.washdowns.put("w1", begun)) == busy_rule
+
+  before.save_washdown("w1", begun)
+  voided = Voiding { stamp: by("ann"), reason: "no hot water" }
+  for over in [Washdown { ..begun, signed: by("ann") }, Washdown { ..begun, voided }] {
+    expect refusal(before, cleaner, state => state.washdowns.put("w1", over)) == busy_rule
+  }
 }

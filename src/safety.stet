@@ -65,6 +65,8 @@ pub spec fn is_valid(state: State) -> Bool {
     and freezers_remember_nuts(state)
     and starts_remember_nuts(state)
     and queues_are_exact(state)
+    and busy_freezers_have_work(state)
+    and batches_are_finished_runs(state)
 }
 
 pub proof fn new_state_is_valid() { claim is_valid(State {}) }
@@ -126,4 +128,32 @@ spec fn queues_are_exact(state: State) -> Bool {
         }
       }
     })
+}
+
+// The other half of `freezers_know_their_work`: what a freezer is busy with is really in progress.
+spec fn busy_freezers_have_work(state: State) -> Bool {
+  every name: Text {
+    if state.freezers.row(name) is some(freezer) {
+      match freezer.activity {
+        :idle => true
+        :running(id) => {
+          state.runs.row(id) is some(run) and run.freezer == name and run.progress is :running(_)
+        }
+        :washing(id) => {
+          state.washdowns.row(id) is some(washdown)
+            and washdown.freezer == name
+            and washdown.signed is none
+            and washdown.voided is none
+        }
+      }
+    }
+  }
+}
+
+// Every finished run has a batch, and there are no others.
+spec fn batches_are_finished_runs(state: State) -> Bool {
+  every id: Text {
+    (state.batches.row(id) is not none)
+      == (state.runs.row(id)?.progress is some(:ended(_, end)) and end.outcome is :finished)
+  }
 }

@@ -148,6 +148,12 @@ pub State is saved_state.Stored {
     )
     proved require runs_start_from_the_front
 
+    finished_runs_have_batches = tx.keeps_rule(
+      "every finished run makes a batch",
+      rules.finished_runs_have_batches(before, after),
+    )
+    proved require finished_runs_have_batches
+
     // The proofs of these need a valid State to start from, so they're below.
     queues_match_runs = rules.queues_match_runs(before, after)
     tx.guard_rule(
@@ -158,11 +164,18 @@ pub State is saved_state.Stored {
     planners_order_queues = rules.planners_order_queues(before, after, tx)
     tx.guard_rule("only a planner changes the order of a queue", planners_order_queues)
 
+    activities_match_work = rules.activities_match_work(before, after)
+    tx.guard_rule(
+      "a freezer is busy with just the run or washdown that's in progress there",
+      activities_match_work,
+    )
+
     // Only the tests that break a rule on purpose skip proofs.
     if not tx.skips_proof {
       proved require if safety.is_valid(before) { safety.is_valid(after) }
       proved require if safety.is_valid(before) { queues_match_runs }
       proved require if safety.is_valid(before) { planners_order_queues }
+      proved require if safety.is_valid(before) { activities_match_work }
       proved require if safety.is_valid(before) { safety.no_start_follows_nuts(before, after) }
       proved require if safety.is_valid(before) { safety.no_release_follows_nuts(before, after) }
     }
