@@ -17,6 +17,7 @@
 7. Each queued run is in its own freezer's queue exactly once, and nothing else is in a queue. Only a planner changes the order, and a run only starts from the front.
 8. Each change is made by a role that README.md's table of routes allows.
 9. Every finished run has a batch, and no other run does.
+10. A run or a batch is shown as exposed exactly when it is, and the list for a recall has just the batches that were asked for.
 
 ## Other rules
 - A name is 1 to 64 lower-case letters, digits or hyphens. A recipe has 1 to 100 ingredients, a queue has at most 500 runs, and a reason has at most 1,000 characters and isn't blank.

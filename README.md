@@ -68,7 +68,7 @@ A list is `{"items", "next"}`, and takes `?limit=` (up to 200) and `?from=`, whi
 
 **Abandoned runs.** An abandoned run with nuts needs a washdown just as a finished one does. A run that's canceled before it starts doesn't.
 
-**Washdowns signed by mistake.** Void it. It stays on record and stops counting, so the freezer is blocked again unless another washdown covers it. Any nut-free run that relied on it is *exposed*: it and its batch show `exposed_to`, the id of the nut run. An exposed batch is held until a quality lead records why it's safe, such as a lab result. `GET /batches?exposed=true&status=released` lists those that have been released, for a recall.
+**Washdowns signed by mistake.** Void it. It stays on record and stops counting, so the freezer is blocked again unless another washdown covers it. Any nut-free run that relied on it is *exposed*: it and its batch show `exposed_to`, the id of the last nut run before it. An exposed batch is held until a quality lead records why it's safe, such as a lab result. `GET /batches?exposed=true&status=released` lists those that have been released, for a recall.
 
 ## What's proved, and what's tested
 These are proved of every route, starting from an empty store and trusting the store's library (src/safety.stet and src/rules.stet):

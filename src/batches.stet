@@ -10,6 +10,7 @@ import ./access
 import ./api { Caller, Listing, PageSize, Why }
 import ./gate
 import ./records { Batch, BatchStatus, Reason, Release, Stamp, has_nuts }
+import ./safety
 import ./state { State, database }
 
 pub fn add_routes(edit router: http.Router<Text>) {
@@ -31,7 +32,19 @@ data BatchView is Json {
   reason: Text?,
 }
 
+// What a recall goes by: whether the batch is exposed, and whether it's released and by whom.
+spec fn is_true_to_record(state: State, shown: BatchView) -> Bool {
+  state.batches.row(shown.id) is some(batch)
+    and safety.is_true_exposure(state, shown.id, shown.exposed_to)
+    and (shown.status is :released) == (batch.release is not none)
+    and shown.released == batch.release?.stamp
+}
+
 fn view(state: State, id: Str, batch: Batch) -> BatchView {
+  claim if safety.is_valid(state) and state.batches.row(id) == batch {
+    result.id == id and is_true_to_record(state, result)
+  }
+
   run = state.run(id)
   :ended(start, end) = run.progress else panic("only a finished run makes a batch")
   BatchView {
@@ -54,11 +67,29 @@ data Search is http.Query {
   limit: PageSize = 50,
 }
 
+spec fn is_wanted(state: State, search: Search, id: Str) -> Bool {
+  state.batches.row(id) is some(batch)
+    and (search.status is none or (search.status == :released) == (batch.release is not none))
+    and has_exposure(state, id, search.exposed)
+}
+
+spec fn has_exposure(state: State, id: Str, wanted: Bool?) -> Bool {
+  wanted is none or wanted == safety.is_exposed(state, id)
+}
+
 fn list(_: Caller, request: Request, search: Search) -> Listing<BatchView> {
-  database.read(request, state => {
-    status = search.status else return page_of(state, state.batches.all(), search)
-    page_of(state, state.batches.all_with_key(it => it.status, status.name), search)
-  })
+  database.read(request, state => find(state, search))
+}
+
+fn find(state: State, search: Search) -> Listing<BatchView> {
+  claim if safety.is_valid(state) {
+    every shown in result.items {
+      is_wanted(state, search, shown.id) and is_true_to_record(state, shown)
+    }
+  }
+
+  status = search.status else return page_of(state, state.batches.all(), search)
+  page_of(state, state.batches.all_with_key(it => it.status, status.name), search)
 }
 
 fn page_of<O: store.Order<Text, Batch, store.InMemory>>(
@@ -66,11 +97,32 @@ fn page_of<O: store.Order<Text, Batch, store.InMemory>>(
   take rows: store.Iter<Text, Batch, store.InMemory, O>,
   search: Search,
 ) -> Listing<BatchView> {
-  Listing(rows.reversed().page(search.from, search.limit, (id, batch) => {
-    shown = view(state, id, batch)
-    if search.exposed is some(wanted) and wanted != (shown.exposed_to is not none) { return none }
-    shown
-  }))
+  // The walk misses no batch that's wanted. A proof can't follow the store as it cuts it into
+  // pages.
+  proved require rows.plan.is_exact and not rows.plan.is_limited
+  proved require every id: Text {
+    if is_wanted(state, search, id) { rows.plan.rows.get(id) == state.batches.row(id) }
+  }
+
+  Listing(
+    rows.reversed()
+      .page(search.from, search.limit, (id, batch) => view_if_wanted(state, search, id, batch))
+  )
+}
+
+// The walk has already chosen by status, so this only has to choose by exposure.
+fn view_if_wanted(state: State, search: Search, id: Str, batch: Batch) -> BatchView? {
+  claim if safety.is_valid(state) and state.batches.row(id) == batch {
+    if result is some(shown) {
+      shown.id == id and is_true_to_record(state, shown) and has_exposure(state, id, search.exposed)
+    } else {
+      not has_exposure(state, id, search.exposed)
+    }
+  }
+
+  shown = view(state, id, batch)
+  if search.exposed is some(wanted) and wanted != (shown.exposed_to is not none) { return none }
+  shown
 }
 
 fn show(_: Caller, request: Request, id: Str) -> BatchView {

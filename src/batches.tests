@@ -84,3 +84,51 @@ test "an exposed batch is held until a quality lead says why it's safe" {
     )
   })
 }
+
+// Follows `next` to the end of a list.
+fn ids_on_every_page(path: Str) -> List<Text> {
+  var ids = List<Text>(), from = ""
+  loop {
+    page = viewer().get("{path}&from={from}")
+    for i in 0..page.int_at("items.size") { ids.push(page.text_at("items.{i}.id")) }
+    if page.json_at("next") == "null" { return ids }
+    from = page.text_at("next")
+  }
+}
+
+test "a recall finds each batch once, whatever the size of its pages and the gaps between them" {
+  with_plant(() => {
+    var recalled = List<Text>()
+    for is_mistake in [true, false, false, true, false] {
+      (_, washdown) = (make("praline"), plant.wash())
+      for is_released in [true, false, true] {
+        batch = make("vanilla")
+        if is_released { expect try_release(batch).status() == 200 }
+        if is_released and is_mistake { recalled.insert(0, batch) }
+      }
+
+      if is_mistake { plant.void_washdown(washdown) }
+    }
+
+    for limit in 1..=5 {
+      expect ids_on_every_page("/batches?exposed=true&status=released&limit={limit}") == recalled
+    }
+  })
+}
+
+test "a search that's misspelled is refused, and doesn't look like a recall that found nothing" {
+  with_plant(() => {
+    for query in ["exposed=ture", "status=shipped"] {
+      expect viewer().get("/batches?{query}").status() == 400
+    }
+  })
+}
+
+test "a batch that's exposed to several nut runs shows the last of them" {
+  with_plant(() => {
+    (_, last, mistaken, vanilla) = (make("praline"), make("praline"), plant.wash(), make("vanilla"))
+    _ = make("praline")
+    plant.void_washdown(mistaken)
+    expect viewer().get("/batches/{vanilla}").text_at("exposed_to") == last
+  })
+}

@@ -112,7 +112,7 @@ fn set_order(caller: Caller, request: Request, name: Str, order: Order) -> Respo
   database.write(request, caller, (state, tx) => {
     access.permit(tx, :plan)
     var freezer = error.found(state.freezers.get(name))
-    if order.runs.sorted() != freezer.queue.sorted() {
+    if not is_reshuffle(order.runs, freezer.queue) {
       fail error.conflict("List each run that's in the queue now, once.", code: "queue_differs")
     }
 
@@ -120,4 +120,13 @@ fn set_order(caller: Caller, request: Request, name: Str, order: Order) -> Respo
     state.freezers.put(name, freezer)
     http.json_of(200, view(state, name, freezer))
   })
+}
+
+fn is_reshuffle(order: [Text], queue: [Text]) -> Bool {
+  claim result == is_permutation(order, queue)
+  claim if result { order.all_distinct(id => id) == queue.all_distinct(id => id) } by {
+    permutation_distinct(order, queue, id => id)
+  }
+
+  order.sorted() == queue.sorted()
 }

@@ -2,6 +2,7 @@
 // same function.
 
 import ./records { NutRun, Run, has_nuts }
+import ./safety
 import ./state { State }
 
 pub type Blocker =
@@ -43,6 +44,12 @@ pub fn unwashed_nut_run(state: State, freezer_name: Str) -> NutRun? {
 // Returns the run whose nuts may have got into this nut-free one. That happens when every washdown
 // between the two has been voided since this one started.
 pub fn exposure(state: State, run: Run) -> NutRun? {
+  claim every id: Text {
+    if safety.is_valid(state) and state.runs.row(id) == run {
+      safety.is_true_exposure(state, id, result?.id)
+    }
+  }
+
   start = try run.start()
   nut_run = try start.after_nuts
   is_safe = has_nuts(start.mix)

@@ -12,6 +12,7 @@ import ./gate
 import ./records {
   Batch, Component, End, Name, NutRun, Outcome, Run, Stamp, Start, has_nuts, max_queue_size,
 }
+import ./safety
 import ./state { State, database }
 
 pub fn add_routes(edit router: http.Router<Text>) {
@@ -42,6 +43,10 @@ data RunView is Json {
 }
 
 fn view(state: State, id: Str, run: Run) -> RunView {
+  claim if safety.is_valid(state) and state.runs.row(id) == run {
+    result.id == id and safety.is_true_exposure(state, id, result.exposed_to)
+  }
+
   planned = RunView {
     id,
     freezer: run.freezer,

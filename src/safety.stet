@@ -2,7 +2,7 @@
 // proofs, and never run. They don't call the gate, and don't trust what a freezer's row remembers,
 // so a slip in either can't hide here.
 
-import ./records { Run, Start }
+import ./records { NutRun, Run, Start }
 import ./state { State }
 
 spec fn had_nuts(start: Start) -> Bool {
@@ -59,11 +59,39 @@ spec fn started_before(run: Run, start: Start) -> Bool {
   run.start() is some(own) and own.stamp.step < start.stamp.step
 }
 
+// The first run is nut-free and has started, and the second left nuts on its freezer before that,
+// which no washdown that still counts took away in between.
+spec fn is_exposed_to(state: State, id: Str, nut_id: Str) -> Bool {
+  state.runs.row(id) is some(run)
+    and run.start() is some(start)
+    and not had_nuts(start)
+    and state.runs.row(nut_id) is some(earlier)
+    and started_before(earlier, start)
+    and not is_washed_away(state, earlier, run.freezer, start.stamp.step)
+}
+
+pub spec fn is_exposed(state: State, id: Str) -> Bool {
+  any nut_id: Text { is_exposed_to(state, id, nut_id) }
+}
+
+// `exposed_to` is the last of the runs that this one is exposed to, and is none if there are none.
+pub spec fn is_true_exposure(state: State, id: Str, exposed_to: Text?) -> Bool {
+  last_id = exposed_to else return not is_exposed(state, id)
+  is_exposed_to(state, id, last_id) and every other_id: Text {
+    if is_exposed_to(state, id, other_id) {
+      state.runs.row(other_id)?.progress is some(:ended(_, other_end))
+        and state.runs.row(last_id)?.progress is some(:ended(_, last_end))
+        and other_end.stamp.step <= last_end.stamp.step
+    }
+  }
+}
+
 // What every change keeps true, and the claims above rest on.
 pub spec fn is_valid(state: State) -> Bool {
   freezers_know_their_work(state)
     and freezers_remember_nuts(state)
     and starts_remember_nuts(state)
+    and remembered_nuts_are_real(state)
     and queues_are_exact(state)
     and busy_freezers_have_work(state)
     and batches_are_finished_runs(state)
@@ -112,6 +140,33 @@ spec fn starts_remember_nuts(state: State) -> Bool {
         and end.stamp.step <= last.ended_step
     }
   }
+}
+
+// The two above keep nuts from being forgotten, and this keeps them from being made up.
+spec fn remembered_nuts_are_real(state: State) -> Bool {
+  (every name: Text {
+    if state.freezers.row(name)?.last_nut_run is some(last) {
+      is_real(state, last, name, state.steps)
+    }
+  })
+    and (every id: Text {
+      if state.runs.row(id) is some(run)
+          and run.start() is some(start)
+          and start.after_nuts is some(last) {
+        is_real(state, last, run.freezer, start.stamp.step)
+      }
+    })
+}
+
+// The record has this run, with nuts, on this freezer, and it ended when it's said to, before
+// `step`.
+spec fn is_real(state: State, nut_run: NutRun, freezer: Str, step: Int) -> Bool {
+  state.runs.row(nut_run.id) is some(run)
+    and run.freezer == freezer
+    and run.progress is :ended(start, end)
+    and had_nuts(start)
+    and end.stamp.step == nut_run.ended_step
+    and end.stamp.step < step
 }
 
 // Each queued run is in its own freezer's queue exactly once, and nothing else is in a queue.
