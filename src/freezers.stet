@@ -10,6 +10,7 @@ import ./api { Caller, Listing, Paging }
 import ./explanations { Explanation }
 import ./gate
 import ./records { Freezer, Name, has_nuts }
+import ./safety
 import ./state { State, database }
 
 pub fn add_routes(edit router: http.Router<Text>) {
@@ -28,6 +29,13 @@ data Summary is Json {
 }
 
 fn summary(state: State, name: Str, freezer: Freezer) -> Summary {
+  claim if safety.is_valid(state) and state.freezers.row(name) == freezer {
+    result.needs_washdown == not safety.is_clean(state, name) and every id: Text {
+      (result.running == id) == safety.is_running(state, id, name)
+        and (result.washing == id) == safety.is_washing(state, id, name)
+    }
+  }
+
   Summary {
     name,
     running: if freezer.activity is :running(id) { id } else { none },

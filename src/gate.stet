@@ -33,6 +33,10 @@ pub fn blockers(state: State, id: Str, run: Run) -> List<Blocker> {
 
 // Returns the last run with nuts that ended on this freezer, unless it's been washed since.
 pub fn unwashed_nut_run(state: State, freezer_name: Str) -> NutRun? {
+  claim if safety.is_valid(state) and safety.is_idle(state, freezer_name) {
+    (result is none) == safety.is_clean(state, freezer_name)
+  }
+
   nut_run = try state.freezer(freezer_name).last_nut_run
   if is_washed_between(state, freezer_name, nut_run.ended_step, state.steps) {
     none

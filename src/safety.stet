@@ -86,6 +86,31 @@ pub spec fn is_true_exposure(state: State, id: Str, exposed_to: Text?) -> Bool {
   }
 }
 
+// By the record, no run or washdown is in progress on this freezer.
+pub spec fn is_idle(state: State, freezer: Str) -> Bool {
+  every id: Text {
+    not is_running(state, id, freezer) and not is_washing(state, id, freezer)
+  }
+}
+
+pub spec fn is_running(state: State, id: Str, freezer: Str) -> Bool {
+  state.runs.row(id) is some(run) and run.freezer == freezer and run.progress is :running(_)
+}
+
+pub spec fn is_washing(state: State, id: Str, freezer: Str) -> Bool {
+  state.washdowns.row(id) is some(washdown)
+    and washdown.freezer == freezer
+    and washdown.signed is none
+    and washdown.voided is none
+}
+
+// The nuts of every run that has started on this freezer have been washed away.
+pub spec fn is_clean(state: State, freezer: Str) -> Bool {
+  every id: Text {
+    if state.runs.row(id) is some(run) { is_washed_away(state, run, freezer, state.steps) }
+  }
+}
+
 // What every change keeps true, and the claims above rest on.
 pub spec fn is_valid(state: State) -> Bool {
   freezers_know_their_work(state)
@@ -191,15 +216,8 @@ spec fn busy_freezers_have_work(state: State) -> Bool {
     if state.freezers.row(name) is some(freezer) {
       match freezer.activity {
         :idle => true
-        :running(id) => {
-          state.runs.row(id) is some(run) and run.freezer == name and run.progress is :running(_)
-        }
-        :washing(id) => {
-          state.washdowns.row(id) is some(washdown)
-            and washdown.freezer == name
-            and washdown.signed is none
-            and washdown.voided is none
-        }
+        :running(id) => is_running(state, id, name)
+        :washing(id) => is_washing(state, id, name)
       }
     }
   }
