@@ -13,6 +13,10 @@ pub type Blocker =
 
 // Returns all that stops this run from starting now.
 pub fn blockers(state: State, id: Str, run: Run) -> List<Blocker> {
+  claim if safety.is_valid(state) and state.runs.row(id) == run {
+    result.is_empty() == safety.is_ready(state, id)
+  }
+
   freezer = state.freezer(run.freezer)
   var found = List<Blocker>()
   match freezer.activity {

@@ -58,6 +58,10 @@ pub data End { stamp: Stamp, outcome: Outcome }
 pub type Outcome = finished | abandoned(Reason)
 
 pub fn Run.start(self) -> Start? {
+  // The gate and safety.stet both call this, so a run that it overlooked would be hidden from both.
+  claim (result is none) == (@progress is :queued | :canceled(_))
+  claim if @progress is :running(start) | :ended(start, _) { result == start }
+
   match @progress {
     :running(start) | :ended(start, _) => start
     :queued | :canceled(_) => none

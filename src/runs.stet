@@ -4,6 +4,7 @@ import error
 import json { Json }
 import server/http { Created, Reply, Request, Response }
 import server/saved_state { Tx }
+import server/store
 import server/verbs { Verbs }
 import ./access
 import ./api { Caller, Listing, Paging, Why }
@@ -132,24 +133,52 @@ fn cancel(caller: Caller, request: Request, id: Str) -> Response {
 data Blocked is Json { error: Text, message: Text, blocked_by: List<Explanation> }
 
 fn start_run(caller: Caller, request: Request, id: Str) -> Response {
-  database.write(request, caller, (state, tx) => {
-    access.permit(tx, :operate)
-    var run = queued_run(state, id), freezer = state.freezer(run.freezer)
-    blockers = gate.blockers(state, id, run)
-    if not blockers.is_empty() { return refuse(explanations.of(state, blockers)) }
+  database.write(request, caller, (state, tx) => start_queued(edit state, tx, id))
+}
 
-    run.progress = :running(Start {
-      stamp: state.stamp(tx),
-      mix: state.mix_of(run.recipe),
-      after_nuts: freezer.last_nut_run,
-    })
+// It's inline so that the proof of `ready_run_starts` can follow it.
+inline fn start_queued(edit state: State, tx: Tx, id: Str) -> Response {
+  // An operator can start a run exactly when it's ready.
+  claim if safety.is_valid(old state) {
+    (succeeds and result.status == 200)
+      == (access.role_of(tx.role) == :operator and safety.is_ready(old state, id))
+  }
 
-    freezer.queue.retain(other => other != id)
-    freezer.activity = :running(id)
-    state.freezers.put(run.freezer, freezer)
-    state.runs.put(id, run)
-    http.json_of(200, view(state, id, run))
+  claim if succeeds and result.status == 200 { state.runs.row(id)?.progress is some(:running(_)) }
+
+  access.permit(tx, :operate)
+  var run = queued_run(state, id), freezer = state.freezer(run.freezer)
+  blockers = gate.blockers(state, id, run)
+  if not blockers.is_empty() { return refuse(explanations.of(state, blockers)) }
+
+  run.progress = :running(Start {
+    stamp: state.stamp(tx),
+    mix: state.mix_of(run.recipe),
+    after_nuts: freezer.last_nut_run,
   })
+
+  freezer.queue.retain(other => other != id)
+  freezer.activity = :running(id)
+  state.freezers.put(run.freezer, freezer)
+  state.runs.put(id, run)
+  http.json_of(200, view(state, id, run))
+}
+
+// Nothing calls this. The claims above are only about calls that return, and this shows that a
+// ready run's does, unless the store finds its own tables or indexes damaged.
+pub fn ready_run_starts(edit state: State, tx: Tx, id: Str) -> Bool {
+  proved require safety.is_valid(state) and safety.is_ready(state, id)
+  proved require access.role_of(tx.role) == :operator
+  claim never panics except [
+    store.panic_key_has_wrong_type,
+    store.panic_index_is_not_built,
+    store.panic_row_is_left_out,
+    store.panic_missing_row,
+    store.panic_too_many_rows,
+  ]
+  claim succeeds and result
+
+  start_queued(edit state, tx, id).status == 200
 }
 
 fn refuse(blocked_by: List<Explanation>) -> Response {

@@ -111,12 +111,27 @@ pub spec fn is_clean(state: State, freezer: Str) -> Bool {
   }
 }
 
+// The run is first in the queue of an idle freezer, and either that's clean or the run has nuts.
+pub spec fn is_ready(state: State, id: Str) -> Bool {
+  state.runs.row(id) is some(run)
+    and state.freezers.row(run.freezer) is some(freezer)
+    and freezer.queue.first() == id
+    and is_idle(state, run.freezer)
+    and (is_clean(state, run.freezer) or calls_for_nuts(state, run.recipe))
+}
+
+spec fn calls_for_nuts(state: State, recipe_name: Str) -> Bool {
+  state.recipes.row(recipe_name) is some(recipe)
+    and any name in recipe.ingredients { state.ingredients.row(name)?.contains_nuts == true }
+}
+
 // What every change keeps true, and the claims above rest on.
 pub spec fn is_valid(state: State) -> Bool {
   freezers_know_their_work(state)
     and freezers_remember_nuts(state)
     and starts_remember_nuts(state)
     and remembered_nuts_are_real(state)
+    and names_are_known(state)
     and queues_are_exact(state)
     and busy_freezers_have_work(state)
     and batches_are_finished_runs(state)
@@ -192,6 +207,25 @@ spec fn is_real(state: State, nut_run: NutRun, freezer: Str, step: Int) -> Bool 
     and had_nuts(start)
     and end.stamp.step == nut_run.ended_step
     and end.stamp.step < step
+}
+
+// No row names a freezer, a recipe or an ingredient that isn't there, so no lookup of one panics.
+spec fn names_are_known(state: State) -> Bool {
+  (every id: Text {
+    if state.runs.row(id) is some(run) {
+      state.freezers.row(run.freezer) is not none and state.recipes.row(run.recipe) is not none
+    }
+  })
+    and (every id: Text {
+      if state.washdowns.row(id) is some(washdown) {
+        state.freezers.row(washdown.freezer) is not none
+      }
+    })
+    and (every name: Text {
+      if state.recipes.row(name) is some(recipe) {
+        every each in recipe.ingredients { state.ingredients.row(each) is not none }
+      }
+    })
 }
 
 // Each queued run is in its own freezer's queue exactly once, and nothing else is in a queue.
