@@ -138,6 +138,21 @@ fn release_anyway(caller: Caller, request: Request, id: Str, why: Why) -> Respon
 }
 
 fn release_batch(edit state: State, tx: Tx, id: Str, reason: Reason?) -> Response {
+  // A quality lead can release any batch that's waiting: with a reason if it's exposed, and
+  // otherwise without one.
+  claim if safety.is_valid(old state) and (old state).batches.row(id) is some(was) {
+    succeeds
+      == (access.role_of(tx.role) == :quality_lead
+        and was.release is none
+        and (reason is not none) == safety.is_exposed(old state, id))
+  }
+
+  claim if succeeds {
+    state.batches.row(id)?.release is some(saved)
+      and saved.stamp.by == tx.user_id
+      and saved.reason == reason
+  }
+
   access.permit(tx, :release)
   var batch = error.found(state.batches.get(id))
   if batch.release is not none {

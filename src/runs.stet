@@ -204,6 +204,14 @@ fn abandon(caller: Caller, request: Request, id: Str, why: Why) -> Response {
 }
 
 fn end_run(edit state: State, tx: Tx, id: Str, outcome: Outcome) -> Run {
+  // A run that's going can always be ended, and that frees its freezer.
+  claim succeeds == ((old state).runs.row(id)?.progress is some(:running(_)))
+  claim if succeeds {
+    state.runs.row(id)?.progress is some(:ended(_, end)) and end.outcome == outcome
+  }
+
+  claim if succeeds and safety.is_valid(old state) { safety.is_idle(state, result.freezer) }
+
   var run = error.found(state.runs.get(id)), freezer = state.freezer(run.freezer)
   :running(start) =
     run.progress else fail error.conflict("This run isn't running.", code: "not_running")

@@ -131,6 +131,7 @@ pub spec fn is_valid(state: State) -> Bool {
     and freezers_remember_nuts(state)
     and starts_remember_nuts(state)
     and remembered_nuts_are_real(state)
+    and open_washdowns_follow_runs(state)
     and names_are_known(state)
     and queues_are_exact(state)
     and busy_freezers_have_work(state)
@@ -207,6 +208,22 @@ spec fn is_real(state: State, nut_run: NutRun, freezer: Str, step: Int) -> Bool 
     and had_nuts(start)
     and end.stamp.step == nut_run.ended_step
     and end.stamp.step < step
+}
+
+// A washdown that's in progress began after every run that has ended on its freezer, so it covers
+// them all once it's signed.
+spec fn open_washdowns_follow_runs(state: State) -> Bool {
+  every id: Text {
+    if state.washdowns.row(id) is some(washdown) and is_washing(state, id, washdown.freezer) {
+      washdown.began.step < state.steps and every run_id: Text {
+        if state.runs.row(run_id) is some(run)
+            and run.freezer == washdown.freezer
+            and run.progress is :ended(_, end) {
+          end.stamp.step < washdown.began.step
+        }
+      }
+    }
+  }
 }
 
 // No row names a freezer, a recipe or an ingredient that isn't there, so no lookup of one panics.

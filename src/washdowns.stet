@@ -4,10 +4,12 @@
 import error
 import json { Json }
 import server/http { Created, Reply, Request, Response }
+import server/saved_state { Tx }
 import server/verbs { Verbs }
 import ./access
 import ./api { Caller, Listing, Paging, Why }
-import ./records { Activity, Stamp, Voiding, Washdown }
+import ./records { Activity, Reason, Stamp, Voiding, Washdown }
+import ./safety
 import ./state { State, database }
 
 pub fn add_routes(edit router: http.Router<Text>) {
@@ -61,51 +63,84 @@ fn show(_: Caller, request: Request, id: Str) -> WashdownView {
 }
 
 fn begin(caller: Caller, request: Request, name: Str) -> Response {
-  database.write(request, caller, (state, tx) => {
-    access.permit(tx, :wash)
-    if error.found(state.freezers.get(name)).activity is not :idle {
-      fail error.conflict("A run or a washdown is in progress here.", code: "freezer_busy")
-    }
+  database.write(request, caller, (state, tx) => record_beginning(edit state, edit tx, name))
+}
 
-    id = tx.new_id()
-    washdown = Washdown { freezer: name, began: state.stamp(tx) }
-    set_activity(edit state, name, :washing(id))
-    state.washdowns.insert(id, washdown)
-    Created(view(id, washdown)).respond()
-  })
+fn record_beginning(edit state: State, edit tx: Tx, name: Str) -> Response {
+  claim if safety.is_valid(old state) and (old state).freezers.row(name) is not none {
+    succeeds == (access.role_of(old tx.role) == :cleaner and safety.is_idle(old state, name))
+  }
+
+  claim if succeeds {
+    any id: Text { safety.is_washing(state, id, name) }
+  }
+
+  access.permit(tx, :wash)
+  if error.found(state.freezers.get(name)).activity is not :idle {
+    fail error.conflict("A run or a washdown is in progress here.", code: "freezer_busy")
+  }
+
+  id = tx.new_id()
+  washdown = Washdown { freezer: name, began: state.stamp(tx) }
+  set_activity(edit state, name, :washing(id))
+  state.washdowns.insert(id, washdown)
+  Created(view(id, washdown)).respond()
 }
 
 fn sign(caller: Caller, request: Request, id: Str) -> Response {
-  database.write(request, caller, (state, tx) => {
-    access.permit(tx, :wash)
-    var washdown = error.found(state.washdowns.get(id))
-    if status_of(washdown) is not :in_progress {
-      fail error.conflict("This washdown is already over.", code: "not_in_progress")
-    }
+  database.write(request, caller, (state, tx) => record_signing(edit state, tx, id))
+}
 
-    washdown.signed = state.stamp(tx)
-    set_activity(edit state, washdown.freezer, :idle)
-    state.washdowns.put(id, washdown)
-    http.json_of(200, view(id, washdown))
-  })
+fn record_signing(edit state: State, tx: Tx, id: Str) -> Response {
+  // A cleaner can always sign a washdown that's in progress, and that leaves its freezer ready.
+  claim if safety.is_valid(old state) and (old state).washdowns.row(id) is some(was) {
+    succeeds
+        == (access.role_of(tx.role) == :cleaner and safety.is_washing(old state, id, was.freezer))
+      and (fails or (safety.is_idle(state, was.freezer) and safety.is_clean(state, was.freezer)))
+  }
+
+  access.permit(tx, :wash)
+  var washdown = error.found(state.washdowns.get(id))
+  if status_of(washdown) is not :in_progress {
+    fail error.conflict("This washdown is already over.", code: "not_in_progress")
+  }
+
+  washdown.signed = state.stamp(tx)
+  set_activity(edit state, washdown.freezer, :idle)
+  state.washdowns.put(id, washdown)
+  http.json_of(200, view(id, washdown))
 }
 
 // This is for a washdown that was signed by mistake, and for one that was given up partway.
 fn void(caller: Caller, request: Request, id: Str, why: Why) -> Response {
-  database.write(request, caller, (state, tx) => {
-    access.permit(tx, :void_washdown)
-    var washdown = error.found(state.washdowns.get(id))
-    match status_of(washdown) {
-      :in_progress => set_activity(edit state, washdown.freezer, :idle)
-      :signed => {}
-      :voided => fail error.conflict("This washdown is already void.", code: "already_voided")
-    }
+  database.write(
+    request,
+    caller,
+    (state, tx) => record_voiding(edit state, edit tx, id, why.reason),
+  )
+}
 
-    tx.allow_when_full()  // Until this is saved, a dirty freezer looks clean.
-    washdown.voided = Voiding { stamp: state.stamp(tx), reason: why.reason }
-    state.washdowns.put(id, washdown)
-    http.json_of(200, view(id, washdown))
-  })
+fn record_voiding(edit state: State, edit tx: Tx, id: Str, reason: Reason) -> Response {
+  // Nothing that has happened since can keep a mistake from being recorded.
+  claim if (old state).washdowns.row(id) is some(was) {
+    succeeds
+      == (access.role_of(old tx.role) is some(:cleaner | :quality_lead) and was.voided is none)
+  }
+
+  claim if succeeds { state.washdowns.row(id)?.voided?.reason == reason }
+
+  access.permit(tx, :void_washdown)
+  var washdown = error.found(state.washdowns.get(id))
+  match status_of(washdown) {
+    :in_progress => set_activity(edit state, washdown.freezer, :idle)
+    :signed => {}
+    :voided => fail error.conflict("This washdown is already void.", code: "already_voided")
+  }
+
+  tx.allow_when_full()  // Until this is saved, a dirty freezer looks clean.
+  washdown.voided = Voiding { stamp: state.stamp(tx), reason: reason }
+  state.washdowns.put(id, washdown)
+  http.json_of(200, view(id, washdown))
 }
 
 fn set_activity(edit state: State, freezer_name: Str, take activity: Activity) {
