@@ -26,6 +26,28 @@ test "of two starts, a reshuffle and a washdown at once, only one gets the freez
   })
 }
 
+test "a reshuffle that races with a start, a cancel and a new run loses and repeats nothing" {
+  with_plant(() => {
+    (a, b, c) = (plan("vanilla"), plan("vanilla"), plan("vanilla"))
+    replies = simulate(only: [], () => tasks.map_index(4, i => match i {
+      0 => plant.reorder([c, b, a])
+      1 => try_start(a)
+      2 => planner().post("/runs/{b}/cancel", "")
+      else => planner().post("/freezers/f1/runs", `{"recipe":"vanilla"}`)
+    }))
+
+    // The reshuffle only succeeds if it comes first, and then `a` is no longer at the front.
+    expect succeeded(replies[2]) and succeeded(replies[3])
+    added = replies[3].text_at("id")
+    if succeeded(replies[0]) {
+      expect is_refused(replies[1], 409, "not_next") and plant.queue() == [c, a, added]
+    } else {
+      expect is_refused(replies[0], 409, "queue_differs") and succeeded(replies[1])
+      expect plant.queue() == [c, added]
+    }
+  })
+}
+
 test "a nut-free run can't slip in as a nut run finishes" {
   with_plant(() => {
     (praline, vanilla) = (plant.begin_run("praline"), plan("vanilla"))
