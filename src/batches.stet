@@ -148,7 +148,8 @@ fn release_batch(edit state: State, tx: Tx, id: Str, reason: Reason?) -> Respons
   }
 
   claim if succeeds {
-    state.batches.row(id)?.release is some(saved)
+    result.status == 200
+      and state.batches.row(id)?.release is some(saved)
       and saved.stamp.by == tx.user_id
       and saved.reason == reason
   }

@@ -72,7 +72,7 @@ fn record_beginning(edit state: State, edit tx: Tx, name: Str) -> Response {
   }
 
   claim if succeeds {
-    any id: Text { safety.is_washing(state, id, name) }
+    result.status == 201 and any id: Text { safety.is_washing(state, id, name) }
   }
 
   access.permit(tx, :wash)
@@ -98,6 +98,8 @@ fn record_signing(edit state: State, tx: Tx, id: Str) -> Response {
         == (access.role_of(tx.role) == :cleaner and safety.is_washing(old state, id, was.freezer))
       and (fails or (safety.is_idle(state, was.freezer) and safety.is_clean(state, was.freezer)))
   }
+
+  claim if succeeds { result.status == 200 }
 
   access.permit(tx, :wash)
   var washdown = error.found(state.washdowns.get(id))
@@ -127,7 +129,9 @@ fn record_voiding(edit state: State, edit tx: Tx, id: Str, reason: Reason) -> Re
       == (access.role_of(old tx.role) is some(:cleaner | :quality_lead) and was.voided is none)
   }
 
-  claim if succeeds { state.washdowns.row(id)?.voided?.reason == reason }
+  claim if succeeds {
+    result.status == 200 and state.washdowns.row(id)?.voided?.reason == reason
+  }
 
   access.permit(tx, :void_washdown)
   var washdown = error.found(state.washdowns.get(id))
@@ -138,7 +142,7 @@ fn record_voiding(edit state: State, edit tx: Tx, id: Str, reason: Reason) -> Re
   }
 
   tx.allow_when_full()  // Until this is saved, a dirty freezer looks clean.
-  washdown.voided = Voiding { stamp: state.stamp(tx), reason: reason }
+  washdown.voided = Voiding { stamp: state.stamp(tx), reason }
   state.washdowns.put(id, washdown)
   http.json_of(200, view(id, washdown))
 }
