@@ -19,6 +19,11 @@ import ./state { database }
 import ./washdowns
 
 fn add_routes(edit router: http.Router<Text>, staff_file: Path) {
+  // The rules only see changes, so this is what keeps a new route from showing records to anyone.
+  claim before http.Router.adds(_, route, _) {
+    route.entry is :credential or route.text == "GET /healthz"
+  }
+
   ingredients.add_routes(edit router)
   recipes.add_routes(edit router)
   freezers.add_routes(edit router)
