@@ -20,6 +20,7 @@
 10. A run or a batch is shown as exposed exactly when it is, and the list for a recall has just the batches that were asked for.
 11. An operator can start the first run in the queue of an idle freezer, if the freezer is clean or the run has nuts.
 12. A freezer can always be made idle and clean, by ending its run and signing a washdown.
+13. Nothing but `/healthz` answers without a token.
 
 ## Other rules
 - A name is 1 to 64 lower-case letters, digits or hyphens. A recipe has 1 to 100 ingredients, a queue has at most 500 runs, and a reason has at most 1,000 characters and isn't blank.

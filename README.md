@@ -71,20 +71,40 @@ A list is `{"items", "next"}`, and takes `?limit=` (up to 200) and `?from=`, whi
 **Washdowns signed by mistake.** Void it. It stays on record and stops counting, so the freezer is blocked again unless another washdown covers it. Any nut-free run that relied on it is *exposed*: it and its batch show `exposed_to`, the id of the last nut run before it. An exposed batch is held until a quality lead records why it's safe, such as a lab result. `GET /batches?exposed=true&status=released` lists those that have been released, for a recall.
 
 ## What's proved, and what's tested
-These are proved of every route, starting from an empty store and trusting the store's library (src/safety.stet and src/rules.stet):
+The proofs start from an empty store, and trust the server's and the store's libraries.
+
+**No route can break these** (src/safety.stet and src/rules.stet):
 - A nut-free run only starts if each earlier run with nuts on its freezer has ended, and a washdown that began there afterward is signed and not void.
 - The same is still true when its batch is released, unless the release records a reason.
 - A run records its ingredients as they stand when it starts, and that record never changes.
-- No two runs or washdowns are in progress on a freezer at once.
-- Only a cleaner signs a washdown, and only a quality lead declares an ingredient or releases a batch. Only a finished run has a batch.
-- A signature or a release has the name of whoever made it. Runs, washdowns and releases are only added to, and never rewritten or removed.
+- No two runs or washdowns are in progress on a freezer at once, and a freezer is busy exactly while one is.
+- Each queued run is in its own freezer's queue exactly once, and nothing else is in a queue. A run only starts from the front, and only a planner changes the order.
+- Every finished run has a batch, and no other run does.
+- Each kind of change is only made by the roles that the table of routes gives it. Every route but `/healthz` needs a token.
+- Each `by` is the name of whoever made that change. Runs, washdowns and releases are only added to, and never rewritten or removed.
 
-The rules in src/rules.stet are also checked before each change is saved.
+The rules in src/rules.stet are also checked before each change is saved. They only look at what it edits, and nothing checks the whole record as the server runs.
 
-These are only tested:
-- Signing in, which number stands for which role, and who may plan, operate, edit a recipe or void a washdown.
-- That a run or a release that should be allowed is allowed, and that runs start in their queue's order.
-- What replies show, including `blocked_by`, `wash_before` and `exposed_to`.
-- That what was acknowledged outlasts crashes, power cuts and disk faults.
+**What should be allowed is allowed:**
+- An operator can start a run exactly when it's first in the queue of an idle freezer, and either the freezer is clean or the run has nuts. Such a start doesn't panic, unless the store finds its own tables damaged.
+- A run that's going can be ended, which leaves its freezer idle.
+- A cleaner can begin a washdown on an idle freezer, and can sign one that's in progress, which leaves the freezer idle and clean. A cleaner or a quality lead can void any washdown that isn't void yet.
+- A quality lead can release any batch that's waiting: with a reason if it's exposed, and otherwise without one.
+
+Each of those is proved of the function that makes the change. Only the first rules out a panic, and that the routes call them as they should is only tested.
+
+**What's read agrees with the record:**
+- A run or a batch has `exposed_to` exactly when it's exposed, and that names the last nut run that it's exposed to. A batch's `status` and `released` are right too.
+- Each batch on a page of `GET /batches` matches its `status` and `exposed`. The rows that are searched include every batch that matches, and the filter drops none of those. That the pages between them cover all of those rows is only tested.
+- A freezer's `running`, `washing` and `needs_washdown` are right.
+- The gate finds nothing in a queued run's way exactly when it can start.
+
+Those are proved of the functions that build a reply from the saved data. They stop short of the routes that call them and the JSON that's sent, and don't cover a panic or the reply to a write.
+
+**These are only tested:**
+- Finding whose token it is, and which number stands for which role.
+- That ingredients, recipes, freezers and plans are accepted, and saved as they were sent. That includes the order of a queue after a run is added or canceled, or it's reshuffled.
+- The rest of what replies show, including the reasons in `blocked_by`, and `wash_before`.
+- That people acting at once get the right answers, and that what was acknowledged outlasts crashes, power cuts and disk faults.
 
 Nothing can check that a declaration is true, or that a signed washdown was really done.

@@ -1,6 +1,7 @@
-// The harm that must never happen, in terms of the record of runs and washdowns. These are for
-// proofs, and never run. They don't call the gate, and don't trust what a freezer's row remembers,
-// so a slip in either can't hide here.
+// The harm that must never happen, and what it is to be exposed, idle, clean or ready, in terms of
+// the record of runs and washdowns. These are for proofs, and never run. They don't call the gate,
+// and don't trust what a freezer's row remembers of its work or its nuts, so a slip in either can't
+// hide here.
 
 import ./records { NutRun, Run, Start }
 import ./state { State }
@@ -125,7 +126,7 @@ spec fn calls_for_nuts(state: State, recipe_name: Str) -> Bool {
     and any name in recipe.ingredients { state.ingredients.row(name)?.contains_nuts == true }
 }
 
-// What every change keeps true, and the claims above rest on.
+// What every change keeps true, and the claims above and beside the routes rest on.
 pub spec fn is_valid(state: State) -> Bool {
   freezers_know_their_work(state)
     and freezers_remember_nuts(state)
