@@ -132,9 +132,7 @@ fn set_order(caller: Caller, request: Request, name: Str, order: Order) -> Respo
 
 fn is_reshuffle(order: [Text], queue: [Text]) -> Bool {
   claim result == is_permutation(order, queue)
-  claim if result { order.all_distinct(id => id) == queue.all_distinct(id => id) } by {
-    permutation_distinct(order, queue, id => id)
-  }
+  claim if result { order.all_distinct(id => id) == queue.all_distinct(id => id) }
 
   order.sorted() == queue.sorted()
 }
