@@ -85,6 +85,18 @@ test "an exposed batch is held until a quality lead says why it's safe" {
   })
 }
 
+test "a reason that nobody can see doesn't release an exposed batch" {
+  with_plant(() => {
+    (_, mistaken, vanilla) = (make("praline"), plant.wash(), make("vanilla"))
+    plant.void_washdown(mistaken)
+    for body in [`{"reason":"\u200b"}`, `{"reason":"\u0000"}`, `{"reason":"\ufeff \u3164"}`] {
+      expect plant.lead().post("/batches/{vanilla}/release-anyway", body).status() == 400
+    }
+
+    expect viewer().get("/batches/{vanilla}").text_at("status") == "awaiting_release"
+  })
+}
+
 // Follows `next` to the end of a list.
 fn ids_on_every_page(path: Str) -> List<Text> {
   var ids = List<Text>(), from = ""
