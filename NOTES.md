@@ -23,7 +23,7 @@
 13. Nothing but `/healthz` answers without a token.
 
 ## Other rules
-- A name is 1 to 64 lower-case letters, digits or hyphens. A recipe has 1 to 100 ingredients, a queue has at most 500 runs, and a reason has at most 1,000 characters and isn't blank.
+- A name is 1 to 64 lower-case letters, digits or hyphens. A recipe has 1 to 100 ingredients, a queue has at most 500 runs, and a reason has at most 1,000 characters and isn't blank. Spaces, control characters and invisible ones count as blank.
 - An ingredient has to be declared before a recipe can use it.
 - Ingredients, recipes and freezers can't be renamed or removed. Only the last edit to an ingredient or a recipe is kept, apart from the copy in each run.
 - Work can change hands: any operator may end a run, and any cleaner may sign or void a washdown that another began.

@@ -2,13 +2,21 @@
 
 import error
 import json { Json }
+import unicode
 import server/http
 import server/store
 import ./records { Name, Reason }
 
 pub type Caller = http.SignedIn<Text>
 
-pub data Why is Json { reason: Reason }
+pub data Why is Json { reason: NewReason }
+
+// This asks more than `Reason` does, which has to go on reading every reason that was ever saved.
+pub type NewReason = Reason where it.chars.any(is_visible), "must not be blank"
+
+fn is_visible(c: Char) -> Bool {
+  unicode.is_printable(c) and not c.is_space() and not unicode.is_default_ignorable(c)
+}
 
 pub type PageSize = Int where 1 <= it <= 200
 pub data Paging is http.Query { from: Text = "", limit: PageSize = 50 }
