@@ -94,6 +94,7 @@ The rules in src/rules.stet are also checked before each change is saved. They o
 Each of those is proved of the function that makes the change. Only the first rules out a panic, and that the routes call them as they should is only tested.
 
 **What's read agrees with the record:**
+- A batch, or a run that has started, shows `contains_nuts` exactly when it started with an ingredient that had nuts. A batch's `recipe` and `freezer` are its run's.
 - A run or a batch has `exposed_to` exactly when it's exposed, and that names the last nut run that it's exposed to. A batch's `status` and `released` are right too.
 - Each batch on a page of `GET /batches` matches its `status` and `exposed`. The rows that are searched include every batch that matches, and the filter drops none of those. That the pages between them cover all of those rows is only tested.
 - A freezer's `running`, `washing` and `needs_washdown` are right.

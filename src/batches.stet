@@ -32,9 +32,14 @@ data BatchView is Json {
   reason: Text?,
 }
 
-// What a recall goes by: whether the batch is exposed, and whether it's released and by whom.
+// What a release or a recall goes by: what the batch is and where it was made, whether it has nuts
+// or is exposed to them, and whether it's released and by whom.
 spec fn is_true_to_record(state: State, shown: BatchView) -> Bool {
   state.batches.row(shown.id) is some(batch)
+    and state.runs.row(shown.id) is some(run)
+    and shown.recipe == run.recipe
+    and shown.freezer == run.freezer
+    and safety.is_true_label(run, shown.contains_nuts)
     and safety.is_true_exposure(state, shown.id, shown.exposed_to)
     and (shown.status is :released) == (batch.release is not none)
     and shown.released == batch.release?.stamp

@@ -38,6 +38,18 @@ test "a batch still shows who released it after they've left, and another lead c
   })
 }
 
+test "a batch shows what its run started with, after the recipe and the ingredient are edited" {
+  with_plant(() => {
+    batch = make("praline")
+    plant.write_recipe("praline", ["milk"])
+    plant.declare("pecan", false)
+    for shown in [viewer().get("/batches/{batch}"), try_release(batch)] {
+      expect shown.json_at("contains_nuts") == "true"
+      expect shown.text_at("recipe") == "praline" and shown.text_at("freezer") == "f1"
+    }
+  })
+}
+
 test "there's no batch to release while a run is going, or once it's abandoned" {
   with_plant(() => {
     run = begin_run("vanilla")

@@ -126,6 +126,12 @@ fn Model.check_records(self) {
       expect run.contains("exposed_to") == is_exposed
 
       has_batch = entry.is_over and not entry.is_void
+      if has_batch {
+        batch = viewer().get("/batches/{entry.id}")
+        expect batch.json_at("contains_nuts") == "{entry.has_nuts}"
+        expect batch.text_at("freezer") == machine.name
+      }
+
       expected = if not has_batch { 404 } else if is_exposed { 409 } else { 200 }
       expect plant.try_release(entry.id).status() == expected
     }

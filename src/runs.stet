@@ -48,6 +48,8 @@ fn view(state: State, id: Str, run: Run) -> RunView {
     result.id == id and safety.is_true_exposure(state, id, result.exposed_to)
   }
 
+  claim safety.is_true_label(run, result.contains_nuts)
+
   planned = RunView {
     id,
     freezer: run.freezer,

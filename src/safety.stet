@@ -10,6 +10,11 @@ spec fn had_nuts(start: Start) -> Bool {
   any component in start.mix { component.contains_nuts }
 }
 
+// `shown` says whether this run had nuts when it started, whatever has been edited since.
+pub spec fn is_true_label(run: Run, shown: Bool?) -> Bool {
+  if run.start() is some(start) { shown == had_nuts(start) }
+}
+
 // If `earlier` is a run with nuts that has started on this freezer, then it has ended, and a
 // washdown that's signed and not void began there after that, and before `step`.
 spec fn is_washed_away(state: State, earlier: Run, freezer: Str, step: Int) -> Bool {
