@@ -19,11 +19,6 @@ import ./state { database }
 import ./washdowns
 
 fn add_routes(edit router: http.Router<Text>, staff_file: Path) {
-  // The rules only see changes, so this is what keeps a new route from showing records to anyone.
-  claim before http.Router.adds(_, route, _) {
-    route.entry is :credential or route.text == "GET /healthz"
-  }
-
   ingredients.add_routes(edit router)
   recipes.add_routes(edit router)
   freezers.add_routes(edit router)
@@ -39,6 +34,11 @@ fn sign_in(request: http.SignInRequest) -> auth.SignIn<Text> {
 }
 
 fn main() {
+  // The rules only see changes, so this is what keeps a new route from showing records to anyone.
+  claim before http.Router.adds(_, route, _) {
+    route.entry is :credential or route.text == "GET /healthz"
+  }
+
   system.private_file_modes()  // so that this machine's other users can't read what it saves
   host = settings.host("HOST") else "127.0.0.1"
   port = settings.port("PORT") else 8080
