@@ -51,3 +51,20 @@ test "a queue shows where its order will take a washdown" {
     expect washes_before() == [false, false, false]
   })
 }
+
+test "a freezer's history has only its own runs and washdowns, with each step where it belongs" {
+  with_plant(() => {
+    (run, washdown) = (plant.make("praline"), plant.wash())
+    _ = (plant.make("praline", "f2"), plant.wash("f2"))
+    (runs, washdowns) = (viewer().get("/freezers/f1/runs"), viewer().get("/freezers/f1/washdowns"))
+    expect runs.int_at("items.size") == 1 and runs.text_at("items.0.id") == run
+    expect washdowns.int_at("items.size") == 1 and washdowns.text_at("items.0.id") == washdown
+
+    first = runs.int_at("items.0.planned.step")
+    expect runs.int_at("items.0.started.step") == first + 1
+    expect runs.int_at("items.0.ended.step") == first + 2
+    expect viewer().get("/batches/{run}").int_at("finished.step") == first + 2
+    expect washdowns.int_at("items.0.began.step") == first + 3
+    expect washdowns.int_at("items.0.signed.step") == first + 4
+  })
+}

@@ -35,3 +35,17 @@ test "a recipe can't be empty, name an undeclared ingredient or call itself nut-
     expect viewer().get("/recipes/new").status() == 404
   })
 }
+
+test "one ingredient with nuts is found wherever it is in the longest recipe" {
+  with_server(() => {
+    names = List.filled_by(100, i => "part-{i}")
+    for name in names { plant.declare(name, false) }
+    plant.write_recipe("long", names)
+    for name in names {
+      expect not shows_nuts("long")
+      plant.declare(name, true)
+      expect shows_nuts("long")
+      plant.declare(name, false)
+    }
+  })
+}
