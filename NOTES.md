@@ -6,6 +6,7 @@
 - **What shows that a washdown was "done after" a run?** A cleaner begins it in the service, which is refused while a run is going, and signs it afterward. We don't accept a time that's typed in, so a washdown that nobody began in the service can't be signed late.
 - **Are all nuts alike?** We assume so. A peanut run may follow an almond run with no washdown.
 - **Is a new freezer clean?** We assume so.
+- **Should a broken staff file lock everyone out?** It doesn't: the last good list stays in use, so a lead who was removed in the same edit can still release batches until the file is mended. Locking everyone out would stop the plant, and stop washdowns from being voided.
 
 ## What must always hold
 1. Once a run with nuts has started on a freezer, no nut-free run starts there until a washdown that began after it ended has been signed, however the queue is reshuffled. An abandoned run counts, and a voided washdown doesn't.

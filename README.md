@@ -12,7 +12,9 @@ CLEANER=$(openssl rand -hex 16) LEAD=$(openssl rand -hex 16)
 tmp/main &
 ```
 
-The roles are 1 planner, 2 operator, 3 cleaner and 4 quality lead, and any other number can only read. Someone with two roles gets two lines, with different tokens. In place of a token, a line can have `sha256:` and the token's hash in hex. Edits to the file take effect in about a second. The record shows people by these names, so don't give a name to a second person.
+The roles are 1 planner, 2 operator, 3 cleaner and 4 quality lead, and any other number can only read. Someone with two roles gets two lines, with different tokens. In place of a token, a line can have `sha256:` and the token's hash in hex. The record shows people by these names, so don't give a name to a second person.
+
+Edits to the file take effect in a second or two. But if it has a bad line, lists nobody or is missing, **the previous tokens go on working**, and only the log says so. After you remove someone, look there for `reload: done`. To remove everyone, leave just a comment in the file and send SIGHUP.
 
 The settings are `STAFF_FILE` (staff.txt), `DATA` (the folder data), `HOST` (127.0.0.1), `PORT` (8080) and `HOSTS` (the names that it answers to). Once it has data, set `DATA_THERE=1`, so that a lost folder stops the server instead of making every freezer look clean.
 

@@ -23,6 +23,19 @@ test "edits to the staff file take effect without a restart" {
   })
 }
 
+test "an edit with a bad line is ignored whole, so a dismissal waits until the line is mended" {
+  with_server(() => {
+    without_quinn = plant.staff_file.replace("quinn", "rosa")
+    write_file("staff.txt", without_quinn + "newcomer 2\n")
+    scenarios.wait(1m)
+    expect lead().get("/ingredients").status() == 200
+    expect person("rosa").get("/ingredients").status() == 401
+
+    write_file("staff.txt", without_quinn)
+    expect becomes_true(5s, () => lead().get("/ingredients").status() == 401)
+  })
+}
+
 // The next two tests find each route by themselves, starting from what this sends.
 fn set_up_plant(name: Str) -> Customer {
   plant.declare("{name}-pecan", true)
