@@ -31,4 +31,5 @@
 - A washdown that's given up is voided, which frees its freezer. Voiding can't be undone.
 - A freezer's `needs_washdown` is true from the moment that a run with nuts starts.
 - Voiding a washdown doesn't stop a run that's going, or take back a release. A later washdown doesn't clear a batch that's exposed.
+- When the server's memory or disk is full, a write that adds data gets 507, even one that ends a run. A voiding may use a small reserve, which in memory has room for a reason of about 1,000 bytes. If it gets 507, send it again with a shorter one, since the washdown counts until then.
 - A batch that's never released stays `awaiting_release`. There's no way to reject one.

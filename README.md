@@ -93,7 +93,7 @@ The rules in src/rules.stet are also checked before each change is saved. They o
 - A cleaner can begin a washdown on an idle freezer, and can sign one that's in progress, which leaves the freezer idle and clean. A cleaner or a quality lead can void any washdown that isn't void yet.
 - A quality lead can release any batch that's waiting: with a reason if it's exposed, and otherwise without one.
 
-Each of those is proved of the function that makes the change. Only the first rules out a panic, and that the routes call them as they should is only tested.
+Each of those is proved of the function that makes the change. None covers a store that's full, only the first rules out a panic, and that the routes call them as they should is only tested.
 
 **What's read agrees with the record:**
 - A batch, or a run that has started, shows `contains_nuts` exactly when it started with an ingredient that had nuts. A batch's `recipe` and `freezer` are its run's.

@@ -1,5 +1,6 @@
 // Runs the built server at its limits: the longest names, the largest recipes and a full queue of
-// blocked runs. Then it kills the server, and checks that the freezer is still blocked.
+// blocked runs. Then it kills the server, and checks that the freezer is still blocked. Last, it
+// fills the server's memory, and checks that a washdown can still be voided.
 import exec
 import io
 import json { Json }
@@ -11,7 +12,13 @@ const recipe_size = 100
 
 fn start() -> exec.Child {
   program = settings.program("PROGRAM") else panic("PROGRAM isn't set")
-  options = exec.Start { output: :pipe, error: :inherit, overrides: exec.any_environment() }
+  options = exec.Start {
+    output: :pipe,
+    error: :inherit,
+    settings: [exec.EnvVar { name: "STET_MEMORY", value: "128M" }],
+    overrides: exec.any_environment(),
+  }
+
   :started(server) = exec.start(program, options) else panic("the server didn't start")
   if Exec.stream(server, :output)?.next() is none { panic("the server didn't start") }
   server
@@ -58,6 +65,25 @@ fn plan(planner: web.Client, freezer: Str, recipe: Str) -> Text {
   ).id
 }
 
+// The first refusal isn't enough, since the server may then free a little.
+fn fill_memory(planner: web.Client) {
+  ingredients = List.filled_by(recipe_size, i => longest("vanilla-{i}"))
+  body = json.object().put("ingredients", ingredients).finish()
+  var refusals_in_a_row = 0
+  for i in 0..30_000 {
+    status = planner.send("/recipes/filler-{i}", with_json("PUT", body)).status()
+    match status {
+      200 => refusals_in_a_row = 0
+      507 => refusals_in_a_row += 1
+      else => panic("a recipe was refused, and not for lack of room")
+    }
+
+    if refusals_in_a_row == 200 { return }
+  }
+
+  panic("memory never filled")
+}
+
 fn main() {
   io.save("staff.txt", [1, 2, 3, 4].map(role => "person-{role} {role} {token(role)}\n").join(""))
   var server = start()
@@ -102,5 +128,16 @@ fn main() {
   _ = post(operator, "/runs/{order[0]}/start")
   _ = post(operator, "/runs/{order[0]}/finish")
   _ = post(lead, "/batches/{order[0]}/release")
+
+  fill_memory(planner)
+  _ = lead.post_json<Row>(
+    "/washdowns/{second}/void",
+    json.object().put("reason", "x".repeat(1_000)).finish(),
+  )
+
+  if planner.get_json<Page>("/batches?exposed=true&status=released").items.size != 1 {
+    panic("the exposed batch isn't listed for a recall")
+  }
+
   if exec.stop(server, :term, 10s) is not :exited(0) { panic("the server didn't stop cleanly") }
 }
