@@ -1,10 +1,10 @@
 # Notes
 
 ## Open questions about the spec
-- **When are a run's ingredients "as they stood at the time"?** We take the moment when the run starts. Until then, a queued run follows edits to its recipe. If the plant makes a mix long before it's frozen, ingredients should be fixed earlier.
-- **Should correcting an ingredient reach back?** We follow the spec's words, so it doesn't, in either direction. If an ingredient turns out to have had nuts all along, the runs that used it still count as nut-free, and a quality lead has to deal with them and their freezers by hand.
+- **When are a run's ingredients "as they stood at the time"?** We take the moment when the run starts. Until then, a queued run follows edits to its recipe. So a planner alone can take the pecans out of a queued run's recipe and put them back once it has started, and the run counts as nut-free and leaves its freezer clean. If the plant makes a mix long before it's frozen, ingredients should be fixed earlier, or a run should count as having nuts if it did when it was either planned or started.
+- **Should correcting an ingredient reach back?** We follow the spec's words, so it doesn't, in either direction. If an ingredient turns out to have had nuts all along, the runs that used it still count as nut-free, their freezers still count as clean, their batches can be released as usual, and a recall doesn't list them. A quality lead has to deal with them by hand. The alternative is that a correction to "contains nuts" blocks those freezers and holds those batches.
 - **What shows that a washdown was "done after" a run?** A cleaner begins it in the service, which is refused while a run is going, and signs it afterward. We don't accept a time that's typed in, so a washdown that nobody began in the service can't be signed late.
-- **Are all nuts alike?** We assume so. A peanut run may follow an almond run with no washdown.
+- **Are all nuts alike?** We assume so. A peanut run may follow an almond run with no washdown. And once a batch has been released with a reason, it looks just the same if an earlier washdown is voided, and exposes it to another nut.
 - **Is a new freezer clean?** We assume so.
 - **Should a broken staff file lock everyone out?** It doesn't: the last good list stays in use, so a lead who was removed in the same edit can still release batches until the file is mended. Locking everyone out would stop the plant, and stop washdowns from being voided.
 
@@ -29,7 +29,7 @@
 - Ingredients, recipes and freezers can't be renamed or removed. Only the last edit to an ingredient or a recipe is kept, apart from the copy in each run.
 - Work can change hands: any operator may end a run, and any cleaner may sign or void a washdown that another began.
 - A washdown that's given up is voided, which frees its freezer. Voiding can't be undone.
-- A freezer's `needs_washdown` is true from the moment that a run with nuts starts.
+- A freezer's `needs_washdown` is true from the moment that a run with nuts starts. A queued run's `blocked_by` only asks for that washdown once the nut run has ended.
 - Voiding a washdown doesn't stop a run that's going, or take back a release. A later washdown doesn't clear a batch that's exposed.
 - When the server's memory or disk is full, a write that adds data gets 507, even one that ends a run. A voiding may use a small reserve, which in memory has room for a reason of about 1,000 bytes. If it gets 507, send it again with a shorter one, since the washdown counts until then.
 - A batch that's never released stays `awaiting_release`. There's no way to reject one.

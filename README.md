@@ -63,7 +63,7 @@ Anyone with a token can `GET` these:
 - Lists by name: `/ingredients`, `/recipes` and `/freezers`.
 - Lists with the last planned or begun first: `/freezers/:name/runs`, `/freezers/:name/washdowns` and `/batches`. The last takes `?status=awaiting_release` or `released`, and `?exposed=true` or `false`.
 
-A list is `{"items", "next"}`, and takes `?limit=` (up to 200) and `?from=`, which is the previous page's `next`. An error is `{"error", "message"}`. Each action is recorded as `{"by", "at", "step"}`, where `step` gives the true order even if the clock was changed. To retry a write safely, send an `Idempotency-Key` header. `/healthz` needs no token.
+A list is `{"items", "next"}`, and takes `?limit=` (up to 200) and `?from=`, which is the previous page's `next`. An error is `{"error", "message"}`. Each action is recorded as `{"by", "at", "step"}`, where `step` gives the true order even if the clock was changed. A query parameter that's unknown is ignored, and so is an empty `status` or `exposed`. To retry a write safely for up to a day, send an `Idempotency-Key` header. A repeat gets the first reply, or 409 `already_done` if that was too large to keep, as a long queue can be. `/healthz` needs no token.
 
 ## What the spec left to us
 **Why a run is blocked.** A queued run and a refused start both have `blocked_by`, which lists what stops it now: `run_in_progress`, `washdown_unsigned`, `needs_washdown` or `not_next`. Each has a sentence, and the id of the run or washdown that's in the way. In a freezer's queue, `wash_before` also marks each place where the present order will take a washdown.
@@ -75,7 +75,7 @@ A list is `{"items", "next"}`, and takes `?limit=` (up to 200) and `?from=`, whi
 ## What's proved, and what's tested
 The proofs start from an empty store, and trust the server's and the store's libraries.
 
-**No route can break these** (src/safety.stet and src/rules.stet):
+**No route can break these** (src/safety.stet, src/rules.stet and src/main.stet):
 - A nut-free run only starts if each earlier run with nuts on its freezer has ended, and a washdown that began there afterward is signed and not void.
 - The same is still true when its batch is released, unless the release records a reason.
 - A run records its ingredients as they stand when it starts, and that record never changes.
