@@ -44,7 +44,13 @@ pub type Activity = idle | running(run_id: Text) | washing(washdown_id: Text)
 
 pub data NutRun { id: Text, ended_step: Int }
 
-pub data Run { freezer: Text, recipe: Text, planned: Stamp, progress: Progress = :queued }
+pub data Run {
+  freezer: Text,
+  recipe: Text,
+  planned: Stamp,
+  planned_with_nuts: Bool? = none,  // It's none only in a run that was saved before this was kept.
+  progress: Progress = :queued,
+}
 
 pub type Progress = queued | canceled(Stamp) | running(Start) | ended(Start, End)
 

@@ -32,6 +32,20 @@ pub fn starts_record_their_mix(before: State, after: State) -> Bool {
   all_starts(before, after, (_, run, start) => start.mix == before.mix_of(run.recipe))
 }
 
+pub fn plans_record_their_nuts(before: State, after: State) -> Bool {
+  after.runs.all_changes(before.runs, (_, was, now) => {
+    was is not none
+      or (now is some(run) and run.planned_with_nuts == has_nuts(before.mix_of(run.recipe)))
+  })
+}
+
+// The mix is made, and the packaging is drawn, from the plan.
+pub fn runs_start_as_planned(before: State, after: State) -> Bool {
+  all_starts(before, after, (_, run, start) => {
+    run.planned_with_nuts is none or run.planned_with_nuts == has_nuts(start.mix)
+  })
+}
+
 pub fn runs_start_when_idle(before: State, after: State) -> Bool {
   all_starts(before, after, (_, run, _) => before.freezers.get(run.freezer)?.activity == :idle)
 }

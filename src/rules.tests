@@ -48,7 +48,7 @@ test "a recipe has only declared ingredients, and none is removed" {
 }
 
 fn run(progress: Progress, freezer: Str = "f1") -> Run {
-  Run { freezer, recipe: "vanilla", planned: by("pam"), progress }
+  Run { freezer, recipe: "vanilla", planned: by("pam"), planned_with_nuts: false, progress }
 }
 
 // Saves a run, and keeps f1 and the batches in step with it, as a route would.
@@ -124,6 +124,41 @@ test "a run records its ingredients as they stand when it starts" {
   rule: Text = "a run records its ingredients as they stand when it starts"
   expect refusal_to_become(plant_with(:queued), :running(start_with(false))) is none
   expect refusal_to_become(plant_with(:queued), :running(start_with(true))) == rule
+}
+
+// The same plant, but r1 is queued with this plan, and its milk is declared like this.
+fn plant_planned(planned_with_nuts: Bool?, has_nuts_now: Bool) -> State {
+  var state = plant_with(:queued)
+  state.ingredients.put("milk", Ingredient { contains_nuts: has_nuts_now, edited: by("quinn") })
+  state.save_run("r1", Run { ..run(:queued), planned_with_nuts })
+  state
+}
+
+const any_plan: List<Bool?> = [false, true, none]
+
+test "a run records whether it has nuts when it's planned" {
+  rule: Text = "a run records whether it has nuts when it's planned"
+  (planned_with_nuts, has_nuts_now) = (any_plan[each(0..3)], each(0..2) == 1)
+  planned = Run { ..run(:queued), planned: by("ann"), planned_with_nuts }
+  before = plant_planned(false, has_nuts_now)
+  expect refusal(before, planner, state => state.save_run("r2", planned))
+    == if planned_with_nuts == has_nuts_now { none } else { some(rule) }
+}
+
+test "what a run was planned as can't be rewritten or forgotten" {
+  rule: Text = "a run's record is only added to"
+  replanned = Run { ..run(:queued), planned_with_nuts: any_plan[each(1..3)] }
+  expect refusal(plant_planned(false, true), planner, state => state.save_run("r1", replanned))
+    == rule
+}
+
+test "a run starts with nuts exactly if it was planned with nuts" {
+  rule: Text = "a run starts with nuts exactly if it was planned with nuts"
+  (planned_with_nuts, has_nuts_now) = (any_plan[each(0..3)], each(0..2) == 1)
+  started = Run { ..run(:running(start_with(has_nuts_now))), planned_with_nuts }
+  before = plant_planned(planned_with_nuts, has_nuts_now)
+  expect refusal(before, operator, state => state.save_run("r1", started))
+    == if planned_with_nuts == not has_nuts_now { some(rule) } else { none }
 }
 
 test "a run only starts on an idle freezer" {

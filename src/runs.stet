@@ -111,7 +111,13 @@ fn add(caller: Caller, request: Request, name: Str, new: NewRun) -> Response {
     }
 
     id = tx.new_id()
-    run = Run { freezer: name, recipe: new.recipe, planned: state.stamp(tx) }
+    run = Run {
+      freezer: name,
+      recipe: new.recipe,
+      planned: state.stamp(tx),
+      planned_with_nuts: has_nuts(state.mix_of(new.recipe)),
+    }
+
     freezer.queue.push(id)
     state.freezers.put(name, freezer)
     state.runs.insert(id, run)

@@ -80,6 +80,18 @@ pub State is saved_state.Stored {
     )
     proved require starts_record_their_mix
 
+    plans_record_their_nuts = tx.keeps_rule(
+      "a run records whether it has nuts when it's planned",
+      rules.plans_record_their_nuts(before, after),
+    )
+    proved require plans_record_their_nuts
+
+    runs_start_as_planned = tx.keeps_rule(
+      "a run starts with nuts exactly if it was planned with nuts",
+      rules.runs_start_as_planned(before, after),
+    )
+    proved require runs_start_as_planned
+
     runs_start_when_idle = tx.keeps_rule(
       "a run only starts on an idle freezer",
       rules.runs_start_when_idle(before, after),
