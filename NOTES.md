@@ -1,16 +1,11 @@
 # Notes
 
 ## Open questions about the spec
-- **When are a run's ingredients "as they stood at the time"?** We take the moment when the run starts. Until then, a queued run follows edits to its recipe. So a planner alone can take the pecans out of a queued run's recipe and put them back once it has started, and the run counts as nut-free and leaves its freezer clean. If the plant makes a mix long before it's frozen, ingredients should be fixed earlier, or a run should count as having nuts if it did when it was either planned or started.
-- **Should correcting an ingredient reach back?** We follow the spec's words, so it doesn't, in either direction. If an ingredient turns out to have had nuts all along, the runs that used it still count as nut-free, their freezers still count as clean, their batches can be released as usual, and a recall doesn't list them. A quality lead has to deal with them by hand. The alternative is that a correction to "contains nuts" blocks those freezers and holds those batches.
-- **What shows that a washdown was "done after" a run?** A cleaner begins it in the service, which is refused while a run is going, and signs it afterward. We don't accept a time that's typed in, so a washdown that nobody began in the service can't be signed late.
-- **Are all nuts alike?** We assume so. A peanut run may follow an almond run with no washdown. And once a batch has been released with a reason, it looks just the same if an earlier washdown is voided, and exposes it to another nut.
-- **Is a new freezer clean?** We assume so.
 - **Should a broken staff file lock everyone out?** It doesn't: the last good list stays in use, so a lead who was removed in the same edit can still release batches until the file is mended. Locking everyone out would stop the plant, and stop washdowns from being voided.
 
 ## What must always hold
 1. Once a run with nuts has started on a freezer, no nut-free run starts there until a washdown that began after it ended has been signed, however the queue is reshuffled. An abandoned run counts, and a voided washdown doesn't.
-2. Whether a run contains nuts is worked out from its ingredients when it starts, and no later edit changes that.
+2. Whether a run contains nuts is worked out from its ingredients when it starts, and no later edit changes that, in either direction.
 3. A freezer does one thing at a time: one run, or one washdown. It's shown as busy exactly while one is in progress.
 4. Only a quality lead releases a batch, and the record always shows who did.
 5. If a washdown is voided, a nut-free batch that relied on it isn't released unless a quality lead records why it's safe.
@@ -19,11 +14,16 @@
 8. Each change is made by a role that README.md's table of routes allows.
 9. Every finished run has a batch, and no other run does.
 10. A run or a batch is shown as exposed exactly when it is, and the list for a recall has just the batches that were asked for.
-11. An operator can start the first run in the queue of an idle freezer, if the freezer is clean or the run has nuts.
+11. An operator can start the first run in the queue of an idle freezer, if the freezer is clean or the run has nuts, unless rule 14 forbids it.
 12. A freezer can always be made idle and clean, by ending its run and signing a washdown.
 13. Nothing but `/healthz` answers without a token.
+14. A run starts with nuts only if it was planned with nuts, and starts nut-free only if it was planned nut-free. A run that was queued before plans recorded this is exempt.
 
 ## Other rules
+- Editing an ingredient doesn't reach back to runs that have started. If it turns out to have had nuts all along, those runs still count as nut-free and their freezers as clean, and a recall doesn't list their batches.
+- A washdown is begun in the service and then signed, with no typed-in times.
+- All nuts are alike. One nut may follow another with no washdown, and a batch that was released with a reason needs no second one.
+- A new freezer is clean.
 - A name is 1 to 64 lower-case letters, digits or hyphens. A recipe has 1 to 100 ingredients, a queue has at most 500 runs, and a reason has at most 1,000 characters and isn't blank. Spaces, control characters and invisible ones count as blank.
 - An ingredient has to be declared before a recipe can use it.
 - Ingredients, recipes and freezers can't be renamed or removed. Only the last edit to an ingredient or a recipe is kept, apart from the copy in each run.

@@ -66,7 +66,9 @@ Anyone with a token can `GET` these:
 A list is `{"items", "next"}`, and takes `?limit=` (up to 200) and `?from=`, which is the previous page's `next`. An error is `{"error", "message"}`. Each action is recorded as `{"by", "at", "step"}`, where `step` gives the true order even if the clock was changed. A query parameter that's unknown is ignored, and so is an empty `status` or `exposed`. To retry a write safely for up to a day, send an `Idempotency-Key` header. A repeat gets the first reply, or 409 `already_done` if that was too large to keep, as a long queue can be. `/healthz` needs no token.
 
 ## What the spec left to us
-**Why a run is blocked.** A queued run and a refused start both have `blocked_by`, which lists what stops it now: `run_in_progress`, `washdown_unsigned`, `needs_washdown` or `not_next`. Each has a sentence, and the id of the run or washdown that's in the way. In a freezer's queue, `wash_before` also marks each place where the present order will take a washdown.
+**Why a run is blocked.** A queued run and a refused start both have `blocked_by`, which lists what stops it now, in this order: `nuts_changed`, `run_in_progress`, `washdown_unsigned`, `needs_washdown` or `not_next`. Each has a sentence, and all but the first have the id of the run or washdown that's in the way. In a freezer's queue, `wash_before` also marks each place where the present order will take a washdown.
+
+**Edits after a run is planned.** A queued run's `contains_nuts`, `ingredients` and `wash_before` follow its recipe as it stands, and it records its ingredients when it starts. But if an edit to the recipe or to an ingredient changes whether it contains nuts, it's blocked with `nuts_changed`. A planner should cancel it and plan it again. The block also lifts if the answer changes back. **Only the moments of planning and starting are compared,** so nothing notices a mix that was made while the recipe said otherwise in between. A run that was queued before the service recorded this starts as its recipe stands.
 
 **Abandoned runs.** An abandoned run with nuts needs a washdown just as a finished one does. A run that's canceled before it starts doesn't.
 
@@ -79,6 +81,7 @@ The proofs start from an empty store, and trust the server's and the store's lib
 - A nut-free run only starts if each earlier run with nuts on its freezer has ended, and a washdown that began there afterward is signed and not void.
 - The same is still true when its batch is released, unless the release records a reason.
 - A run records its ingredients as they stand when it starts, and that record never changes.
+- A run records whether it has nuts when it's planned, and that never changes. It starts with nuts exactly if it was planned with them, unless it was queued before that was recorded.
 - No two runs or washdowns are in progress on a freezer at once, and a freezer is busy exactly while one is.
 - Each queued run is in its own freezer's queue exactly once, and nothing else is in a queue. A run only starts from the front, and only a planner changes the order.
 - Every finished run has a batch, and no other run does.
@@ -88,7 +91,7 @@ The proofs start from an empty store, and trust the server's and the store's lib
 The rules in src/rules.stet are also checked before each change is saved. They only look at what it edits, and nothing checks the whole record as the server runs.
 
 **What should be allowed is allowed:**
-- An operator can start a run exactly when it's first in the queue of an idle freezer, and either the freezer is clean or the run has nuts. Such a start doesn't panic, unless the store finds its own tables damaged.
+- An operator can start a run exactly when it's first in the queue of an idle freezer, either the freezer is clean or the run has nuts, and whether it has nuts is as its plan recorded, if it did. Such a start doesn't panic, unless the store finds its own tables damaged.
 - A run that's going can be ended, which leaves its freezer idle.
 - A cleaner can begin a washdown on an idle freezer, and can sign one that's in progress, which leaves the freezer idle and clean. A cleaner or a quality lead can void any washdown that isn't void yet.
 - A quality lead can release any batch that's waiting: with a reason if it's exposed, and otherwise without one.

@@ -18,6 +18,18 @@ pub fn of(state: State, blockers: [Blocker]) -> List<Explanation> {
 
 fn explain(state: State, blocker: Blocker) -> Explanation {
   match blocker {
+    :nuts_changed(has_nuts_now) => {
+      change = if has_nuts_now {
+        "was planned nut-free, and now contains nuts"
+      } else {
+        "was planned with nuts, and is now nut-free"
+      }
+
+      Explanation {
+        code: "nuts_changed",
+        message: "This run {change}. A planner should cancel it and plan it again.",
+      }
+    }
     :not_next(id) => Explanation {
       code: "not_next",
       message: "A run of {state.run(id).recipe} is first in the queue.",

@@ -6,6 +6,7 @@ import ./safety
 import ./state { State }
 
 pub type Blocker =
+  | nuts_changed(has_nuts_now: Bool)
   | not_next(first_id: Text)
   | run_in_progress(run_id: Text)
   | washdown_unsigned(washdown_id: Text)
@@ -18,15 +19,19 @@ pub fn blockers(state: State, id: Str, run: Run) -> List<Blocker> {
   }
 
   freezer = state.freezer(run.freezer)
+  has_nuts_now = has_nuts(state.mix_of(run.recipe))
   var found = List<Blocker>()
+  if run.planned_with_nuts is some(planned) and planned != has_nuts_now {
+    found.push(:nuts_changed(has_nuts_now))
+  }
+
   match freezer.activity {
     :idle => {}
     :running(run_id) => found.push(:run_in_progress(run_id))
     :washing(washdown_id) => found.push(:washdown_unsigned(washdown_id))
   }
 
-  if not has_nuts(state.mix_of(run.recipe))
-      and unwashed_nut_run(state, run.freezer) is some(nut_run) {
+  if not has_nuts_now and unwashed_nut_run(state, run.freezer) is some(nut_run) {
     found.push(:needs_washdown(nut_run.id))
   }
 

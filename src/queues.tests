@@ -6,10 +6,13 @@ import ./plant { cleaner, is_refused, planner, viewer, with_plant }
 
 with scenarios
 
+type Flavor = vanilla | praline
 type Pick = Int where 0 <= it <= 3
 
 type Action =
-  | plan(has_nuts: Bool)
+  | plan(Flavor)
+  | edit_recipe(Flavor)  // Adds the pecans, or takes them out.
+  | declare_pecan        // As the opposite of what it was.
   | cancel(Pick)
   | move_to_front(Pick)
   | replace_first(Pick)  // A bad order of the right size, which loses one run and repeats another.
@@ -20,33 +23,46 @@ type Action =
 
 type Actions = List<Action> where it.size <= 16
 
-data Waiting { id: Text, has_nuts: Bool }
+data Waiting { id: Text, flavor: Flavor, planned_with_nuts: Bool }
 
 type Model {
   queue: List<Waiting> = [],
   running: Waiting? = none,
   washing: Text? = none,
   is_dirty: Bool = false,  // A run with nuts has ended, and no washdown has been signed since.
+  has_pecan: List<Bool> = [false, true],  // by Flavor
+  pecan_has_nuts: Bool = true,
 }
+
+fn Model.has_nuts(self, flavor: Flavor) -> Bool { @has_pecan[Int(flavor)] and @pecan_has_nuts }
 
 fn Model.ids(self) -> List<Text> { @queue.map(run => run.id) }
 
 fn Model.reasons(self, at: Int) -> List<Text> {
+  has_nuts = @has_nuts(@queue[at].flavor)
   var codes = List<Text>()
+  if has_nuts != @queue[at].planned_with_nuts { codes.push("nuts_changed") }
   if @running is not none { codes.push("run_in_progress") }
   if @washing is not none { codes.push("washdown_unsigned") }
-  if @is_dirty and not @queue[at].has_nuts { codes.push("needs_washdown") }
+  if @is_dirty and not has_nuts { codes.push("needs_washdown") }
   if at > 0 { codes.push("not_next") }
   codes
 }
 
 fn Model.act(edit self, action: Action) {
   match action {
-    :plan(has_nuts) => {
-      @queue.push(Waiting {
-        id: plant.plan(if has_nuts { "praline" } else { "vanilla" }),
-        has_nuts,
-      })
+    :plan(flavor) => {
+      planned_with_nuts = @has_nuts(flavor)
+      @queue.push(Waiting { id: plant.plan(flavor.name), flavor, planned_with_nuts })
+    }
+    :edit_recipe(flavor) => {
+      has_pecan = not @has_pecan[Int(flavor)]
+      plant.write_recipe(flavor.name, if has_pecan { ["pecan", "milk"] } else { ["milk"] })
+      @has_pecan[Int(flavor)] = has_pecan
+    }
+    :declare_pecan => {
+      @pecan_has_nuts = not @pecan_has_nuts
+      plant.declare("pecan", @pecan_has_nuts)
     }
     :cancel(at) => if at < @queue.size {
       expect planner().post("/runs/{@queue.remove(at).id}/cancel", "").status() == 200
@@ -67,6 +83,7 @@ fn Model.act(edit self, action: Action) {
         expect is_refused(reply, 409, code)
       } else {
         expect reply.status() == 200
+        expect reply.json_at("contains_nuts") == "{@queue[at].planned_with_nuts}"
         @running = @queue.remove(at)
       }
     }
@@ -76,7 +93,7 @@ fn Model.act(edit self, action: Action) {
     :end_work => {
       if @running.take() is some(run) {
         plant.finish_run(run.id)
-        @is_dirty = @is_dirty or run.has_nuts
+        @is_dirty = @is_dirty or run.planned_with_nuts
       }
 
       if @washing.take() is some(id) {
@@ -101,12 +118,14 @@ fn Model.check(self) {
     expect codes == @reasons(at)
 
     follows_nuts = if at > 0 {
-      @queue[at - 1].has_nuts
+      @has_nuts(@queue[at - 1].flavor)
     } else {
-      @is_dirty or @running?.has_nuts == true
+      @is_dirty or @running?.planned_with_nuts == true
     }
 
-    expect shown.json_at("queue.{at}.wash_before") == "{follows_nuts and not run.has_nuts}"
+    has_nuts = @has_nuts(run.flavor)
+    expect shown.json_at("queue.{at}.contains_nuts") == "{has_nuts}"
+    expect shown.json_at("queue.{at}.wash_before") == "{follows_nuts and not has_nuts}"
   }
 }
 
@@ -114,7 +133,8 @@ fn Model.check(self) {
 fn compare(actions: [Action]) {
   with_plant(() => {
     var model = Model {}
-    for has_nuts in [true, false, true, false] { model.act(:plan(has_nuts)) }
+    flavors: List<Flavor> = [:praline, :vanilla, :praline, :vanilla]
+    for flavor in flavors { model.act(:plan(flavor)) }
     for action in actions {
       model.act(action)
       model.check()
@@ -130,4 +150,21 @@ test "a queue and its reasons agree with a plain list" (actions: Actions) {
 test "they agree after a nut run too, while the freezer is dirty and busy at once" {
   busy: List<Action> = [:begin_washdown, :start_run(0)]
   compare([:start_run(0), :end_work, :move_to_front(1), busy[each(0..2)], :start_run(1), :end_work])
+}
+
+test "they agree after any edit while a nut run is going, as runs are moved and canceled" {
+  edits: List<Action> = [:edit_recipe(:vanilla), :edit_recipe(:praline), :declare_pecan]
+  change = edits[each(0..3)]
+  compare([
+    :start_run(0),
+    change,
+    :move_to_front(1),
+    :end_work,
+    :start_run(0),
+    :begin_washdown,
+    :cancel(1),
+    :end_work,
+    change,
+    :start_run(0),
+  ])
 }

@@ -69,16 +69,40 @@ test "if a washdown is voided as a run starts, the run is refused or flagged" {
   })
 }
 
-test "if nuts are added to a recipe as its run starts, the freezer agrees with the run" {
+test "if nuts are added to a recipe as its run starts, the run is refused or starts without them" {
   with_plant(() => {
     run = plan("vanilla")
     (_, started) = simulate(
       only: [],
       () => tasks.all(() => plant.write_recipe("vanilla", ["pecan"]), () => try_start(run)),
     )
-    plant.finish_run(run)
-    expect viewer().get("/freezers/f1").json_at("needs_washdown")
-      == started.json_at("contains_nuts")
+    if succeeded(started) {
+      expect started.json_at("contains_nuts") == "false"
+      plant.finish_run(run)
+    } else {
+      expect is_refused(started, 409, "nuts_changed") and plant.queue() == [run]
+    }
+
+    expect viewer().get("/freezers/f1").json_at("needs_washdown") == "false"
+  })
+}
+
+test "if a recipe is edited as its run is planned, the run is held to what the planner was shown" {
+  with_plant(() => {
+    (_, planned) = simulate(
+      only: [],
+      () => tasks.all(
+        () => plant.write_recipe("vanilla", ["pecan"]),
+        () => planner().post("/freezers/f1/runs", `{"recipe":"vanilla"}`),
+      ),
+    )
+
+    started = try_start(planned.text_at("id"))
+    if planned.json_at("contains_nuts") == "true" {
+      expect succeeded(started)
+    } else {
+      expect is_refused(started, 409, "nuts_changed")
+    }
   })
 }
 

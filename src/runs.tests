@@ -1,4 +1,6 @@
+import server/saved_state
 import server/scenarios
+import ./records { Freezer, Ingredient, Recipe }
 import ./plant {
   begin_run, finish_run, is_refused, make, operator, plan, planner, queue, try_start, why, viewer,
   with_plant,
@@ -68,14 +70,27 @@ test "abandoning a run takes a reason, and frees its freezer" {
 
 test "a run follows edits until it starts, and none after that" {
   with_plant(() => {
-    run = plan("vanilla")
-    plant.write_recipe("vanilla", ["pecan"])
+    run = plan("praline")
+    plant.write_recipe("praline", ["pecan"])
     expect try_start(run).json_at("contains_nuts") == "true"
 
-    plant.write_recipe("vanilla", ["milk"])
+    plant.write_recipe("praline", ["milk"])
     plant.declare("pecan", false)
     shown = viewer().get("/runs/{run}")
     expect shown.json_at("contains_nuts") == "true"
     expect shown.json_at("ingredients") == `[{"name":"pecan","contains_nuts":true}]`
   })
+}
+
+test "a run that was queued before plans recorded their nuts starts as its recipe stands" {
+  (contains_nuts, stamp) = (each(0..2) == 1, Stamp { by: "pam", at: Moment.epoch(), step: 0 })
+  var state = State {}
+  state.ingredients.put("milk", Ingredient { contains_nuts, edited: stamp })
+  state.recipes.put("vanilla", Recipe { ingredients: ["milk"], edited: stamp })
+  state.freezers.put("f1", Freezer { queue: ["r1"] })
+  state.runs.put("r1", Run { freezer: "f1", recipe: "vanilla", planned: stamp })
+
+  expect start_queued(edit state, saved_state.fake_tx("otto", Moment.epoch(), 2), "r1").status
+    == 200
+  expect view(state, "r1", state.run("r1")).contains_nuts == contains_nuts
 }

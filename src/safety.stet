@@ -117,13 +117,16 @@ pub spec fn is_clean(state: State, freezer: Str) -> Bool {
   }
 }
 
-// The run is first in the queue of an idle freezer, and either that's clean or the run has nuts.
+// The run is first in the queue of an idle freezer, either that's clean or the run has nuts, and
+// it has nuts exactly if it was planned with them, where that was recorded.
 pub spec fn is_ready(state: State, id: Str) -> Bool {
   state.runs.row(id) is some(run)
     and state.freezers.row(run.freezer) is some(freezer)
     and freezer.queue.first() == id
     and is_idle(state, run.freezer)
     and (is_clean(state, run.freezer) or calls_for_nuts(state, run.recipe))
+    and (run.planned_with_nuts is none
+      or run.planned_with_nuts == calls_for_nuts(state, run.recipe))
 }
 
 spec fn calls_for_nuts(state: State, recipe_name: Str) -> Bool {
