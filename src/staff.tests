@@ -1,7 +1,7 @@
 // Scenes in which the staff file is edited, broken and mended as the server runs.
 
-import server/scenarios { wait, write_file }
-import ./plant { is_refused, make, person, try_release, viewer, with_plant }
+import server/scenarios { Reply, remove_file, wait, write_file }
+import ./plant { is_refused, make, person, try_release, viewer, why, with_plant }
 
 with scenarios
 
@@ -23,4 +23,109 @@ test "an edit that dismisses a lead and has a bad line stops all releases until 
     expect try_release(batch).status() == 401
     expect person("quade").post("/batches/{batch}/release", "").text_at("released.by") == "quade"
   })
+}
+
+// What an edit does to Quinn, and what else it does to the file. Quade is a lead throughout.
+type Quinn = lead | demoted | dismissed
+type Damage = intact | bad_line | cut_short | comments_only | emptied | deleted
+type Pause = no_time | a_second | five_seconds | minutes
+
+data Edit { quinn: Quinn, damage: Damage, then: Pause, is_exposed: Bool = false }
+type Edits = List<Edit> where it.size <= 6
+
+fn Edit.save(self) {
+  staff = plant.staff_file.replace("quinn 4 token-of-quinn-for-tests\n", match @quinn {
+    :lead => "quinn 4 token-of-quinn-for-tests\n"
+    :demoted => "quinn 0 token-of-quinn-for-tests\n"
+    :dismissed => ""
+  })
+
+  match @damage {
+    :intact => write_file("staff.txt", staff)
+    :bad_line => write_file("staff.txt", "newcomer 2\n" + staff)
+    :cut_short => write_file("staff.txt", staff + "newcomer 2 token")
+    :comments_only => write_file("staff.txt", "# Nobody works here.\n")
+    :emptied => write_file("staff.txt", "")
+    :deleted => remove_file("staff.txt")
+  }
+}
+
+fn Edit.lists_quinn_as_lead(self) -> Bool {
+  @quinn is :lead and @damage is :intact | :bad_line | :cut_short
+}
+
+table length_of(pause: Pause) -> Duration {
+  :no_time      => 0s
+  :a_second     => 1s
+  :five_seconds => 5s
+  :minutes      => 3m
+}
+
+// Returns two batches that are waiting, which are both exposed or both not.
+fn make_two(is_exposed: Bool) -> (Text, Text) {
+  (_, washdown) = (make("praline"), plant.wash())
+  batches = (make("vanilla"), make("vanilla"))
+  if is_exposed {
+    expect plant.cleaner().post("/washdowns/{washdown}/void", why).status() == 200
+  }
+
+  batches
+}
+
+// Tries the route that suits the batch, and expects the record to agree with the reply.
+fn release_by(name: Str, batch: Str, is_exposed: Bool) -> Reply {
+  reply = if is_exposed {
+    person(name).post("/batches/{batch}/release-anyway", why)
+  } else {
+    person(name).post("/batches/{batch}/release", "")
+  }
+
+  expect (viewer().get("/batches/{batch}").text_at("status") == "released")
+    == (reply.status() == 200)
+  reply
+}
+
+// Makes each edit in turn, and has both leads try to release a batch after each.
+fn try_edits(edits: [Edit]) {
+  with_plant(() => {
+    var time_off: Duration = 0s  // For at least this long, the file hasn't had Quinn as a lead.
+    for change in edits {
+      (first, second) = make_two(change.is_exposed)
+      pause = length_of(change.then)
+      change.save()
+      wait(pause)
+      time_off = if change.lists_quinn_as_lead() { 0s } else { time_off + pause }
+      by_quinn = release_by("quinn", first, change.is_exposed)
+      by_quade = release_by("quade", second, change.is_exposed)
+      if time_off >= 5s { expect by_quinn.status() != 200 }
+      if pause < 5s { continue }
+
+      if change.damage is :intact {
+        expect by_quade.status() == 200
+          and by_quinn.status() == match change.quinn {
+            :lead => 200
+            :demoted => 403
+            :dismissed => 401
+          }
+      } else {
+        expect is_refused(by_quade, 503, "staff_file_broken") and by_quinn.status() != 200
+      }
+    }
+  })
+}
+
+test "whatever edits are made, only a lead on a sound staff file releases a batch" (edits: Edits) {
+  set_time_limit(5m)
+  try_edits(edits)
+}
+
+test "a lead who was taken off a broken file gets no chance in the moment that it's mended" {
+  set_time_limit(5m)
+  (quinn, damage) = (Quinn.all[each(1..3)], Damage.all[each(1..6)])
+  is_exposed = each(0..2) == 1
+  try_edits([
+    Edit { quinn, damage, then: :minutes, is_exposed },
+    Edit { quinn, damage: :intact, then: :no_time, is_exposed },
+    Edit { quinn: :lead, damage: :intact, then: :five_seconds, is_exposed },
+  ])
 }
