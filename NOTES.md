@@ -1,7 +1,7 @@
 # Notes
 
 ## Open questions about the spec
-- **Should a broken staff file lock everyone out?** It doesn't: the last good list stays in use, so a lead who was removed in the same edit can still release batches until the file is mended. Locking everyone out would stop the plant, and stop washdowns from being voided.
+None.
 
 ## What must always hold
 1. Once a run with nuts has started on a freezer, no nut-free run starts there until a washdown that began after it ended has been signed, however the queue is reshuffled. An abandoned run counts, and a voided washdown doesn't.
@@ -18,6 +18,8 @@
 12. A freezer can always be made idle and clean, by ending its run and signing a washdown.
 13. Nothing but `/healthz` answers without a token.
 14. A run starts with nuts only if it was planned with nuts, and starts nut-free only if it was planned nut-free. A run that was queued before plans recorded this is exempt.
+15. Five seconds after an edit takes someone off the staff file, they can't release a batch, whatever else that edit did.
+16. No batch is released while the staff file has a bad line, is missing or lists nobody. Everything else goes on under the last good list.
 
 ## Other rules
 - Editing an ingredient doesn't reach back to runs that have started. If it turns out to have had nuts all along, those runs still count as nut-free and their freezers as clean, and a recall doesn't list their batches.
@@ -32,4 +34,6 @@
 - A freezer's `needs_washdown` is true from the moment that a run with nuts starts. A queued run's `blocked_by` only asks for that washdown once the nut run has ended.
 - Voiding a washdown doesn't stop a run that's going, or take back a release. A later washdown doesn't clear a batch that's exposed.
 - When the server's memory or disk is full, a write that adds data gets 507, even one that ends a run. A voiding may use a small reserve, which in memory has room for a reason of about 1,000 bytes. If it gets 507, send it again with a shorter one, since the washdown counts until then.
+- A release goes by the staff file as it is at that moment, so a lead who has just been removed or given another role gets 401, even before signing in has caught up. A file that can't be read again, such as a pipe, counts as broken.
+- While the staff file is broken, a lead gets `staff_file_broken` even for a batch that's unknown or already released, and other roles still get 403. A repeat of a release that succeeded, with its `Idempotency-Key`, still gets the first reply.
 - A batch that's never released stays `awaiting_release`. There's no way to reject one.

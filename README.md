@@ -14,7 +14,7 @@ tmp/main &
 
 The roles are 1 planner, 2 operator, 3 cleaner and 4 quality lead, and any other number can only read. Someone with two roles gets two lines, with different tokens. In place of a token, a line can have `sha256:` and the token's hash in hex. The record shows people by these names, so don't give a name to a second person.
 
-Edits to the file take effect in a second or two. But if it has a bad line, lists nobody or is missing, **the previous tokens go on working**, and only the log says so. After you remove someone, look there for `reload: done`. To remove everyone, leave just a comment in the file and send SIGHUP.
+Edits to the file take effect in a second or two. But if it has a bad line, lists nobody or is missing, **the previous tokens go on working, and no batch can be released**: a quality lead's `release` or `release-anyway` gets 503 `staff_file_broken` until the file is mended. The log says what's wrong with it. Someone who was removed can do everything else until then, so after you remove someone, look in the log for `reload: done`. To remove everyone, leave just a comment in the file and send SIGHUP.
 
 The settings are `STAFF_FILE` (staff.txt), `DATA` (the folder data), `HOST` (127.0.0.1), `PORT` (8080) and `HOSTS` (the names that it answers to). Once it has data, set `DATA_THERE=1`, so that a lost folder stops the server instead of making every freezer look clean.
 
@@ -94,7 +94,7 @@ The rules in src/rules.stet are also checked before each change is saved. They o
 - An operator can start a run exactly when it's first in the queue of an idle freezer, either the freezer is clean or the run has nuts, and whether it has nuts is as its plan recorded, if it did. Such a start doesn't panic, unless the store finds its own tables damaged.
 - A run that's going can be ended, which leaves its freezer idle.
 - A cleaner can begin a washdown on an idle freezer, and can sign one that's in progress, which leaves the freezer idle and clean. A cleaner or a quality lead can void any washdown that isn't void yet.
-- A quality lead can release any batch that's waiting: with a reason if it's exposed, and otherwise without one.
+- A quality lead can release any batch that's waiting, if the staff file was found to be sound and to list them, and not otherwise: with a reason if it's exposed, and without one if it isn't.
 
 Each of those is proved of the function that makes the change. None covers a store that's full, only the first rules out a panic, and that the routes call them as they should is only tested.
 
@@ -109,6 +109,7 @@ Those are proved of the functions that build a reply from the saved data. They s
 
 **These are only tested:**
 - Finding whose token it is, and which number stands for which role.
+- Finding, at each release, whether the staff file is sound and lists that lead. So it's only tested that a dismissal stops releases within five seconds.
 - That ingredients, recipes, freezers and plans are accepted, and saved as they were sent. That includes the order of a queue after a run is added or canceled, or it's reshuffled.
 - The rest of what replies show, including the reasons in `blocked_by`, and `wash_before`.
 - That people acting at once get the right answers, and that what was acknowledged outlasts crashes, power cuts and disk faults.

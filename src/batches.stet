@@ -11,6 +11,7 @@ import ./api { Caller, Listing, PageSize, Why }
 import ./gate
 import ./records { Batch, BatchStatus, Reason, Release, Stamp, has_nuts }
 import ./safety
+import ./staff { Standing }
 import ./state { State, database }
 
 pub fn add_routes(edit router: http.Router<Text>) {
@@ -135,19 +136,30 @@ fn show(_: Caller, request: Request, id: Str) -> BatchView {
 }
 
 fn release(caller: Caller, request: Request, id: Str) -> Response {
-  database.write(request, caller, (state, tx) => release_batch(edit state, tx, id, none))
+  standing = staff.standing_of(caller)
+  database.write(request, caller, (state, tx) => release_batch(edit state, tx, standing, id, none))
 }
 
 fn release_anyway(caller: Caller, request: Request, id: Str, why: Why) -> Response {
-  database.write(request, caller, (state, tx) => release_batch(edit state, tx, id, why.reason))
+  standing = staff.standing_of(caller)
+  database.write(request, caller, (state, tx) => {
+    release_batch(edit state, tx, standing, id, why.reason)
+  })
 }
 
-fn release_batch(edit state: State, tx: Tx, id: Str, reason: Reason?) -> Response {
-  // A quality lead can release any batch that's waiting: with a reason if it's exposed, and
-  // otherwise without one.
+fn release_batch(
+  edit state: State,
+  tx: Tx,
+  standing: Standing,
+  id: Str,
+  reason: Reason?,
+) -> Response {
+  // A quality lead whom the staff file lists can release any batch that's waiting: with a reason if
+  // it's exposed, and otherwise without one.
   claim if safety.is_valid(old state) and (old state).batches.row(id) is some(was) {
     succeeds
       == (access.role_of(tx.role) == :quality_lead
+        and standing is :listed
         and was.release is none
         and (reason is not none) == safety.is_exposed(old state, id))
   }
@@ -160,6 +172,7 @@ fn release_batch(edit state: State, tx: Tx, id: Str, reason: Reason?) -> Respons
   }
 
   access.permit(tx, :release)
+  standing.permit_release()
   var batch = error.found(state.batches.get(id))
   if batch.release is not none {
     fail error.conflict("This batch has already been released.", code: "already_released")

@@ -31,7 +31,8 @@ test "a batch still shows who released it after they've left, and another lead c
     batch = make("vanilla")
     expect try_release(batch).status() == 200
     write_file("staff.txt", plant.staff_file.replace("quinn", "rosa"))
-    expect becomes_true(5s, () => try_release(batch).status() == 401)
+    expect becomes_true(5s, () => person("rosa").get("/batches").status() == 200)
+    expect try_release(batch).status() == 401
 
     expect is_refused(person("rosa").post("/batches/{batch}/release", ""), 409, "already_released")
     expect viewer().get("/batches/{batch}").text_at("released.by") == "quinn"

@@ -4,7 +4,7 @@
 // NOTES.md lists what must always hold. rules.stet and safety.stet hold every change to it.
 
 import cores
-import settings
+import settings { Given }
 import system
 import server/auth
 import server/config { LiveTokens, LiveTokensState }
@@ -15,6 +15,7 @@ import ./freezers
 import ./ingredients
 import ./recipes
 import ./runs
+import ./staff { StaffFile }
 import ./state { database }
 import ./washdowns
 
@@ -47,8 +48,9 @@ fn main() {
 
   // Check the settings first, since opening the data may upgrade it, and that can't be undone.
   http_config.validate(host)
-  staff = config.tokens_from_file(staff_file)
-  with LiveTokens = LiveTokensState(staff), saved_state.Store = database.open() {
+  tokens = config.tokens_from_file(staff_file)
+  given = settings.give(StaffFile { path: staff_file })
+  with LiveTokens = LiveTokensState(tokens), Given = given, saved_state.Store = database.open() {
     cores.each(config.core_count(port), _ => {
       http.serve(
         host,

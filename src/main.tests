@@ -23,7 +23,7 @@ test "edits to the staff file take effect without a restart" {
   })
 }
 
-test "an edit with a bad line is ignored whole, so a dismissal waits until the line is mended" {
+test "signing in goes by the last good list until a bad line is mended" {
   with_server(() => {
     without_quinn = plant.staff_file.replace("quinn", "rosa")
     write_file("staff.txt", without_quinn + "newcomer 2\n")

@@ -1,15 +1,19 @@
 // Scenes in which the staff file is edited, broken and mended as the server runs.
 
+import tasks
 import server/scenarios { Reply, remove_file, wait, write_file }
-import ./plant { is_refused, make, person, try_release, viewer, why, with_plant }
+import ./plant { is_refused, lead, make, person, try_release, viewer, why, with_plant }
 
 with scenarios
+
+fn without_quinn() -> Text {
+  plant.staff_file.replace("quinn 4 token-of-quinn-for-tests\n", "")
+}
 
 test "an edit that dismisses a lead and has a bad line stops all releases until it's mended" {
   with_plant(() => {
     batch = make("vanilla")
-    without_quinn = plant.staff_file.replace("quinn 4 token-of-quinn-for-tests\n", "")
-    write_file("staff.txt", without_quinn + "newcomer 2\n")
+    write_file("staff.txt", without_quinn() + "newcomer 2\n")
     wait(5s)
     for name in ["quinn", "quade"] {
       refused = person(name).post("/batches/{batch}/release", "")
@@ -18,10 +22,78 @@ test "an edit that dismisses a lead and has a bad line stops all releases until 
 
     expect viewer().get("/batches/{batch}").text_at("status") == "awaiting_release"
 
-    write_file("staff.txt", without_quinn)
+    write_file("staff.txt", without_quinn())
     wait(5s)
     expect try_release(batch).status() == 401
     expect person("quade").post("/batches/{batch}/release", "").text_at("released.by") == "quade"
+  })
+}
+
+test "while the staff file is missing, the plant keeps running and only releases wait" {
+  with_plant(() => {
+    (praline, washdown, vanilla) = (make("praline"), plant.wash(), make("vanilla"))
+    remove_file("staff.txt")
+    wait(5s)
+    plant.void_washdown(washdown)
+    expect viewer().get("/batches/{vanilla}").text_at("exposed_to") == praline
+    refused = lead().post("/batches/{vanilla}/release-anyway", why)
+    expect is_refused(refused, 503, "staff_file_broken")
+    _ = plant.begin_run("praline")
+
+    write_file("staff.txt", plant.staff_file)
+    wait(5s)
+    expect lead().post("/batches/{vanilla}/release-anyway", why).status() == 200
+  })
+}
+
+test "a lead is told just that the file needs mending, and anyone else is refused as usual" {
+  with_plant(() => {
+    batch = make("vanilla")
+    write_file("staff.txt", plant.staff_file + "newcomer 2\n")
+    wait(5s)
+    for id in [batch, "no-such-batch"] {
+      expect try_release(id).body
+        == `{"error":"staff_file_broken","message":"The staff file needs mending, and no batch can be released until then."}`
+    }
+
+    expect is_refused(plant.planner().post("/batches/{batch}/release", ""), 403, "not_allowed")
+    expect person("stranger").post("/batches/{batch}/release", "").status() == 401
+  })
+}
+
+test "a release that a broken file refused can be retried, and one that was done isn't denied" {
+  with_plant(() => {
+    (batch, retrier) = (make("vanilla"), lead().with_header("idempotency-key", "release"))
+    remove_file("staff.txt")
+    wait(5s)
+    expect is_refused(retrier.post("/batches/{batch}/release", ""), 503, "staff_file_broken")
+
+    write_file("staff.txt", plant.staff_file)
+    wait(5s)
+    released = retrier.post("/batches/{batch}/release", "")
+    expect released.status() == 200
+
+    remove_file("staff.txt")
+    wait(5s)
+    expect retrier.post("/batches/{batch}/release", "").body == released.body
+  })
+}
+
+test "a lead can't outlast a dismissal by sending a release slowly" {
+  with_plant(() => {
+    // The server gives up on the slower one before its route sees it.
+    (delay, status) = [(1s, 401), (7s, 503)][each(0..2)]
+    (batch, _) = make_two(is_exposed: true)
+    (refused, _) = tasks.all(
+      () => lead().with_slow_body(delay).post("/batches/{batch}/release-anyway", why),
+      () => {
+        wait(500ms)
+        write_file("staff.txt", without_quinn())
+      },
+    )
+
+    expect refused.status() == status
+    expect viewer().get("/batches/{batch}").text_at("status") == "awaiting_release"
   })
 }
 
