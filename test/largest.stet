@@ -1,6 +1,7 @@
 // Runs the built server at its limits: the longest names, the largest recipes and a full queue of
-// blocked runs. Then it kills the server, and checks that the freezer is still blocked. Last, it
-// fills the server's memory, and checks that a washdown can still be voided.
+// blocked runs. Then it kills the server, and checks that the freezer is still blocked, that an
+// edit blocks the whole queue, and that a broken staff file stops a release. Last, it fills the
+// server's memory, and checks that a washdown can still be voided.
 import exec
 import io
 import json { Json }
@@ -85,7 +86,8 @@ fn fill_memory(planner: web.Client) {
 }
 
 fn main() {
-  io.save("staff.txt", [1, 2, 3, 4].map(role => "person-{role} {role} {token(role)}\n").join(""))
+  staff = [1, 2, 3, 4].map(role => "person-{role} {role} {token(role)}\n").join("")
+  io.save("staff.txt", staff)
   var server = start()
   (planner, operator, cleaner, lead) = (client(1), client(2), client(3), client(4))
   freezer = longest("freezer")
@@ -123,10 +125,24 @@ fn main() {
     panic("the nuts are forgotten")
   }
 
+  last_ingredient = longest("vanilla-{recipe_size - 1}")
+  put(lead, "/ingredients/{last_ingredient}", `{"contains_nuts":true}`)
+  changed = planner.get_json<Freezer>("/freezers/{freezer}").queue
+  if changed.count(run => run.blocked_by[0].code == "nuts_changed") != queue_size {
+    panic("a run that was planned nut-free isn't blocked")
+  }
+
+  put(lead, "/ingredients/{last_ingredient}", `{"contains_nuts":false}`)
   second = post(cleaner, "/freezers/{freezer}/washdowns")
   _ = post(cleaner, "/washdowns/{second}/sign")
   _ = post(operator, "/runs/{order[0]}/start")
   _ = post(operator, "/runs/{order[0]}/finish")
+  io.save("staff.txt", staff + "newcomer 2\n")
+  if lead.send("/batches/{order[0]}/release", with_json("POST", "\{}")).status() != 503 {
+    panic("a broken staff file didn't stop a release")
+  }
+
+  io.save("staff.txt", staff)
   _ = post(lead, "/batches/{order[0]}/release")
 
   fill_memory(planner)
