@@ -34,6 +34,6 @@ None.
 - A freezer's `needs_washdown` is true from the moment that a run with nuts starts. A queued run's `blocked_by` only asks for that washdown once the nut run has ended.
 - Voiding a washdown doesn't stop a run that's going, or take back a release. A later washdown doesn't clear a batch that's exposed.
 - When the server's memory or disk is full, a write that adds data gets 507, even one that ends a run. A voiding may use a small reserve, which in memory has room for a reason of about 1,000 bytes. If it gets 507, send it again with a shorter one, since the washdown counts until then.
-- A release goes by the staff file as it is at that moment, so a lead who has just been removed or given another role gets 401, even before signing in has caught up. A file that can't be read again, such as a pipe, counts as broken.
+- A release goes by the staff file as it is at that moment, by name and role. So a lead who has just been removed or given another role gets 401 in the second or two before the new list is loaded. A file that can't be read again, such as a pipe, counts as broken.
 - While the staff file is broken, a lead gets `staff_file_broken` even for a batch that's unknown or already released, and other roles still get 403. A repeat of a release that succeeded, with its `Idempotency-Key`, still gets the first reply.
 - A batch that's never released stays `awaiting_release`. There's no way to reject one.

@@ -14,7 +14,7 @@ tmp/main &
 
 The roles are 1 planner, 2 operator, 3 cleaner and 4 quality lead, and any other number can only read. Someone with two roles gets two lines, with different tokens. In place of a token, a line can have `sha256:` and the token's hash in hex. The record shows people by these names, so don't give a name to a second person.
 
-Edits to the file take effect in a second or two. But if it has a bad line, lists nobody or is missing, **the previous tokens go on working, and no batch can be released**: a quality lead's `release` or `release-anyway` gets 503 `staff_file_broken` until the file is mended. The log says what's wrong with it. Someone who was removed can do everything else until then, so after you remove someone, look in the log for `reload: done`. To remove everyone, leave just a comment in the file and send SIGHUP.
+Edits to the file take effect in a second or two. But if it has a bad line, lists nobody or is missing, **the previous tokens go on working, and no batch can be released**: a quality lead's `release` or `release-anyway` gets 503 `staff_file_broken` until the file is mended. The log says what's wrong with it. Until then, someone who was removed can still do everything else, so after you remove someone, look in the log for `reload: done`. To remove everyone, leave just a comment in the file and send SIGHUP.
 
 The settings are `STAFF_FILE` (staff.txt), `DATA` (the folder data), `HOST` (127.0.0.1), `PORT` (8080) and `HOSTS` (the names that it answers to). Once it has data, set `DATA_THERE=1`, so that a lost folder stops the server instead of making every freezer look clean.
 
@@ -91,7 +91,7 @@ The proofs start from an empty store, and trust the server's and the store's lib
 The rules in src/rules.stet are also checked before each change is saved. They only look at what it edits, and nothing checks the whole record as the server runs.
 
 **What should be allowed is allowed:**
-- An operator can start a run exactly when it's first in the queue of an idle freezer, either the freezer is clean or the run has nuts, and whether it has nuts is as its plan recorded, if it did. Such a start doesn't panic, unless the store finds its own tables damaged.
+- An operator can start a run exactly when it's first in the queue of an idle freezer, either the freezer is clean or the run has nuts, and it hasn't gained or lost its nuts since it was planned (where that was recorded). Such a start doesn't panic, unless the store finds its own tables damaged.
 - A run that's going can be ended, which leaves its freezer idle.
 - A cleaner can begin a washdown on an idle freezer, and can sign one that's in progress, which leaves the freezer idle and clean. A cleaner or a quality lead can void any washdown that isn't void yet.
 - A quality lead can release any batch that's waiting, if the staff file was found to be sound and to list them, and not otherwise: with a reason if it's exposed, and without one if it isn't.
