@@ -14,7 +14,15 @@ pub table role_of(number: Int) -> Role? {
   else => none
 }
 
-pub type Action = edit_ingredient | edit_recipe | plan | operate | wash | void_washdown | release
+pub type Action =
+  | edit_ingredient
+  | edit_recipe
+  | plan
+  | operate
+  | wash
+  | void_washdown
+  | release
+  | reject
 
 table may(role: Role, action: Action) -> Bool {
   :quality_lead             | :edit_ingredient => true
@@ -24,6 +32,7 @@ table may(role: Role, action: Action) -> Bool {
   :cleaner                  | :wash            => true
   :cleaner or :quality_lead | :void_washdown   => true
   :quality_lead             | :release         => true
+  :quality_lead             | :reject          => true
   _                         | _                => false
 }
 

@@ -44,13 +44,14 @@ test "every route takes a reason exactly when it has something to see, and keeps
   with_plant(() => {
     (_, washdown, batch) = (make("praline"), plant.wash(), make("vanilla"))
     run = plant.begin_run("vanilla")
-    for (client, path) in [
-      (operator(), "/runs/{run}/abandon"),
-      (lead(), "/washdowns/{washdown}/void"),
-      (lead(), "/batches/{batch}/release-anyway"),
+    for (client, path, field) in [
+      (operator(), "/runs/{run}/abandon", "reason"),
+      (lead(), "/washdowns/{washdown}/void", "reason"),
+      (lead(), "/batches/{batch}/release-anyway", "reason"),
+      (lead(), "/batches/{batch}/reject", "rejection_reason"),
     ] {
       expect client.post(path, body_with(blank)).status() == 400
-      expect client.post(path, body_with(reason)).text_at("reason") == reason
+      expect client.post(path, body_with(reason)).text_at(field) == reason
     }
   })
 }

@@ -1,4 +1,4 @@
-// The routes for finished batches, and for releasing them for shipping.
+// The routes for finished batches, and for releasing them for shipping or rejecting them.
 
 import error
 import json { Json }
@@ -9,7 +9,7 @@ import server/verbs { Verbs }
 import ./access
 import ./api { Caller, Listing, PageSize, Why }
 import ./gate
-import ./records { Batch, BatchStatus, Reason, Release, Stamp, has_nuts }
+import ./records { Batch, BatchStatus, Reason, Rejection, Release, Stamp, has_nuts }
 import ./safety
 import ./staff { Standing }
 import ./state { State, database }
@@ -19,6 +19,7 @@ pub fn add_routes(edit router: http.Router<Text>) {
   router.read("GET /batches/:id", show)
   router.write("POST /batches/:id/release", release)
   router.write("POST /batches/:id/release-anyway", release_anyway)
+  router.write("POST /batches/:id/reject", reject)
 }
 
 data BatchView is Json {
@@ -31,10 +32,12 @@ data BatchView is Json {
   exposed_to: Text?,
   released: Stamp?,
   reason: Text?,
+  rejected: Stamp?,
+  rejection_reason: Text?,
 }
 
 // What a release or a recall goes by: what the batch is and where it was made, whether it has nuts
-// or is exposed to them, and whether it's released and by whom.
+// or is exposed to them, and whether it's released or rejected and by whom.
 spec fn is_true_to_record(state: State, shown: BatchView) -> Bool {
   state.batches.row(shown.id) is some(batch)
     and state.runs.row(shown.id) is some(run)
@@ -42,8 +45,14 @@ spec fn is_true_to_record(state: State, shown: BatchView) -> Bool {
     and shown.freezer == run.freezer
     and safety.is_true_label(run, shown.contains_nuts)
     and safety.is_true_exposure(state, shown.id, shown.exposed_to)
-    and (shown.status is :released) == (batch.release is not none)
+    and has_status(batch, shown.status)
     and shown.released == batch.release?.stamp
+    and shown.rejected == batch.rejection?.stamp
+}
+
+spec fn has_status(batch: Batch, status: BatchStatus) -> Bool {
+  (status is :released | :recalled) == (batch.release is not none)
+    and (status is :rejected | :recalled) == (batch.rejection is not none)
 }
 
 fn view(state: State, id: Str, batch: Batch) -> BatchView {
@@ -63,6 +72,8 @@ fn view(state: State, id: Str, batch: Batch) -> BatchView {
     exposed_to: gate.exposure(state, run)?.id,
     released: batch.release?.stamp,
     reason: batch.release?.reason,
+    rejected: batch.rejection?.stamp,
+    rejection_reason: batch.rejection?.reason,
   }
 }
 
@@ -75,7 +86,7 @@ data Search is http.Query {
 
 spec fn is_wanted(state: State, search: Search, id: Str) -> Bool {
   state.batches.row(id) is some(batch)
-    and (search.status is none or (search.status == :released) == (batch.release is not none))
+    and (if search.status is some(status) { has_status(batch, status) })
     and has_exposure(state, id, search.exposed)
 }
 
@@ -161,6 +172,7 @@ fn release_batch(
       == (access.role_of(tx.role) == :quality_lead
         and standing is :listed
         and was.release is none
+        and was.rejection is none
         and (reason is not none) == safety.is_exposed(old state, id))
   }
 
@@ -173,7 +185,7 @@ fn release_batch(
 
   access.permit(tx, :release)
   standing.permit_release()
-  var batch = error.found(state.batches.get(id))
+  var batch = unrejected_batch(state, id)
   if batch.release is not none {
     fail error.conflict("This batch has already been released.", code: "already_released")
   }
@@ -194,4 +206,34 @@ fn release_batch(
   batch.release = Release { stamp: state.stamp(tx), reason }
   state.batches.put(id, batch)
   http.json_of(200, view(state, id, batch))
+}
+
+fn reject(caller: Caller, request: Request, id: Str, why: Why) -> Response {
+  database.write(request, caller, (state, tx) => reject_batch(edit state, tx, id, why.reason))
+}
+
+fn reject_batch(edit state: State, tx: Tx, id: Str, reason: Reason) -> Response {
+  // A quality lead can reject any batch once, whether it's waiting, held or released.
+  claim if (old state).batches.row(id) is some(was) {
+    succeeds == (access.role_of(tx.role) == :quality_lead and was.rejection is none)
+  }
+
+  claim if succeeds {
+    result.status == 200 and state.batches.row(id)?.rejection?.reason == reason
+  }
+
+  access.permit(tx, :reject)
+  var batch = unrejected_batch(state, id)
+  batch.rejection = Rejection { stamp: state.stamp(tx), reason }
+  state.batches.put(id, batch)
+  http.json_of(200, view(state, id, batch))
+}
+
+fn unrejected_batch(state: State, id: Str) -> Batch {
+  batch = error.found(state.batches.get(id))
+  if batch.rejection is not none {
+    fail error.conflict("This batch has been rejected, and that's final.", code: "already_rejected")
+  }
+
+  batch
 }

@@ -1,7 +1,7 @@
 import server/scenarios { becomes_true, write_file }
 import ./plant {
-  begin_run, cleaner, is_refused, make, operator, person, planner, try_release, viewer, why,
-  with_plant,
+  begin_run, cleaner, is_refused, make, operator, person, planner, try_reject, try_release, viewer,
+  why, with_plant,
 }
 
 with scenarios
@@ -156,4 +156,43 @@ test "a batch that's exposed to several nut runs shows the last of them" {
     plant.void_washdown(mistaken)
     expect viewer().get("/batches/{vanilla}").text_at("exposed_to") == last
   })
+}
+
+test "a waiting batch is rejected, and a released one is recalled and still shows its release" {
+  with_plant(() => {
+    (waiting, scrapped, shipped, recalled) =
+      (make("vanilla"), make("vanilla"), make("vanilla"), make("praline"))
+    for batch in [shipped, recalled] { expect try_release(batch).status() == 200 }
+    for (batch, status) in [(scrapped, "rejected"), (recalled, "recalled")] {
+      rejected = person("quade").post("/batches/{batch}/reject", `{"reason":"It melted."}`)
+      expect rejected.status() == 200 and rejected.text_at("status") == status
+      expect rejected.text_at("rejected.by") == "quade"
+      expect rejected.text_at("rejection_reason") == "It melted."
+      expect viewer().get("/batches/{batch}").body == rejected.body
+      expect ids_at("/batches?status={status}") == [batch]
+    }
+
+    expect viewer().get("/batches/{recalled}").text_at("released.by") == "quinn"
+    expect ids_at("/batches?status=awaiting_release") == [waiting]
+    expect ids_at("/batches?status=released") == [shipped]
+    expect viewer().get("/freezers/f1").json_at("needs_washdown") == "true"
+  })
+}
+
+test "a rejection is final, and that's said ahead of any other conflict" {
+  with_plant(() => {
+    (released, mistaken, exposed) = (make("praline"), plant.wash(), make("vanilla"))
+    plant.void_washdown(mistaken)
+    expect try_release(released).status() == 200
+    for batch in [released, exposed, make("vanilla", "f2")] {
+      expect try_reject(batch).status() == 200
+      for refused in [try_release(batch), plant.try_release_anyway(batch), try_reject(batch)] {
+        expect is_refused(refused, 409, "already_rejected")
+      }
+    }
+  })
+}
+
+test "there's no batch to reject while a run is going" {
+  with_plant(() => { expect try_reject(begin_run("vanilla")).status() == 404 })
 }

@@ -54,7 +54,7 @@ fn set_up_plant(name: Str) -> Customer {
   (exposed, _) = (plant.make("{name}-vanilla", name), plant.make("{name}-vanilla", name))
   plant.void_washdown(mistaken)
   expect lead().post("/batches/{exposed}/release-anyway", plant.why).status() == 200
-  _ = plant.make("{name}-praline", name)
+  expect plant.try_reject(plant.make("{name}-praline", name)).status() == 200
   _ = plant.wash(name)
   _ = plant.plan("{name}-praline", name)
   Customer {

@@ -120,3 +120,9 @@ pub fn void_washdown(washdown: Str) {
 }
 
 pub fn try_release(batch: Str) -> Reply { lead().post("/batches/{batch}/release", "") }
+
+pub fn try_release_anyway(batch: Str) -> Reply {
+  lead().post("/batches/{batch}/release-anyway", why)
+}
+
+pub fn try_reject(batch: Str) -> Reply { lead().post("/batches/{batch}/reject", why) }

@@ -81,13 +81,20 @@ pub data Voiding { stamp: Stamp, reason: Reason }
 pub fn Washdown.counts(self) -> Bool { @signed is not none and @voided is none }
 
 // What a finished run made. It has the same id as that run.
-pub data Batch { release: Release? = none }
+pub data Batch { release: Release? = none, rejection: Rejection? = none }
 
 // `reason` says why the batch is safe, if it was known to be exposed to nuts when it was released.
 pub data Release { stamp: Stamp, reason: Reason? = none }
 
-pub type BatchStatus = awaiting_release | released
+pub data Rejection { stamp: Stamp, reason: Reason }
+
+pub type BatchStatus = awaiting_release | released | rejected | recalled
 
 pub fn Batch.status(self) -> BatchStatus {
-  if @release is none { :awaiting_release } else { :released }
+  match (@release, @rejection) {
+    (none, none) => :awaiting_release
+    (some(_), none) => :released
+    (none, some(_)) => :rejected
+    (some(_), some(_)) => :recalled
+  }
 }

@@ -95,6 +95,20 @@ pub fn exposed_batches_are_held(before: State, after: State) -> Bool {
   })
 }
 
+pub fn leads_reject_batches(before: State, after: State, tx: Tx) -> Bool {
+  is_lead = access.role_of(tx.role) == :quality_lead
+  after.batches.all_changes(before.batches, (_, was, now) => {
+    now?.rejection == was?.rejection
+      or (is_lead and was?.rejection is none and now?.rejection?.stamp == before.stamp(tx))
+  })
+}
+
+pub fn rejected_batches_are_held(before: State, after: State) -> Bool {
+  after.batches.all_changes(before.batches, (_, was, now) => {
+    now?.rejection is none or now?.release == was?.release
+  })
+}
+
 // The next four name the roles for themselves, so a slip in access.stet's table can't get past.
 pub fn recipes_have_their_editors(before: State, after: State, tx: Tx) -> Bool {
   is_editor = access.role_of(tx.role) is some(:planner | :quality_lead)

@@ -4,8 +4,8 @@
 
 import server/saved_state
 import ./records {
-  Activity, Batch, Component, End, Freezer, Ingredient, NutRun, Outcome, Progress, Recipe, Release,
-  Voiding,
+  Activity, Batch, Component, End, Freezer, Ingredient, NutRun, Outcome, Progress, Recipe,
+  Rejection, Release, Voiding,
 }
 
 const planner = 1
@@ -253,6 +253,35 @@ test "an exposed batch is only released with a reason" {
   tested = Batch { release: Release { stamp: by("ann"), reason: "The lab found no nuts." } }
   expect refusal(before, lead, state => state.batches.put("r1", tested)) is none
   expect refusal(before, lead, state => state.batches.put("r1", released_by("ann"))) == rule
+}
+
+fn Batch.rejected_by(self, name: Str) -> Batch {
+  Batch { ..self, rejection: Rejection { stamp: by(name), reason: "It melted." } }
+}
+
+test "only a quality lead rejects a batch, in their own name and for good" {
+  rule: Text = "only a quality lead rejects a batch, in their own name and for good"
+  var before = plant_after(:finished)
+  for batch in [Batch {}, released_by("quinn")] {
+    (rejected, forged) = (batch.rejected_by("ann"), batch.rejected_by("quinn"))
+    before.batches.put("r1", batch)
+    expect roles_for(rule, before, state => state.batches.put("r1", rejected)) == [lead]
+    expect refusal(before, lead, state => state.batches.put("r1", forged)) == rule
+
+    before.batches.put("r1", forged)
+    expect refusal(before, lead, state => state.batches.put("r1", rejected)) == rule
+    expect refusal(before, lead, state => state.batches.put("r1", batch)) == rule
+  }
+}
+
+test "a rejected batch is never released" {
+  rule: Text = "a rejected batch is never released"
+  var before = plant_after(:finished)
+  both = released_by("ann").rejected_by("ann")
+  for batch in [Batch {}, Batch {}.rejected_by("ann")] {
+    before.batches.put("r1", batch)
+    expect refusal(before, lead, state => state.batches.put("r1", both)) == rule
+  }
 }
 
 // Returns the roles that may make this edit, and expects this rule to refuse the others.

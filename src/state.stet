@@ -132,6 +132,18 @@ pub State is saved_state.Stored {
     )
     proved require exposed_batches_are_held
 
+    leads_reject_batches = tx.keeps_rule(
+      "only a quality lead rejects a batch, in their own name and for good",
+      rules.leads_reject_batches(before, after, tx),
+    )
+    proved require leads_reject_batches
+
+    rejected_batches_are_held = tx.keeps_rule(
+      "a rejected batch is never released",
+      rules.rejected_batches_are_held(before, after),
+    )
+    proved require rejected_batches_are_held
+
     recipes_have_their_editors = tx.keeps_rule(
       "only a planner or a quality lead edits a recipe, in their own name",
       rules.recipes_have_their_editors(before, after, tx),
