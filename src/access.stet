@@ -23,6 +23,7 @@ pub type Action =
   | void_washdown
   | release
   | reject
+  | alert
 
 table may(role: Role, action: Action) -> Bool {
   :quality_lead             | :edit_ingredient => true
@@ -33,6 +34,7 @@ table may(role: Role, action: Action) -> Bool {
   :cleaner or :quality_lead | :void_washdown   => true
   :quality_lead             | :release         => true
   :quality_lead             | :reject          => true
+  :quality_lead             | :alert           => true
   _                         | _                => false
 }
 

@@ -1,15 +1,10 @@
 import server/scenarios { becomes_true, write_file }
 import ./plant {
-  begin_run, cleaner, is_refused, make, operator, person, planner, try_reject, try_release, viewer,
-  why, with_plant,
+  begin_run, cleaner, ids_at, is_refused, make, operator, person, planner, try_reject, try_release,
+  viewer, why, with_plant,
 }
 
 with scenarios
-
-fn ids_at(path: Str) -> List<Text> {
-  listed = viewer().get(path)
-  List.filled_by(listed.int_at("items.size"), i => listed.text_at("items.{i}.id"))
-}
 
 test "only a quality lead can release a batch" {
   with_plant(() => {

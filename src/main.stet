@@ -10,6 +10,7 @@ import server/auth
 import server/config { LiveTokens, LiveTokensState }
 import server/http
 import server/saved_state
+import ./alerts
 import ./batches
 import ./freezers
 import ./ingredients
@@ -26,6 +27,7 @@ fn add_routes(edit router: http.Router<Text>, staff_file: Path) {
   runs.add_routes(edit router)
   washdowns.add_routes(edit router)
   batches.add_routes(edit router)
+  alerts.add_routes(edit router)
   router.health("/healthz", () => true)
   router.background(() => config.reload_tokens(staff_file, 1s))
 }

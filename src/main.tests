@@ -56,6 +56,7 @@ fn set_up_plant(name: Str) -> Customer {
   expect lead().post("/batches/{exposed}/release-anyway", plant.why).status() == 200
   expect plant.try_reject(plant.make("{name}-praline", name)).status() == 200
   _ = plant.wash(name)
+  _ = (plant.make("{name}-vanilla", name), plant.alert_on("{name}-milk"))
   _ = plant.plan("{name}-praline", name)
   Customer {
     people: [lead(), planner(), operator(), cleaner(), viewer()],
@@ -64,7 +65,10 @@ fn set_up_plant(name: Str) -> Customer {
         planner(),
         "POST PUT /* except /recipes/* /freezers /freezers/:name/queue /freezers/:name/runs /runs/:id/cancel",
       ),
-      (lead(), "POST PUT /* except /ingredients/* /recipes/* /washdowns/:id/void /batches/*"),
+      (
+        lead(),
+        "POST PUT /* except /ingredients/* /recipes/* /washdowns/:id/void /batches/* /alerts",
+      ),
       (operator(), "POST PUT /* except /runs/:id/start /runs/:id/finish /runs/:id/abandon"),
       (cleaner(), "POST PUT /* except /freezers/:name/washdowns /washdowns/*"),
       (viewer(), "POST PUT /*"),

@@ -32,6 +32,11 @@ pub fn is_refused(reply: Reply, status: Int, code: Str) -> Bool {
   reply.status() == status and reply.text_at("error") == code
 }
 
+pub fn ids_at(path: Str) -> List<Text> {
+  listed = viewer().get(path)
+  List.filled_by(listed.int_at("items.size"), i => listed.text_at("items.{i}.id"))
+}
+
 pub fn declare(name: Str, contains_nuts: Bool) {
   body = json.object().put("contains_nuts", contains_nuts).finish()
   expect lead().put("/ingredients/{name}", body).status() == 200
@@ -60,6 +65,15 @@ pub fn with_plant(scene: fn()) {
     add_menu()
     add_freezer("f1")
     add_freezer("f2")
+    scene()
+  })
+}
+
+// The same, with a third recipe: dough, whose cookies are declared nut-free.
+pub fn with_cookies(scene: fn()) {
+  with_plant(() => {
+    declare("cookie", false)
+    write_recipe("dough", ["milk", "cookie"])
     scene()
   })
 }
@@ -126,3 +140,16 @@ pub fn try_release_anyway(batch: Str) -> Reply {
 }
 
 pub fn try_reject(batch: Str) -> Reply { lead().post("/batches/{batch}/reject", why) }
+
+pub fn try_alert(ingredient: Str, since: Str? = none) -> Reply {
+  var body = json.object().put("ingredient", ingredient).put("reason", "The supplier called.")
+  if since is some(time) { body = body.put("since", time) }
+  lead().post("/alerts", body.finish())
+}
+
+// Raises an alert, and returns its id.
+pub fn alert_on(ingredient: Str, since: Str? = none) -> Text {
+  raised = try_alert(ingredient, since)
+  expect raised.status() == 201
+  raised.text_at("id")
+}

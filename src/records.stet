@@ -98,3 +98,24 @@ pub fn Batch.status(self) -> BatchStatus {
     (some(_), some(_)) => :recalled
   }
 }
+
+// Says that an ingredient had nuts in it while it was declared nut-free.
+pub data Alert {
+  ingredient: Text,
+  since: Moment? = none,
+  reason: Reason,
+  raised: Stamp,
+  // The runs that it covers, by freezer and then in the order that they started. They're found
+  // once, since neither a later run nor an edit can change which they are.
+  covered: Frozen<List<CoveredRun>> = Frozen.of([]),
+}
+
+pub data CoveredRun { id: Text, freezer: Text, started_step: Int }
+
+// Returns whether the run that started like this is covered.
+pub fn Alert.covers(self, start: Start) -> Bool {
+  if @since is some(since) and start.stamp.at < since { return false }
+  start.stamp.step < @raised.step
+    and not has_nuts(start.mix)
+    and start.mix.any(component => component.name == @ingredient)
+}

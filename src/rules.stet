@@ -6,6 +6,7 @@ import ./access
 import ./gate
 import ./records { Activity, Run, Stamp, Start, Washdown, has_nuts }
 import ./state { State }
+import ./tracing
 
 pub fn leads_declare_ingredients(before: State, after: State, tx: Tx) -> Bool {
   is_lead = access.role_of(tx.role) == :quality_lead
@@ -106,6 +107,22 @@ pub fn leads_reject_batches(before: State, after: State, tx: Tx) -> Bool {
 pub fn rejected_batches_are_held(before: State, after: State) -> Bool {
   after.batches.all_changes(before.batches, (_, was, now) => {
     now?.rejection is none or now?.release == was?.release
+  })
+}
+
+pub fn leads_keep_alerts(before: State, after: State, tx: Tx) -> Bool {
+  is_lead = access.role_of(tx.role) == :quality_lead
+  after.alerts.all_changes(before.alerts, (_, was, now) => {
+    is_lead and was is none and now?.raised == before.stamp(tx)
+  })
+}
+
+pub fn alerts_record_their_runs(before: State, after: State) -> Bool {
+  after.alerts.all_changes(before.alerts, (_, was, now) => {
+    was is not none
+      or (now is some(alert)
+        and alert.covered.value == tracing.trace(before, alert)
+        and after.ingredients.get(alert.ingredient)?.contains_nuts == true)
   })
 }
 

@@ -4,8 +4,8 @@
 
 import server/saved_state
 import ./records {
-  Activity, Batch, Component, End, Freezer, Ingredient, NutRun, Outcome, Progress, Recipe,
-  Rejection, Release, Voiding,
+  Activity, Alert, Batch, Component, CoveredRun, End, Freezer, Ingredient, NutRun, Outcome,
+  Progress, Recipe, Rejection, Release, Voiding,
 }
 
 const planner = 1
@@ -472,5 +472,51 @@ test "a washdown takes its freezer when it's begun, and frees it when it's signe
   voided = Voiding { stamp: by("ann"), reason: "no hot water" }
   for over in [Washdown { ..begun, signed: by("ann") }, Washdown { ..begun, voided }] {
     expect refusal(before, cleaner, state => state.washdowns.put("w1", over)) == busy_rule
+  }
+}
+
+// A plant in which r1 has made a batch, at steps before that of the change that's tried.
+fn plant_with_batch() -> State {
+  start = Start { ..start_with(false), stamp: Stamp { ..by("otto"), step: -2 } }
+  plant_with(:ended(start, End { stamp: Stamp { ..by("otto"), step: -1 }, outcome: :finished }))
+}
+
+fn milk_alert(name: Str = "ann") -> Alert {
+  covered = Frozen.of<List<CoveredRun>>([CoveredRun { id: "r1", freezer: "f1", started_step: -2 }])
+  Alert { ingredient: "milk", reason: "The supplier called.", raised: by(name), covered }
+}
+
+// Saves an alert and declares its ingredient, as the route would.
+fn State.raise(edit self, alert: Alert) {
+  @alerts.put("a1", alert)
+  @ingredients.put(alert.ingredient, Ingredient { contains_nuts: true, edited: by("ann") })
+}
+
+const alert_rule: Text =
+  "only a quality lead raises an alert, in their own name, and its record is only added to"
+
+test "only a quality lead raises an alert, and nobody rewrites or removes one" {
+  var before = plant_with_batch()
+  before.ingredients.put("milk", Ingredient { contains_nuts: true, edited: by("quinn") })
+  expect roles_for(alert_rule, before, state => state.alerts.put("a1", milk_alert())) == [lead]
+  expect refusal(before, lead, state => state.raise(milk_alert("quinn"))) == alert_rule
+
+  before.raise(milk_alert())
+  emptied = Alert { ..milk_alert(), covered: Frozen.of([]) }
+  expect refusal(before, lead, state => state.alerts.put("a1", emptied)) == alert_rule
+  expect refusal(before, lead, state => state.alerts.remove("a1")) == alert_rule
+}
+
+test "a new alert records the runs that it covers, and declares that its ingredient has nuts" {
+  rule: Text =
+    "a new alert records the runs that it covers, and declares that its ingredient has nuts"
+  before = plant_with_batch()
+  expect refusal(before, lead, state => state.raise(milk_alert())) is none
+  expect refusal(before, lead, state => state.alerts.put("a1", milk_alert())) == rule
+  for wrong in [
+    Alert { ..milk_alert(), covered: Frozen.of([]) },
+    Alert { ..milk_alert(), ingredient: "egg" },
+  ] {
+    expect refusal(before, lead, state => state.raise(wrong)) == rule
   }
 }

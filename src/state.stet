@@ -3,7 +3,7 @@
 
 import server/saved_state { Tx }
 import server/store
-import ./records { Batch, Component, Freezer, Ingredient, Recipe, Run, Stamp, Washdown }
+import ./records { Alert, Batch, Component, Freezer, Ingredient, Recipe, Run, Stamp, Washdown }
 import ./rules
 import ./safety
 
@@ -37,6 +37,7 @@ pub type State {
   pub runs: store.Table<Text, Run, store.InMemory, RunIndexes> = store.Table(),
   pub washdowns: store.Table<Text, Washdown, store.InMemory, WashdownIndexes> = store.Table(),
   pub batches: store.Table<Text, Batch, store.InMemory, BatchIndexes> = store.Table(),
+  pub alerts: store.Table<Text, Alert> = store.Table(),
   pub steps: Int = 0,  // How many changes have been saved.
 }
 
@@ -52,8 +53,16 @@ pub State is saved_state.Stored {
   // Each rule is proved of every route, and is also checked before a change is saved.
   fn rules(before: State, after: State, edit tx: Tx) {
     // A new table won't compile until it's listed here.
-    State { ingredients: _, recipes: _, freezers: _, runs: _, washdowns: _, batches: _, steps: _ } =
-      after
+    State {
+      ingredients: _,
+      recipes: _,
+      freezers: _,
+      runs: _,
+      washdowns: _,
+      batches: _,
+      alerts: _,
+      steps: _,
+    } = after
 
     leads_declare_ingredients = tx.keeps_rule(
       "only a quality lead declares an ingredient, in their own name, and none is removed",
@@ -143,6 +152,18 @@ pub State is saved_state.Stored {
       rules.rejected_batches_are_held(before, after),
     )
     proved require rejected_batches_are_held
+
+    leads_keep_alerts = tx.keeps_rule(
+      "only a quality lead raises an alert, in their own name, and its record is only added to",
+      rules.leads_keep_alerts(before, after, tx),
+    )
+    proved require leads_keep_alerts
+
+    alerts_record_their_runs = tx.keeps_rule(
+      "a new alert records the runs that it covers, and declares that its ingredient has nuts",
+      rules.alerts_record_their_runs(before, after),
+    )
+    proved require alerts_record_their_runs
 
     recipes_have_their_editors = tx.keeps_rule(
       "only a planner or a quality lead edits a recipe, in their own name",
