@@ -13,6 +13,7 @@ import ./records { Batch, BatchStatus, Reason, Rejection, Release, Stamp, has_nu
 import ./safety
 import ./staff { Standing }
 import ./state { State, database }
+import ./tracing
 
 pub fn add_routes(edit router: http.Router<Text>) {
   router.read("GET /batches", list)
@@ -30,6 +31,7 @@ data BatchView is Json {
   status: BatchStatus,
   finished: Stamp,
   exposed_to: Text?,
+  alerts: List<Text>?,
   released: Stamp?,
   reason: Text?,
   rejected: Stamp?,
@@ -70,6 +72,7 @@ fn view(state: State, id: Str, batch: Batch) -> BatchView {
     status: batch.status(),
     finished: end.stamp,
     exposed_to: gate.exposure(state, run)?.id,
+    alerts: tracing.alerts_on(state, run),
     released: batch.release?.stamp,
     reason: batch.release?.reason,
     rejected: batch.rejection?.stamp,
@@ -190,7 +193,15 @@ fn release_batch(
     fail error.conflict("This batch has already been released.", code: "already_released")
   }
 
-  is_exposed = gate.exposure(state, state.run(id)) is not none
+  run = state.run(id)
+  if tracing.alerts_on(state, run) is not none {
+    fail error.conflict(
+      "This batch is labeled nut-free, and a standing alert says that one of its ingredients had nuts.",
+      code: "undeclared_nuts",
+    )
+  }
+
+  is_exposed = gate.exposure(state, run) is not none
   if is_exposed and reason is none {
     fail error.conflict(
       "This batch may have traces of nuts, since a washdown before it was voided. If it's been shown to be safe, use release-anyway.",

@@ -153,3 +153,16 @@ pub fn alert_on(ingredient: Str, since: Str? = none) -> Text {
   expect raised.status() == 201
   raised.text_at("id")
 }
+
+// Returns the `alerts` of the run or the batch at this path.
+pub fn alerts_of(path: Str) -> List<Text> {
+  shown = viewer().get(path)
+  if not shown.contains(`"alerts"`) { return [] }
+  expect shown.int_at("alerts.size") > 0
+  List.filled_by(shown.int_at("alerts.size"), i => shown.text_at("alerts.{i}"))
+}
+
+pub fn is_held_by_alert(batch: Str) -> Bool {
+  is_refused(try_release(batch), 409, "undeclared_nuts")
+    and is_refused(try_release_anyway(batch), 409, "undeclared_nuts")
+}

@@ -110,6 +110,13 @@ pub fn rejected_batches_are_held(before: State, after: State) -> Bool {
   })
 }
 
+pub fn covered_batches_are_held(before: State, after: State) -> Bool {
+  after.batches.all_changes(before.batches, (id, was, now) => {
+    now?.release == was?.release
+      or (after.runs.get(id) is some(run) and tracing.alerts_on(after, run) is none)
+  })
+}
+
 pub fn leads_keep_alerts(before: State, after: State, tx: Tx) -> Bool {
   is_lead = access.role_of(tx.role) == :quality_lead
   after.alerts.all_changes(before.alerts, (_, was, now) => {

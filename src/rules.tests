@@ -520,3 +520,16 @@ test "a new alert records the runs that it covers, and declares that its ingredi
     expect refusal(before, lead, state => state.raise(wrong)) == rule
   }
 }
+
+test "a batch is never released while a standing alert covers it" {
+  rule: Text = "a batch is never released while a standing alert covers it"
+  var before = plant_with_batch()
+  tested = Batch { release: Release { stamp: by("ann"), reason: "The lab found no nuts." } }
+  expect refusal(before, lead, state => state.batches.put("r1", released_by("ann"))) is none
+  before.raise(milk_alert())
+  expect refusal(before, lead, state => state.batches.put("r1", Batch {}.rejected_by("ann")))
+    is none
+  for released in [released_by("ann"), tested] {
+    expect refusal(before, lead, state => state.batches.put("r1", released)) == rule
+  }
+}

@@ -15,6 +15,7 @@ import ./records {
 }
 import ./safety
 import ./state { State, database }
+import ./tracing
 
 pub fn add_routes(edit router: http.Router<Text>) {
   router.read("GET /freezers/:name/runs", list)
@@ -41,6 +42,7 @@ data RunView is Json {
   ended: Stamp? = none,
   reason: Text? = none,
   exposed_to: Text? = none,
+  alerts: List<Text>? = none,
 }
 
 fn view(state: State, id: Str, run: Run) -> RunView {
@@ -56,6 +58,7 @@ fn view(state: State, id: Str, run: Run) -> RunView {
     recipe: run.recipe,
     planned: run.planned,
     exposed_to: gate.exposure(state, run)?.id,
+    alerts: tracing.alerts_on(state, run),
   }
 
   match run.progress {

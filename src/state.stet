@@ -153,6 +153,12 @@ pub State is saved_state.Stored {
     )
     proved require rejected_batches_are_held
 
+    covered_batches_are_held = tx.keeps_rule(
+      "a batch is never released while a standing alert covers it",
+      rules.covered_batches_are_held(before, after),
+    )
+    proved require covered_batches_are_held
+
     leads_keep_alerts = tx.keeps_rule(
       "only a quality lead raises an alert, in their own name, and its record is only added to",
       rules.leads_keep_alerts(before, after, tx),

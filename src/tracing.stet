@@ -1,6 +1,6 @@
 // Finds the runs that alerts cover.
 
-import ./records { Alert, CoveredRun }
+import ./records { Alert, CoveredRun, Run }
 import ./state { State }
 
 // Reads every run, and returns what a new alert's `covered` has to be.
@@ -15,4 +15,16 @@ pub fn trace(state: State, alert: Alert) -> List<CoveredRun> {
 
   found.sort_by(run => (run.freezer[..], run.started_step))
   found
+}
+
+// Returns the ids of the standing alerts that cover this run, oldest first, or none if there are
+// none.
+pub fn alerts_on(state: State, run: Run) -> List<Text>? {
+  start = try run.start()
+  var ids = List<Text>()
+  for row in state.alerts.all() {
+    if row.value().covers(start) { ids.push(row.key()) }
+  }
+
+  if ids.is_empty() { none } else { ids }
 }
