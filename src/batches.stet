@@ -201,22 +201,30 @@ fn release_batch(
     )
   }
 
-  is_exposed = gate.exposure(state, run) is not none
-  if is_exposed and reason is none {
-    fail error.conflict(
-      "This batch may have traces of nuts, since a washdown before it was voided. If it's been shown to be safe, use release-anyway.",
-      code: "exposed_to_nuts",
-    )
+  exposure = gate.exposure(state, run)
+  if exposure is some(nut_run) and reason is none {
+    fail exposed_to_nuts(tracing.alerts_on(state, state.run(nut_run.id)) is not none)
   }
 
   // Otherwise a later voiding would look as if a lead had already weighed it.
-  if not is_exposed and reason is not none {
+  if exposure is none and reason is not none {
     fail error.conflict("This batch isn't held, so release it as usual.", code: "not_exposed")
   }
 
   batch.release = Release { stamp: state.stamp(tx), reason }
   state.batches.put(id, batch)
   http.json_of(200, view(state, id, batch))
+}
+
+fn exposed_to_nuts(is_by_alert: Bool) -> error.Error {
+  error.conflict(
+    if is_by_alert {
+      "This batch may have traces of nuts, since it followed a run that an alert covers. If it's been shown to be safe, use release-anyway."
+    } else {
+      "This batch may have traces of nuts, since a washdown before it was voided. If it's been shown to be safe, use release-anyway."
+    },
+    code: "exposed_to_nuts",
+  )
 }
 
 fn reject(caller: Caller, request: Request, id: Str, why: Why) -> Response {

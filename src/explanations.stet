@@ -2,7 +2,9 @@
 
 import json { Json }
 import ./gate { Blocker }
+import ./records { Run }
 import ./state { State }
+import ./tracing
 
 // `code` is for programs, `message` is for people, and `run` or `washdown` is the cause's id.
 pub data Explanation is Json {
@@ -50,13 +52,22 @@ fn explain(state: State, blocker: Blocker) -> Explanation {
     }
     :needs_washdown(id) => {
       nut_run = state.run(id)
-      start = nut_run.start() else panic("a freezer only remembers runs that started")
-      nuts = start.mix.filter(each => each.contains_nuts).map(each => each.name).join(", ")
       Explanation {
         code: "needs_washdown",
-        message: "This run is nut-free, and the freezer still needs a signed washdown after a run of {nut_run.recipe}, which had nuts ({nuts}).",
+        message: "This run is nut-free, and the freezer still needs a signed washdown after a run of {nut_run.recipe}, which had {nuts_in(state, nut_run)}.",
         run: id,
       }
     }
   }
+}
+
+fn nuts_in(state: State, run: Run) -> Text {
+  if tracing.alerts_on(state, run) is some(ids) {
+    var names = List<Text>()
+    for id in ids { names.push_unique(state.alert(id).ingredient) }
+    return "undeclared nuts ({names.join(", ")})"
+  }
+
+  start = run.start() else panic("a freezer only remembers runs that started")
+  "nuts ({start.mix.filter(each => each.contains_nuts).map(each => each.name).join(", ")})"
 }

@@ -12,6 +12,7 @@ import ./gate
 import ./records { Freezer, Name, has_nuts }
 import ./safety
 import ./state { State, database }
+import ./tracing
 
 pub fn add_routes(edit router: http.Router<Text>) {
   router.read("GET /freezers", list)
@@ -76,12 +77,13 @@ fn view(state: State, name: Str, freezer: Freezer) -> FreezerView {
   FreezerView { summary: format.Flat(summary(state, name, freezer)), queue }
 }
 
-// Returns whether a run with nuts is going on this freezer, or has left it unwashed.
+// Returns whether a run with nuts, or one that a standing alert covers, is going on this freezer or
+// has left it unwashed.
 fn holds_nuts(state: State, name: Str, freezer: Freezer) -> Bool {
-  if freezer.activity is :running(id)
-      and state.run(id).start() is some(start)
-      and has_nuts(start.mix) {
-    return true
+  if freezer.activity is :running(id) {
+    run = state.run(id)
+    if run.start() is some(start) and has_nuts(start.mix) { return true }
+    if tracing.alerts_on(state, run) is not none { return true }
   }
 
   gate.unwashed_nut_run(state, name) is not none

@@ -1,9 +1,10 @@
 // Decides whether a queued run may start. Operators are refused, and planners are told why, by the
-// same function.
+// same function. Here a run that a standing alert covers counts as a run with nuts.
 
-import ./records { NutRun, Run, has_nuts }
+import ./records { CoveredRun, NutRun, Run, has_nuts }
 import ./safety
 import ./state { State }
+import ./tracing
 
 pub type Blocker =
   | nuts_changed(has_nuts_now: Bool)
@@ -46,7 +47,13 @@ pub fn unwashed_nut_run(state: State, freezer_name: Str) -> NutRun? {
     (result is none) == safety.is_clean(state, freezer_name)
   }
 
-  nut_run = try state.freezer(freezer_name).last_nut_run
+  freezer = state.freezer(freezer_name)
+  var covered = tracing.last_covered(state, freezer_name, state.steps)
+  if covered is some(going) and freezer.activity == :running(going.id) {
+    covered = tracing.last_covered(state, freezer_name, going.started_step)
+  }
+
+  nut_run = try later_of(state, freezer.last_nut_run, covered)
   if is_washed_between(state, freezer_name, nut_run.ended_step, state.steps) {
     none
   } else {
@@ -55,7 +62,7 @@ pub fn unwashed_nut_run(state: State, freezer_name: Str) -> NutRun? {
 }
 
 // Returns the run whose nuts may have got into this nut-free one. That happens when every washdown
-// between the two has been voided since this one started.
+// between the two has been voided since this one started, or an alert has come to cover the first.
 pub fn exposure(state: State, run: Run) -> NutRun? {
   claim every id: Text {
     if safety.is_valid(state) and state.runs.row(id) == run {
@@ -64,10 +71,19 @@ pub fn exposure(state: State, run: Run) -> NutRun? {
   }
 
   start = try run.start()
-  nut_run = try start.after_nuts
-  is_safe = has_nuts(start.mix)
-    or is_washed_between(state, run.freezer, nut_run.ended_step, start.stamp.step)
-  if is_safe { none } else { nut_run }
+  if has_nuts(start.mix) { return none }
+  covered = tracing.last_covered(state, run.freezer, start.stamp.step)
+  nut_run = try later_of(state, start.after_nuts, covered)
+  is_washed = is_washed_between(state, run.freezer, nut_run.ended_step, start.stamp.step)
+  if is_washed { none } else { nut_run }
+}
+
+// Both have ended, on the same freezer. A washdown after the later one takes away the nuts of both.
+fn later_of(state: State, recorded: NutRun?, covered: CoveredRun?) -> NutRun? {
+  run = covered else return recorded
+  if recorded is some(other) and other.ended_step > run.started_step { return recorded }
+  :ended(_, end) = state.run(run.id).progress else panic("a run ends before the next one starts")
+  NutRun { id: run.id, ended_step: end.stamp.step }
 }
 
 // Returns whether a washdown that counts began on this freezer between these steps.

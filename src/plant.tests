@@ -166,3 +166,7 @@ pub fn is_held_by_alert(batch: Str) -> Bool {
   is_refused(try_release(batch), 409, "undeclared_nuts")
     and is_refused(try_release_anyway(batch), 409, "undeclared_nuts")
 }
+
+pub fn needs_washdown(freezer: Str = "f1") -> Bool {
+  viewer().get("/freezers/{freezer}").json_at("needs_washdown") == "true"
+}

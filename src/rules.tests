@@ -533,3 +533,13 @@ test "a batch is never released while a standing alert covers it" {
     expect refusal(before, lead, state => state.batches.put("r1", released)) == rule
   }
 }
+
+test "a run that an alert covers keeps a nut-free one from starting" {
+  rule: Text = "a nut-free run only starts on a clean freezer"
+  var before = plant_with_batch()
+  before.save_run("r2", run(:queued))
+  started = run(:running(start_with(false)))
+  expect refusal(before, operator, state => state.save_run("r2", started)) is none
+  before.alerts.put("a1", milk_alert())
+  expect refusal(before, operator, state => state.save_run("r2", started)) == rule
+}

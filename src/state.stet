@@ -262,3 +262,7 @@ pub fn State.freezer(self, name: Str) -> Freezer {
 }
 
 pub fn State.run(self, id: Str) -> Run { @runs.get(id) else panic("runs are never removed") }
+
+pub fn State.alert(self, id: Str) -> Alert {
+  @alerts.get(id) else panic("alerts are never removed")
+}

@@ -28,3 +28,23 @@ pub fn alerts_on(state: State, run: Run) -> List<Text>? {
 
   if ids.is_empty() { none } else { ids }
 }
+
+// Of the runs that started on this freezer before `step`, returns the last that a standing alert
+// covers.
+pub fn last_covered(state: State, freezer: Str, step: Int) -> CoveredRun? {
+  state.alerts.all()
+    .values()
+    .filter_map(alert => last_covered_by(alert, freezer, step))
+    .max_by(run => run.started_step)
+}
+
+// The same for one alert.
+fn last_covered_by(alert: Alert, freezer: Str, step: Int) -> CoveredRun? {
+  runs = alert.covered.value
+  last = try runs[..runs.partition_point(run => is_before(run, freezer, step))].last()
+  if last.freezer == freezer { last } else { none }
+}
+
+fn is_before(run: CoveredRun, freezer: Str, step: Int) -> Bool {
+  run.freezer < freezer or (run.freezer == freezer and run.started_step < step)
+}
