@@ -83,6 +83,7 @@ fn view(state: State, id: Str, batch: Batch) -> BatchView {
 data Search is http.Query {
   status: BatchStatus? = none,
   exposed: Bool? = none,
+  alert: Text? = none,
   from: Text = "",
   limit: PageSize = 50,
 }
@@ -98,7 +99,10 @@ spec fn has_exposure(state: State, id: Str, wanted: Bool?) -> Bool {
 }
 
 fn list(_: Caller, request: Request, search: Search) -> Listing<BatchView> {
-  database.read(request, state => find(state, search))
+  database.read(request, state => {
+    if search.alert is some(id) and not state.alerts.has(id) { fail error.not_found() }
+    find(state, search)
+  })
 }
 
 fn find(state: State, search: Search) -> Listing<BatchView> {
@@ -130,7 +134,7 @@ fn page_of<O: store.Order<Text, Batch, store.InMemory>>(
   )
 }
 
-// The walk has already chosen by status, so this only has to choose by exposure.
+// The walk has already chosen by status, so this only has to choose by alert and exposure.
 fn view_if_wanted(state: State, search: Search, id: Str, batch: Batch) -> BatchView? {
   claim if safety.is_valid(state) and state.batches.row(id) == batch {
     if result is some(shown) {
@@ -140,9 +144,16 @@ fn view_if_wanted(state: State, search: Search, id: Str, batch: Batch) -> BatchV
     }
   }
 
-  shown = view(state, id, batch)
-  if search.exposed is some(wanted) and wanted != (shown.exposed_to is not none) { return none }
-  shown
+  run = state.run(id)
+  if search.alert is some(alert) and not gate.reaches(state, state.alert(alert), run) {
+    return none
+  }
+
+  if search.exposed is some(wanted) and wanted != (gate.exposure(state, run) is not none) {
+    return none
+  }
+
+  view(state, id, batch)
 }
 
 fn show(_: Caller, request: Request, id: Str) -> BatchView {

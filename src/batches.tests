@@ -1,7 +1,7 @@
 import server/scenarios { becomes_true, write_file }
 import ./plant {
-  begin_run, cleaner, ids_at, is_refused, make, operator, person, planner, try_reject, try_release,
-  viewer, why, with_plant,
+  alert_on, with_cookies, begin_run, cleaner, ids_at, is_refused, make, operator, person, planner,
+  try_reject, try_release, viewer, why, with_plant,
 }
 
 with scenarios
@@ -190,4 +190,81 @@ test "a rejection is final, and that's said ahead of any other conflict" {
 
 test "there's no batch to reject while a run is going" {
   with_plant(() => { expect try_reject(begin_run("vanilla")).status() == 404 })
+}
+
+test "case 2: a recall list grows when a washdown is voided, and keeps a batch that's recalled" {
+  with_cookies(() => {
+    (dough, washdown, vanilla) = (make("dough"), plant.wash(), make("vanilla"))
+    for batch in [dough, vanilla] { expect try_release(batch).status() == 200 }
+    recall = "/batches?alert={alert_on("cookie")}"
+    expect not plant.needs_washdown() and ids_at(recall) == [dough]
+    plant.void_washdown(washdown)
+    expect plant.needs_washdown() and ids_at(recall) == [vanilla, dough]
+
+    rejected = try_reject(dough)
+    expect rejected.text_at("status") == "recalled" and rejected.text_at("released.by") == "quinn"
+    expect ids_at("{recall}&status=released") == [vanilla]
+    expect ids_at("{recall}&status=recalled") == [dough]
+    expect plant.needs_washdown()
+  })
+}
+
+test "case 3: an alert with `since` leaves out earlier runs, and covers one that's going" {
+  with_cookies(() => {
+    first = make("dough")
+    scenarios.wait(1s)
+    (second, going) = (make("dough"), begin_run("dough", "f2"))
+    raised = plant.try_alert("cookie", viewer().get("/runs/{second}").text_at("started.at"))
+    expect raised.int_at("run_count") == 2
+    expect try_release(first).status() == 200
+    expect plant.alerts_of("/batches/{second}") == [raised.text_at("id")]
+    expect not viewer().get("/batches/{second}").contains("exposed_to")
+    expect plant.needs_washdown("f2")
+    expect viewer().get("/runs/{going}").text_at("status") == "running"
+
+    expect operator().post("/runs/{going}/abandon", why).status() == 200
+    expect is_refused(plant.try_start(plant.plan("vanilla", "f2")), 409, "needs_washdown")
+    expect ids_at("/batches?alert={raised.text_at("id")}") == [second]
+  })
+}
+
+test "case 5: a recall list has a batch whose `exposed_to` names another run" {
+  with_cookies(() => {
+    (dough, praline, washdown, vanilla) =
+      (make("dough"), make("praline"), plant.wash(), make("vanilla"))
+    plant.void_washdown(washdown)
+    recall = "/batches?alert={alert_on("cookie")}"
+    expect viewer().get("/batches/{vanilla}").text_at("exposed_to") == praline
+    expect ids_at(recall) == [vanilla, dough] and ids_at("{recall}&exposed=false") == [dough]
+    expect try_release(praline).status() == 200
+    expect plant.try_alert("pecan").int_at("run_count") == 0
+  })
+}
+
+test "a recall list has what followed an abandoned run or came after the alert, in any size of page" {
+  with_cookies(() => {
+    expect operator().post("/runs/{begin_run("dough")}/abandon", why).status() == 200
+    (a, _, b, _, _) =
+      (make("vanilla"), make("vanilla", "f2"), make("vanilla"), plant.wash(), make("vanilla"))
+    c = make("dough", "f2")
+    recall = "/batches?alert={alert_on("cookie")}"
+    (mistaken, d) = (plant.wash("f2"), make("vanilla", "f2"))
+    plant.void_washdown(mistaken)
+    _ = alert_on("milk")
+    for limit in 1..=5 {
+      expect ids_on_every_page("{recall}&limit={limit}") == [d, c, b, a]
+    }
+  })
+}
+
+test "case 7: an unknown alert has no recall list, even if there are no batches" {
+  with_plant(() => {
+    for id in ["nothing", "x".repeat(10_000)] {
+      expect viewer().get("/batches?alert={id}").status() == 404
+    }
+
+    batch = make("vanilla")
+    expect viewer().get("/batches?alert={batch}").status() == 404
+    expect ids_at("/batches?alert=") == [batch]
+  })
 }

@@ -1,7 +1,7 @@
 // Decides whether a queued run may start. Operators are refused, and planners are told why, by the
 // same function. Here a run that a standing alert covers counts as a run with nuts.
 
-import ./records { CoveredRun, NutRun, Run, has_nuts }
+import ./records { Alert, CoveredRun, NutRun, Run, has_nuts }
 import ./safety
 import ./state { State }
 import ./tracing
@@ -78,10 +78,23 @@ pub fn exposure(state: State, run: Run) -> NutRun? {
   if is_washed { none } else { nut_run }
 }
 
+// Returns whether this alert covers the run or exposes it, whatever else it's exposed to.
+pub fn reaches(state: State, alert: Alert, run: Run) -> Bool {
+  start = run.start() else return false
+  if has_nuts(start.mix) { return false }
+  if alert.covers(start) { return true }
+  covered = tracing.last_covered_by(alert, run.freezer, start.stamp.step) else return false
+  not is_washed_between(state, run.freezer, as_nut_run(state, covered).ended_step, start.stamp.step)
+}
+
 // Both have ended, on the same freezer. A washdown after the later one takes away the nuts of both.
 fn later_of(state: State, recorded: NutRun?, covered: CoveredRun?) -> NutRun? {
   run = covered else return recorded
   if recorded is some(other) and other.ended_step > run.started_step { return recorded }
+  as_nut_run(state, run)
+}
+
+fn as_nut_run(state: State, run: CoveredRun) -> NutRun {
   :ended(_, end) = state.run(run.id).progress else panic("a run ends before the next one starts")
   NutRun { id: run.id, ended_step: end.stamp.step }
 }

@@ -39,7 +39,7 @@ pub fn last_covered(state: State, freezer: Str, step: Int) -> CoveredRun? {
 }
 
 // The same for one alert.
-fn last_covered_by(alert: Alert, freezer: Str, step: Int) -> CoveredRun? {
+pub fn last_covered_by(alert: Alert, freezer: Str, step: Int) -> CoveredRun? {
   runs = alert.covered.value
   last = try runs[..runs.partition_point(run => is_before(run, freezer, step))].last()
   if last.freezer == freezer { last } else { none }
