@@ -6,8 +6,8 @@ import server/http { Created, Reply, Request, Response }
 import server/saved_state { Tx }
 import server/verbs { Verbs }
 import ./access
-import ./api { Caller, Listing, NewReason, Paging }
-import ./records { Alert, Ingredient, Stamp }
+import ./api { Caller, Listing, NewReason, Paging, Why }
+import ./records { Alert, Ingredient, Reason, Stamp, Withdrawal }
 import ./state { State, database }
 import ./tracing
 
@@ -15,9 +15,10 @@ pub fn add_routes(edit router: http.Router<Text>) {
   router.read("GET /alerts", list)
   router.read("GET /alerts/:id", show)
   router.write("POST /alerts", raise)
+  router.write("POST /alerts/:id/withdraw", withdraw)
 }
 
-type Status = standing
+type Status = standing | withdrawn
 
 data AlertView is Json {
   id: Text,
@@ -27,6 +28,8 @@ data AlertView is Json {
   raised: Stamp,
   status: Status,
   run_count: Int,
+  withdrawn: Stamp?,
+  withdrawal_reason: Text?,
 }
 
 fn view(id: Str, alert: Alert) -> AlertView {
@@ -36,8 +39,10 @@ fn view(id: Str, alert: Alert) -> AlertView {
     since: alert.since,
     reason: alert.reason,
     raised: alert.raised,
-    status: :standing,
+    status: if alert.stands() { :standing } else { :withdrawn },
     run_count: alert.covered.value.size,
+    withdrawn: alert.withdrawal?.stamp,
+    withdrawal_reason: alert.withdrawal?.reason,
   }
 }
 
@@ -75,4 +80,21 @@ fn record_alert(edit state: State, edit tx: Tx, new: NewAlert) -> Response {
   state.alerts.insert(id, alert)
   state.ingredients.put(new.ingredient, Ingredient { contains_nuts: true, edited: raised })
   Created(view(id, alert)).respond()
+}
+
+// This is for a false alarm. The ingredient stays declared as it is.
+fn withdraw(caller: Caller, request: Request, id: Str, why: Why) -> Response {
+  database.write(request, caller, (state, tx) => record_withdrawal(edit state, tx, id, why.reason))
+}
+
+fn record_withdrawal(edit state: State, tx: Tx, id: Str, reason: Reason) -> Response {
+  access.permit(tx, :alert)
+  var alert = error.found(state.alerts.get(id))
+  if not alert.stands() {
+    fail error.conflict("This alert has already been withdrawn.", code: "already_withdrawn")
+  }
+
+  alert.withdrawal = Withdrawal { stamp: state.stamp(tx), reason }
+  state.alerts.put(id, alert)
+  http.json_of(200, view(id, alert))
 }

@@ -1,8 +1,8 @@
 import time
 import server/scenarios { move_clock, wait }
 import ./plant {
-  alert_on, begin_run, ids_at, is_refused, lead, make, operator, plan, planner, try_alert, viewer,
-  why, with_cookies,
+  alert_on, begin_run, ids_at, is_refused, lead, make, operator, plan, planner, try_alert,
+  try_withdraw, viewer, why, with_cookies,
 }
 
 with scenarios
@@ -78,5 +78,44 @@ test "case 7: an alert or a rejection that's refused changes nothing" {
     }
 
     expect ids_at("/alerts").is_empty() and not cookie_has_nuts()
+  })
+}
+
+test "a withdrawn alert stays on record, with who withdrew it and why" {
+  with_cookies(() => {
+    (_, alert) = (make("dough"), alert_on("cookie"))
+    expect is_refused(planner().post("/alerts/{alert}/withdraw", why), 403, "not_allowed")
+    expect try_withdraw("nothing").status() == 404
+
+    shown = plant.person("quade").post("/alerts/{alert}/withdraw", `{"reason":"Another lot."}`)
+    expect shown.status() == 200 and shown.text_at("status") == "withdrawn"
+    expect shown.text_at("withdrawn.by") == "quade" and shown.text_at("raised.by") == "quinn"
+    expect shown.text_at("withdrawal_reason") == "Another lot."
+    expect shown.text_at("reason") == "The supplier called." and shown.int_at("run_count") == 1
+    expect viewer().get("/alerts").json_at("items.0") == shown.body
+  })
+}
+
+test "case 6: a withdrawal leaves other alerts, rejections and the declaration as they are" {
+  with_cookies(() => {
+    (first, second) = (make("dough"), make("dough"))
+    (older, newer) = (alert_on("cookie"), alert_on("cookie"))
+    expect run_count(older) == 2 and run_count(newer) == 2
+    expect plant.alerts_of("/batches/{second}") == [older, newer]
+    expect viewer().get("/batches/{second}").text_at("exposed_to") == first
+    expect plant.try_reject(first).text_at("status") == "rejected"
+
+    expect try_withdraw(older).status() == 200
+    expect ids_at("/batches?alert={older}").is_empty() and plant.is_held_by_alert(second)
+
+    expect try_withdraw(newer).status() == 200
+    expect not plant.needs_washdown() and cookie_has_nuts()
+    shown = viewer().get("/batches/{second}")
+    expect not shown.contains("alerts") and not shown.contains("exposed_to")
+    expect plant.try_release(second).status() == 200
+    expect is_refused(plant.try_release(first), 409, "already_rejected")
+    for alert in [older, newer] {
+      expect is_refused(try_withdraw(alert), 409, "already_withdrawn")
+    }
   })
 }

@@ -32,6 +32,10 @@ fn text_of(padding: Padding) -> Text {
 
 fn body_with(reason: Str) -> Text { json.object().put("reason", reason).finish() }
 
+fn alert_with(reason: Str) -> Text {
+  json.object().put("ingredient", "pecan").put("reason", reason).finish()
+}
+
 const words: List<Text> = ["Lab 7 found none.", "Ореха нет", "未检出", "🥜", "?"]
 
 test "every route takes a reason exactly when it has something to see, and keeps it as sent" (
@@ -44,11 +48,16 @@ test "every route takes a reason exactly when it has something to see, and keeps
   with_plant(() => {
     (_, washdown, batch) = (make("praline"), plant.wash(), make("vanilla"))
     run = plant.begin_run("vanilla")
+    expect lead().post("/alerts", alert_with(blank)).status() == 400
+    raised = lead().post("/alerts", alert_with(reason))
+    expect raised.text_at("reason") == reason
+    alert = raised.text_at("id")
     for (client, path, field) in [
       (operator(), "/runs/{run}/abandon", "reason"),
       (lead(), "/washdowns/{washdown}/void", "reason"),
       (lead(), "/batches/{batch}/release-anyway", "reason"),
       (lead(), "/batches/{batch}/reject", "rejection_reason"),
+      (lead(), "/alerts/{alert}/withdraw", "withdrawal_reason"),
     ] {
       expect client.post(path, body_with(blank)).status() == 400
       expect client.post(path, body_with(reason)).text_at(field) == reason

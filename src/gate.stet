@@ -78,10 +78,11 @@ pub fn exposure(state: State, run: Run) -> NutRun? {
   if is_washed { none } else { nut_run }
 }
 
-// Returns whether this alert covers the run or exposes it, whatever else it's exposed to.
+// Returns whether this alert stands, and covers the run or exposes it, whatever else it's exposed
+// to.
 pub fn reaches(state: State, alert: Alert, run: Run) -> Bool {
   start = run.start() else return false
-  if has_nuts(start.mix) { return false }
+  if not alert.stands() or has_nuts(start.mix) { return false }
   if alert.covers(start) { return true }
   covered = tracing.last_covered_by(alert, run.freezer, start.stamp.step) else return false
   not is_washed_between(state, run.freezer, as_nut_run(state, covered).ended_step, start.stamp.step)

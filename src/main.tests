@@ -57,6 +57,7 @@ fn set_up_plant(name: Str) -> Customer {
   expect plant.try_reject(plant.make("{name}-praline", name)).status() == 200
   _ = plant.wash(name)
   _ = (plant.make("{name}-vanilla", name), plant.alert_on("{name}-milk"))
+  expect plant.try_withdraw(plant.alert_on("{name}-milk")).status() == 200
   _ = plant.plan("{name}-praline", name)
   Customer {
     people: [lead(), planner(), operator(), cleaner(), viewer()],
@@ -67,7 +68,7 @@ fn set_up_plant(name: Str) -> Customer {
       ),
       (
         lead(),
-        "POST PUT /* except /ingredients/* /recipes/* /washdowns/:id/void /batches/* /alerts",
+        "POST PUT /* except /ingredients/* /recipes/* /washdowns/:id/void /batches/* /alerts /alerts/*",
       ),
       (operator(), "POST PUT /* except /runs/:id/start /runs/:id/finish /runs/:id/abandon"),
       (cleaner(), "POST PUT /* except /freezers/:name/washdowns /washdowns/*"),

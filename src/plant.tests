@@ -170,3 +170,5 @@ pub fn is_held_by_alert(batch: Str) -> Bool {
 pub fn needs_washdown(freezer: Str = "f1") -> Bool {
   viewer().get("/freezers/{freezer}").json_at("needs_washdown") == "true"
 }
+
+pub fn try_withdraw(alert: Str) -> Reply { lead().post("/alerts/{alert}/withdraw", why) }

@@ -108,11 +108,15 @@ pub data Alert {
   // The runs that it covers, by freezer and then in the order that they started. They're found
   // once, since neither a later run nor an edit can change which they are.
   covered: Frozen<List<CoveredRun>> = Frozen.of([]),
+  withdrawal: Withdrawal? = none,
 }
 
 pub data CoveredRun { id: Text, freezer: Text, started_step: Int }
+pub data Withdrawal { stamp: Stamp, reason: Reason }
 
-// Returns whether the run that started like this is covered.
+pub fn Alert.stands(self) -> Bool { @withdrawal is none }
+
+// Returns whether the run that started like this is covered, whether or not the alert still stands.
 pub fn Alert.covers(self, start: Start) -> Bool {
   if @since is some(since) and start.stamp.at < since { return false }
   start.stamp.step < @raised.step

@@ -4,7 +4,7 @@
 import server/saved_state { Tx }
 import ./access
 import ./gate
-import ./records { Activity, Run, Stamp, Start, Washdown, has_nuts }
+import ./records { Activity, Alert, Run, Stamp, Start, Washdown, has_nuts }
 import ./state { State }
 import ./tracing
 
@@ -120,7 +120,7 @@ pub fn covered_batches_are_held(before: State, after: State) -> Bool {
 pub fn leads_keep_alerts(before: State, after: State, tx: Tx) -> Bool {
   is_lead = access.role_of(tx.role) == :quality_lead
   after.alerts.all_changes(before.alerts, (_, was, now) => {
-    is_lead and was is none and now?.raised == before.stamp(tx)
+    is_lead and is_next_alert_stage(was, now, before.stamp(tx))
   })
 }
 
@@ -289,4 +289,13 @@ fn is_next_washdown_stage(
   }
 
   is_cleaner and was.signed is none and now == (Washdown { ..was, signed: stamp })
+}
+
+fn is_next_alert_stage(before: Alert?, after: Alert?, stamp: Stamp) -> Bool {
+  now = after else return false
+  was = before else return now.stands() and now.raised == stamp
+  now == was
+    or (was.stands()
+      and now.withdrawal?.stamp == stamp
+      and now == (Alert { ..was, withdrawal: now.withdrawal }))
 }

@@ -5,7 +5,7 @@
 import server/saved_state
 import ./records {
   Activity, Alert, Batch, Component, CoveredRun, End, Freezer, Ingredient, NutRun, Outcome,
-  Progress, Recipe, Rejection, Release, Voiding,
+  Progress, Recipe, Rejection, Release, Voiding, Withdrawal,
 }
 
 const planner = 1
@@ -492,8 +492,7 @@ fn State.raise(edit self, alert: Alert) {
   @ingredients.put(alert.ingredient, Ingredient { contains_nuts: true, edited: by("ann") })
 }
 
-const alert_rule: Text =
-  "only a quality lead raises an alert, in their own name, and its record is only added to"
+const alert_rule: Text = "only a quality lead raises or withdraws an alert, in their own name, and its record is only added to"
 
 test "only a quality lead raises an alert, and nobody rewrites or removes one" {
   var before = plant_with_batch()
@@ -542,4 +541,25 @@ test "a run that an alert covers keeps a nut-free one from starting" {
   expect refusal(before, operator, state => state.save_run("r2", started)) is none
   before.alerts.put("a1", milk_alert())
   expect refusal(before, operator, state => state.save_run("r2", started)) == rule
+}
+
+fn Alert.withdrawn_by(self, name: Str) -> Alert {
+  Alert { ..self, withdrawal: Withdrawal { stamp: by(name), reason: "It was another lot." } }
+}
+
+test "only a quality lead withdraws an alert, which keeps its record and can't be undone" {
+  var before = plant_with_batch()
+  (withdrawn, forged) = (milk_alert().withdrawn_by("ann"), milk_alert().withdrawn_by("quinn"))
+  expect refusal(before, lead, state => state.raise(withdrawn)) == alert_rule
+
+  before.raise(milk_alert())
+  expect roles_for(alert_rule, before, state => state.alerts.put("a1", withdrawn)) == [lead]
+  for wrong in [forged, Alert { ..withdrawn, reason: "Never mind." }] {
+    expect refusal(before, lead, state => state.alerts.put("a1", wrong)) == alert_rule
+  }
+
+  before.raise(forged)
+  for wrong in [milk_alert(), withdrawn] {
+    expect refusal(before, lead, state => state.alerts.put("a1", wrong)) == alert_rule
+  }
 }

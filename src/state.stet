@@ -160,7 +160,7 @@ pub State is saved_state.Stored {
     proved require covered_batches_are_held
 
     leads_keep_alerts = tx.keeps_rule(
-      "only a quality lead raises an alert, in their own name, and its record is only added to",
+      "only a quality lead raises or withdraws an alert, in their own name, and its record is only added to",
       rules.leads_keep_alerts(before, after, tx),
     )
     proved require leads_keep_alerts

@@ -23,7 +23,8 @@ pub fn alerts_on(state: State, run: Run) -> List<Text>? {
   start = try run.start()
   var ids = List<Text>()
   for row in state.alerts.all() {
-    if row.value().covers(start) { ids.push(row.key()) }
+    alert = row.value()
+    if alert.stands() and alert.covers(start) { ids.push(row.key()) }
   }
 
   if ids.is_empty() { none } else { ids }
@@ -34,11 +35,11 @@ pub fn alerts_on(state: State, run: Run) -> List<Text>? {
 pub fn last_covered(state: State, freezer: Str, step: Int) -> CoveredRun? {
   state.alerts.all()
     .values()
-    .filter_map(alert => last_covered_by(alert, freezer, step))
+    .filter_map(alert => if alert.stands() { last_covered_by(alert, freezer, step) } else { none })
     .max_by(run => run.started_step)
 }
 
-// The same for one alert.
+// The same for one alert, whether or not it stands.
 pub fn last_covered_by(alert: Alert, freezer: Str, step: Int) -> CoveredRun? {
   runs = alert.covered.value
   last = try runs[..runs.partition_point(run => is_before(run, freezer, step))].last()
