@@ -1,7 +1,7 @@
 // Runs the built server at its limits: the longest names, the largest recipes and a full queue of
 // blocked runs. Then it kills the server, and checks that the freezer is still blocked, that an
-// edit blocks the whole queue, and that a broken staff file stops a release. Last, it fills the
-// server's memory, and checks that a washdown can still be voided.
+// edit blocks the whole queue, that an alert does too, and that a broken staff file stops a
+// release. Last, it fills the server's memory, and checks that a washdown can still be voided.
 import exec
 import io
 import json { Json }
@@ -137,6 +137,22 @@ fn main() {
   _ = post(cleaner, "/washdowns/{second}/sign")
   _ = post(operator, "/runs/{order[0]}/start")
   _ = post(operator, "/runs/{order[0]}/finish")
+
+  longest_reason = json.object().put("reason", "🥜".repeat(1_000)).finish()
+  alert = lead.post_json<Row>(
+    "/alerts",
+    json.object().put("ingredient", last_ingredient).put("reason", "🥜".repeat(1_000)).finish(),
+  ).id
+
+  put(lead, "/ingredients/{last_ingredient}", `{"contains_nuts":false}`)
+  alerted = planner.get_json<Freezer>("/freezers/{freezer}").queue
+  if alerted.count(run => run.blocked_by[0].code == "needs_washdown") != queue_size - 1 {
+    panic("an alert didn't block the queue")
+  }
+
+  _ = lead.post_json<Row>("/alerts/{alert}/withdraw", longest_reason)
+  _ = lead.post_json<Row>("/batches/{praline}/reject", longest_reason)
+
   io.save("staff.txt", staff + "newcomer 2\n")
   if lead.send("/batches/{order[0]}/release", with_json("POST", "\{}")).status() != 503 {
     panic("a broken staff file didn't stop a release")
