@@ -12,7 +12,8 @@ type Pick = Int where 0 <= it <= 3
 type Action =
   | plan(Flavor)
   | edit_recipe(Flavor)  // Adds the pecans, or takes them out.
-  | declare_pecan        // As the opposite of what it was.
+  | declare_pecan  // As the opposite of what it was.
+  | alert_on_milk  // Raises one and declares milk nut-free again, or withdraws the one that stands.
   | cancel(Pick)
   | move_to_front(Pick)
   | replace_first(Pick)  // A bad order of the right size, which loses one run and repeats another.
@@ -30,6 +31,10 @@ type Model {
   running: Waiting? = none,
   washing: Text? = none,
   is_dirty: Bool = false,  // A run with nuts has ended, and no washdown has been signed since.
+  is_used: Bool = false,   // The same for any run.
+  alert: Text? = none,
+  covers_ended: Bool = false,  // The alert covers a run that has ended since the last washdown.
+  covers_running: Bool = false,
   has_pecan: List<Bool> = [false, true],  // by Flavor
   pecan_has_nuts: Bool = true,
 }
@@ -44,7 +49,7 @@ fn Model.reasons(self, at: Int) -> List<Text> {
   if has_nuts != @queue[at].planned_with_nuts { codes.push("nuts_changed") }
   if @running is not none { codes.push("run_in_progress") }
   if @washing is not none { codes.push("washdown_unsigned") }
-  if @is_dirty and not has_nuts { codes.push("needs_washdown") }
+  if (@is_dirty or @covers_ended) and not has_nuts { codes.push("needs_washdown") }
   if at > 0 { codes.push("not_next") }
   codes
 }
@@ -63,6 +68,18 @@ fn Model.act(edit self, action: Action) {
     :declare_pecan => {
       @pecan_has_nuts = not @pecan_has_nuts
       plant.declare("pecan", @pecan_has_nuts)
+    }
+    :alert_on_milk => {
+      if @alert.take() is some(id) {
+        expect plant.try_withdraw(id).status() == 200
+      } else {
+        @alert = plant.alert_on("milk")
+        plant.declare("milk", false)
+      }
+
+      // Every run has milk, and one that isn't covered has nuts anyway.
+      @covers_ended = @alert is not none and @is_used
+      @covers_running = @alert is not none and @running is not none
     }
     :cancel(at) => if at < @queue.size {
       expect planner().post("/runs/{@queue.remove(at).id}/cancel", "").status() == 200
@@ -94,11 +111,16 @@ fn Model.act(edit self, action: Action) {
       if @running.take() is some(run) {
         plant.finish_run(run.id)
         @is_dirty = @is_dirty or run.planned_with_nuts
+        @is_used = true
+        @covers_ended = @covers_ended or @covers_running
+        @covers_running = false
       }
 
       if @washing.take() is some(id) {
         expect cleaner().post("/washdowns/{id}/sign", "").status() == 200
         @is_dirty = false
+        @is_used = false
+        @covers_ended = false
       }
     }
     :crash => {
@@ -120,7 +142,7 @@ fn Model.check(self) {
     follows_nuts = if at > 0 {
       @has_nuts(@queue[at - 1].flavor)
     } else {
-      @is_dirty or @running?.planned_with_nuts == true
+      @is_dirty or @covers_ended or @covers_running or @running?.planned_with_nuts == true
     }
 
     has_nuts = @has_nuts(run.flavor)
@@ -167,4 +189,17 @@ test "they agree after any edit while a nut run is going, as runs are moved and 
     change,
     :start_run(0),
   ])
+}
+
+test "they agree whenever an alert is raised, around a nut-free run and a washdown" {
+  var actions: List<Action> = [
+    :move_to_front(1),
+    :start_run(0),
+    :end_work,
+    :begin_washdown,
+    :end_work,
+    :alert_on_milk,
+  ]
+  actions.insert(each(0..6), :alert_on_milk)
+  compare(actions)
 }
