@@ -153,3 +153,84 @@ fn void_and_release(washdown: Str, batch: Str) -> List<Reply> {
     lead().with_header("idempotency-key", "release").post("/batches/{batch}/release", ""),
   ]
 }
+
+test "if an alert is raised as a batch is released and a run starts, each is refused or traced" {
+  plant.with_cookies(() => {
+    (dough, vanilla) = (make("dough"), plan("vanilla"))
+    (raised, released, started) = simulate(
+      only: [],
+      () => tasks.all(
+        () => plant.try_alert("cookie"),
+        () => plant.try_release(dough),
+        () => try_start(vanilla),
+      ),
+    )
+
+    step = raised.int_at("raised.step")
+    expect plant.ids_at("/batches?alert={raised.text_at("id")}") == [dough]
+    if succeeded(released) {
+      expect released.int_at("released.step") < step
+    } else {
+      expect is_refused(released, 409, "undeclared_nuts")
+    }
+
+    if succeeded(started) {
+      expect started.int_at("started.step") < step
+      expect viewer().get("/runs/{vanilla}").text_at("exposed_to") == dough
+    } else {
+      expect is_refused(started, 409, "needs_washdown")
+    }
+  })
+}
+
+test "if an alert is raised as a run with its ingredient starts, the run is refused or covered" {
+  plant.with_cookies(() => {
+    dough = plan("dough")
+    (alert, started) =
+      simulate(only: [], () => tasks.all(() => plant.alert_on("cookie"), () => try_start(dough)))
+    if succeeded(started) {
+      expect plant.alerts_of("/runs/{dough}") == [alert] and plant.needs_washdown()
+    } else {
+      expect is_refused(started, 409, "nuts_changed") and not plant.needs_washdown()
+    }
+  })
+}
+
+test "if a batch is rejected twice as it's released, it's rejected once, and never released after" {
+  with_plant(() => {
+    batch = make("vanilla")
+    replies = simulate(only: [], () => tasks.map_index(3, i => if i == 0 {
+      plant.try_release(batch)
+    } else {
+      plant.try_reject(batch)
+    }))
+
+    expect replies[1..].count(succeeded) == 1
+    expect replies.all(reply => succeeded(reply) or is_refused(reply, 409, "already_rejected"))
+    shown = viewer().get("/batches/{batch}")
+    if succeeded(replies[0]) {
+      expect shown.text_at("status") == "recalled"
+      expect shown.int_at("released.step") < shown.int_at("rejected.step")
+    } else {
+      expect shown.text_at("status") == "rejected"
+    }
+  })
+}
+
+test "whatever fails, an alert is saved whole or not at all, and a retry raises it once" {
+  plant.with_cookies(() => {
+    (dough, retrier) = (make("dough"), lead().with_header("idempotency-key", "alert"))
+    body = `{"ingredient":"cookie","reason":"The supplier called."}`
+    first = simulate(() => retrier.post("/alerts", body))
+    is_saved = not plant.ids_at("/alerts").is_empty()
+    if succeeded(first) { expect is_saved }
+    expect plant.needs_washdown() == is_saved
+    expect viewer().get("/recipes/dough").json_at("contains_nuts") == "{is_saved}"
+
+    alert = retrier.post("/alerts", body).text_at("id")
+    power_loss()
+    start([])
+    expect plant.ids_at("/alerts") == [alert] and plant.is_held_by_alert(dough)
+    expect is_refused(try_start(plan("vanilla")), 409, "needs_washdown")
+  })
+}

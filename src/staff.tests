@@ -46,6 +46,17 @@ test "while the staff file is missing, the plant keeps running and only releases
   })
 }
 
+test "while the staff file is missing, a lead can still raise an alert and reject a batch" {
+  with_plant(() => {
+    batch = make("vanilla")
+    remove_file("staff.txt")
+    wait(5s)
+    alert = plant.alert_on("milk")
+    expect plant.try_reject(batch).status() == 200
+    expect plant.try_withdraw(alert).status() == 200
+  })
+}
+
 test "a lead is told just that the file needs mending, and anyone else is refused as usual" {
   with_plant(() => {
     batch = make("vanilla")
