@@ -64,6 +64,20 @@ fn raise(caller: Caller, request: Request, new: NewAlert) -> Response {
 }
 
 fn record_alert(edit state: State, edit tx: Tx, new: NewAlert) -> Response {
+  // A quality lead can raise an alert on any declared ingredient, from any time that has come.
+  claim succeeds
+    == (access.role_of(old tx.role) == :quality_lead
+      and (old state).ingredients.row(new.ingredient) is not none
+      and (if new.since is some(since) { since <= old tx.now }))
+  claim if succeeds {
+    result.status == 201 and any id: Text {
+      (old state).alerts.row(id) is none
+        and state.alerts.row(id) is some(saved)
+        and saved.ingredient == new.ingredient
+        and saved.since == new.since
+    }
+  }
+
   access.permit(tx, :alert)
   if not state.ingredients.has(new.ingredient) {
     unknown = error.bad_request("There's no such ingredient.", code: "unknown_ingredient")
@@ -88,6 +102,14 @@ fn withdraw(caller: Caller, request: Request, id: Str, why: Why) -> Response {
 }
 
 fn record_withdrawal(edit state: State, tx: Tx, id: Str, reason: Reason) -> Response {
+  claim if (old state).alerts.row(id) is some(was) {
+    succeeds == (access.role_of(tx.role) == :quality_lead and was.withdrawal is none)
+  }
+
+  claim if succeeds {
+    result.status == 200 and state.alerts.row(id)?.withdrawal?.reason == reason
+  }
+
   access.permit(tx, :alert)
   var alert = error.found(state.alerts.get(id))
   if not alert.stands() {

@@ -47,6 +47,7 @@ spec fn is_true_to_record(state: State, shown: BatchView) -> Bool {
     and shown.freezer == run.freezer
     and safety.is_true_label(run, shown.contains_nuts)
     and safety.is_true_exposure(state, shown.id, shown.exposed_to)
+    and safety.is_true_cover(state, run, shown.alerts)
     and has_status(batch, shown.status)
     and shown.released == batch.release?.stamp
     and shown.rejected == batch.rejection?.stamp
@@ -91,11 +92,16 @@ data Search is http.Query {
 spec fn is_wanted(state: State, search: Search, id: Str) -> Bool {
   state.batches.row(id) is some(batch)
     and (if search.status is some(status) { has_status(batch, status) })
-    and has_exposure(state, id, search.exposed)
+    and has_wanted_run(state, search, id)
 }
 
-spec fn has_exposure(state: State, id: Str, wanted: Bool?) -> Bool {
-  wanted is none or wanted == safety.is_exposed(state, id)
+spec fn has_wanted_run(state: State, search: Search, id: Str) -> Bool {
+  (search.exposed is none or search.exposed == safety.is_exposed(state, id))
+    and (if search.alert is some(alert_id) {
+      state.alerts.row(alert_id) is some(alert)
+        and state.runs.row(id) is some(run)
+        and safety.is_on_recall_list(state, alert, run)
+    })
 }
 
 fn list(_: Caller, request: Request, search: Search) -> Listing<BatchView> {
@@ -128,6 +134,13 @@ fn page_of<O: store.Order<Text, Batch, store.InMemory>>(
     if is_wanted(state, search, id) { rows.plan.rows.get(id) == state.batches.row(id) }
   }
 
+  claim every shown in result.items {
+    (old rows.plan).rows.get(shown.id) is some(batch)
+      and (if safety.is_valid(state) and state.batches.row(shown.id) == batch {
+        is_true_to_record(state, shown) and has_wanted_run(state, search, shown.id)
+      })
+  }
+
   Listing(
     rows.reversed()
       .page(search.from, search.limit, (id, batch) => view_if_wanted(state, search, id, batch))
@@ -136,11 +149,12 @@ fn page_of<O: store.Order<Text, Batch, store.InMemory>>(
 
 // The walk has already chosen by status, so this only has to choose by alert and exposure.
 fn view_if_wanted(state: State, search: Search, id: Str, batch: Batch) -> BatchView? {
+  claim if result is some(shown) { shown.id == id }
   claim if safety.is_valid(state) and state.batches.row(id) == batch {
     if result is some(shown) {
-      shown.id == id and is_true_to_record(state, shown) and has_exposure(state, id, search.exposed)
+      is_true_to_record(state, shown) and has_wanted_run(state, search, id)
     } else {
-      not has_exposure(state, id, search.exposed)
+      not has_wanted_run(state, search, id)
     }
   }
 
@@ -179,14 +193,15 @@ fn release_batch(
   id: Str,
   reason: Reason?,
 ) -> Response {
-  // A quality lead whom the staff file lists can release any batch that's waiting: with a reason if
-  // it's exposed, and otherwise without one.
+  // A quality lead whom the staff file lists can release any batch that's waiting and that no
+  // standing alert covers: with a reason if it's exposed, and otherwise without one.
   claim if safety.is_valid(old state) and (old state).batches.row(id) is some(was) {
     succeeds
       == (access.role_of(tx.role) == :quality_lead
         and standing is :listed
         and was.release is none
         and was.rejection is none
+        and not safety.has_covered_run(old state, id)
         and (reason is not none) == safety.is_exposed(old state, id))
   }
 

@@ -81,6 +81,14 @@ pub fn exposure(state: State, run: Run) -> NutRun? {
 // Returns whether this alert stands, and covers the run or exposes it, whatever else it's exposed
 // to.
 pub fn reaches(state: State, alert: Alert, run: Run) -> Bool {
+  claim every alert_id: Text, id: Text {
+    if safety.is_valid(state)
+        and state.alerts.row(alert_id) == alert
+        and state.runs.row(id) == run {
+      result == safety.is_on_recall_list(state, alert, run)
+    }
+  }
+
   start = run.start() else return false
   if not alert.stands() or has_nuts(start.mix) { return false }
   if alert.covers(start) { return true }

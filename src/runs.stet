@@ -51,6 +51,7 @@ fn view(state: State, id: Str, run: Run) -> RunView {
   }
 
   claim safety.is_true_label(run, result.contains_nuts)
+  claim safety.is_true_cover(state, run, result.alerts)
 
   planned = RunView {
     id,

@@ -1,13 +1,42 @@
 // The harm that must never happen, and what it is to be exposed, idle, clean or ready, in terms of
-// the record of runs and washdowns. These are for proofs, and never run. They don't call the gate,
-// and don't trust what a freezer's row remembers of its work or its nuts, so a slip in either can't
-// hide here.
+// the record of runs, washdowns and alerts. These are for proofs, and never run. They don't call
+// the gate, and don't trust what a freezer's row remembers of its work or its nuts, or an alert's
+// of its runs, so a slip in any of those can't hide here.
 
-import ./records { NutRun, Run, Start }
+import ./records { Alert, CoveredRun, NutRun, Run, Start }
 import ./state { State }
 
 spec fn had_nuts(start: Start) -> Bool {
   any component in start.mix { component.contains_nuts }
+}
+
+// The run started before the alert was raised, and not before any `since`, and is recorded as
+// nut-free with the alert's ingredient.
+pub spec fn covers(alert: Alert, start: Start) -> Bool {
+  start.stamp.step < alert.raised.step
+    and (if alert.since is some(since) { start.stamp.at >= since })
+    and not had_nuts(start)
+    and any component in start.mix { component.name == alert.ingredient }
+}
+
+pub spec fn stands_over(state: State, alert_id: Str, start: Start) -> Bool {
+  state.alerts.row(alert_id) is some(alert) and alert.withdrawal is none and covers(alert, start)
+}
+
+pub spec fn is_covered(state: State, start: Start) -> Bool {
+  any alert_id: Text { stands_over(state, alert_id, start) }
+}
+
+// For its freezer and for later runs, a run that's covered is a run with nuts.
+spec fn brought_nuts(state: State, start: Start) -> Bool {
+  had_nuts(start) or is_covered(state, start)
+}
+
+// `shown` has just the standing alerts that cover this run, and is none if there are none.
+pub spec fn is_true_cover(state: State, run: Run, shown: List<Text>?) -> Bool {
+  start = run.start() else return shown is none
+  ids = shown else return not is_covered(state, start)
+  ids.size > 0 and every id: Text { ids.has(id) == stands_over(state, id, start) }
 }
 
 // `shown` says whether this run had nuts when it started, whatever has been edited since.
@@ -21,14 +50,20 @@ spec fn is_washed_away(state: State, earlier: Run, freezer: Str, step: Int) -> B
   if earlier.freezer != freezer { return true }
   match earlier.progress {
     :queued | :canceled(_) => true
-    :running(start) => not had_nuts(start)
-    :ended(start, end) => not had_nuts(start) or any id: Text {
-      state.washdowns.row(id) is some(washdown)
-        and washdown.freezer == freezer
-        and washdown.signed is not none
-        and washdown.voided is none
-        and end.stamp.step < washdown.began.step < step
+    :running(start) => not brought_nuts(state, start)
+    :ended(start, end) => {
+      not brought_nuts(state, start) or was_washed(state, freezer, end.stamp.step, step)
     }
+  }
+}
+
+spec fn was_washed(state: State, freezer: Str, after_step: Int, before_step: Int) -> Bool {
+  any id: Text {
+    state.washdowns.row(id) is some(washdown)
+      and washdown.freezer == freezer
+      and washdown.signed is not none
+      and washdown.voided is none
+      and after_step < washdown.began.step < before_step
   }
 }
 
@@ -59,6 +94,36 @@ pub spec fn no_release_follows_nuts(before: State, after: State) -> Bool {
       is_washed_away(after, earlier, run.freezer, start.stamp.step)
     }
   }
+}
+
+// No batch is released while a standing alert covers it, or once it has been rejected.
+pub spec fn no_held_batch_is_released(before: State, after: State) -> Bool {
+  every id: Text {
+    if before.batches.row(id)?.release is none and after.batches.row(id)?.release is not none {
+      before.batches.row(id)?.rejection is none and not has_covered_run(before, id)
+    }
+  }
+}
+
+pub spec fn has_covered_run(state: State, id: Str) -> Bool {
+  state.runs.row(id)?.start() is some(start) and is_covered(state, start)
+}
+
+// The alert stands, and either covers this run, or covers one that this nut-free run followed on
+// the same freezer with no washdown that counts between them.
+pub spec fn is_on_recall_list(state: State, alert: Alert, run: Run) -> Bool {
+  start = run.start() else return false
+  alert.withdrawal is none
+    and (covers(alert, start)
+      or (not had_nuts(start) and any id: Text {
+        state.runs.row(id) is some(earlier)
+          and earlier.freezer == run.freezer
+          and earlier.start() is some(own)
+          and own.stamp.step < start.stamp.step
+          and covers(alert, own)
+          and not (earlier.progress is :ended(_, end)
+            and was_washed(state, run.freezer, end.stamp.step, start.stamp.step))
+      }))
 }
 
 spec fn started_before(run: Run, start: Start) -> Bool {
@@ -145,6 +210,8 @@ pub spec fn is_valid(state: State) -> Bool {
     and queues_are_exact(state)
     and busy_freezers_have_work(state)
     and batches_are_finished_runs(state)
+    and runs_take_turns(state)
+    and alerts_know_their_runs(state)
 }
 
 pub proof fn new_state_is_valid() { claim is_valid(State {}) }
@@ -288,5 +355,60 @@ spec fn batches_are_finished_runs(state: State) -> Bool {
   every id: Text {
     (state.batches.row(id) is not none)
       == (state.runs.row(id)?.progress is some(:ended(_, end)) and end.outcome is :finished)
+  }
+}
+
+// So on one freezer, the run that started last is also the one that ended last.
+spec fn runs_take_turns(state: State) -> Bool {
+  every id: Text, earlier_id: Text {
+    if id != earlier_id
+        and state.runs.row(id) is some(run)
+        and run.start() is some(start)
+        and state.runs.row(earlier_id) is some(earlier)
+        and earlier.freezer == run.freezer
+        and earlier.start() is some(own)
+        and own.stamp.step <= start.stamp.step {
+      earlier.progress is :ended(_, end) and end.stamp.step < start.stamp.step
+    }
+  }
+}
+
+pub spec fn alerts_know_their_runs(state: State) -> Bool {
+  every id: Text {
+    if state.alerts.row(id) is some(alert) {
+      alert.raised.step < state.steps and is_true_trace(state, alert, alert.covered.value)
+    }
+  }
+}
+
+// `listed` has each run that the alert covers and no others, by freezer and then by start.
+pub spec fn is_true_trace(state: State, alert: Alert, listed: [CoveredRun]) -> Bool {
+  is_in_order(listed)
+    and (every each in listed {
+      start_of(state, each) is some(start) and covers(alert, start)
+    })
+    and (every id: Text {
+      if state.runs.row(id)?.start() is some(start) and covers(alert, start) {
+        any each in listed { each.id == id }
+      }
+    })
+}
+
+pub spec fn is_in_order(listed: [CoveredRun]) -> Bool {
+  every later in 0..listed.size, earlier in 0..later {
+    listed[earlier].freezer < listed[later].freezer
+      or (listed[earlier].freezer == listed[later].freezer
+        and listed[earlier].started_step <= listed[later].started_step)
+  }
+}
+
+// It's none unless the record has this run, and it started where and when it's said to.
+pub spec fn start_of(state: State, listed: CoveredRun) -> Start? {
+  run = try state.runs.row(listed.id)
+  start = try run.start()
+  if run.freezer == listed.freezer and start.stamp.step == listed.started_step {
+    start
+  } else {
+    none
   }
 }

@@ -229,6 +229,7 @@ pub State is saved_state.Stored {
       proved require if safety.is_valid(before) { activities_match_work }
       proved require if safety.is_valid(before) { safety.no_start_follows_nuts(before, after) }
       proved require if safety.is_valid(before) { safety.no_release_follows_nuts(before, after) }
+      proved require if safety.is_valid(before) { safety.no_held_batch_is_released(before, after) }
     }
   }
 }
