@@ -37,7 +37,7 @@
 - A washdown that's given up is voided, which frees its freezer. Voiding can't be undone.
 - A freezer's `needs_washdown` is true from the moment that a run with nuts starts. A queued run's `blocked_by` only asks for that washdown once the nut run has ended. The same goes for a run that an alert covers.
 - Voiding a washdown doesn't stop a run that's going, or take back a release. A later washdown doesn't clear a batch that's exposed.
-- When the server's memory or disk is full, a write that adds data gets 507, even one that ends a run. A voiding may use a small reserve, which in memory has room for a reason of about 1,000 bytes. If it gets 507, send it again with a shorter one, since the washdown counts until then.
+- When the server's memory or disk is full, a write that adds data gets 507, even one that ends a run. A voiding may use a small reserve, which in memory has room for a reason of about 1,000 bytes. If it gets 507, send it again with a shorter one, since the washdown counts until then. An alert or a rejection has no such reserve.
 - A release goes by the staff file as it is at that moment, by name and role. So a lead who has just been removed or given another role gets 401 in the second or two before the new list is loaded. A file that can't be read again, such as a pipe, counts as broken.
 - While the staff file is broken, a lead gets `staff_file_broken` even for a batch that's unknown or already released, and other roles still get 403. A repeat of a release that succeeded, with its `Idempotency-Key`, still gets the first reply.
 - A withdrawn alert keeps its `run_count`. An alert can't be edited or reinstated, so raise another.

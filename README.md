@@ -1,6 +1,6 @@
 # Mix Batch Allergen Gate
 
-An HTTP service that sequences ice cream runs on each freezer, blocks nut-free runs until a signed washdown, and lets only quality leads release batches.
+An HTTP service that sequences ice cream runs on each freezer, blocks nut-free runs until a signed washdown, and lets only quality leads release batches. If an ingredient turns out to have had nuts, it traces and holds what they reached.
 
 ## Running it
 Build it with `stet build`. Then list the staff, each with a name, a role and a token, and start it:
@@ -57,13 +57,31 @@ call $LEAD POST /batches/$praline/release
 | `POST /washdowns/:id/void` | cleaner, quality lead | `{"reason"}` |
 | `POST /batches/:id/release` | quality lead | Releases a batch for shipping |
 | `POST /batches/:id/release-anyway` | quality lead | `{"reason"}`. Only for an exposed batch |
+| `POST /batches/:id/reject` | quality lead | `{"reason"}`. Scraps a batch, or recalls one that was released |
+| `POST /alerts` | quality lead | `{"ingredient", "reason"}` and an optional `since`. Says that the ingredient had nuts |
+| `POST /alerts/:id/withdraw` | quality lead | `{"reason"}`. For a false alarm |
 
 Anyone with a token can `GET` these:
-- One thing: `/recipes/:name`, `/freezers/:name` (with its queue), `/runs/:id`, `/washdowns/:id` and `/batches/:id`.
+- One thing: `/recipes/:name`, `/freezers/:name` (with its queue), `/runs/:id`, `/washdowns/:id`, `/batches/:id` and `/alerts/:id`.
 - Lists by name: `/ingredients`, `/recipes` and `/freezers`.
-- Lists with the last planned or begun first: `/freezers/:name/runs`, `/freezers/:name/washdowns` and `/batches`. The last takes `?status=awaiting_release` or `released`, and `?exposed=true` or `false`.
+- Lists with the last planned, begun or raised first: `/freezers/:name/runs`, `/freezers/:name/washdowns`, `/alerts` and `/batches`. The last takes `?status=awaiting_release`, `released`, `rejected` or `recalled`, `?exposed=true` or `false`, and `?alert=ID`.
 
-A list is `{"items", "next"}`, and takes `?limit=` (up to 200) and `?from=`, which is the previous page's `next`. An error is `{"error", "message"}`. Each action is recorded as `{"by", "at", "step"}`, where `step` gives the true order even if the clock was changed. A query parameter that's unknown is ignored, and so is an empty `status` or `exposed`. To retry a write safely for up to a day, send an `Idempotency-Key` header. A repeat gets the first reply, or 409 `already_done` if that was too large to keep, as a long queue can be. `/healthz` needs no token.
+A list is `{"items", "next"}`, and takes `?limit=` (up to 200) and `?from=`, which is the previous page's `next`. An error is `{"error", "message"}`. Each action is recorded as `{"by", "at", "step"}`, where `step` gives the true order even if the clock was changed. A query parameter that's unknown is ignored, and so is an empty `status`, `exposed` or `alert`. To retry a write safely for up to a day, send an `Idempotency-Key` header. A repeat gets the first reply, or 409 `already_done` if that was too large to keep, as a long queue can be. `/healthz` needs no token.
+
+## When an ingredient had nuts after all
+**Raise an alert.** It declares that the ingredient contains nuts, and *covers* each run that has started with it and is recorded as nut-free, on any freezer, even one that's going or was abandoned. `run_count` says how many. No later edit changes which they are. With `since`, a time written like `at`, it only covers runs whose `started.at` is then or later. **That trusts the clock:** a run that started while the server's clock was behind can be missed, so if in doubt, leave `since` out.
+
+**While it stands,**
+- A covered run and its batch show it in `alerts`, oldest first. Their `contains_nuts` and `ingredients` stay as recorded, to match the packaging.
+- A covered batch that's waiting gets 409 `undeclared_nuts` from both `release` and `release-anyway`.
+- A covered run counts as a run with nuts for its freezer and for later runs. So the freezer needs a washdown unless it has had one since, and nut-free runs that followed it unwashed are exposed.
+- `GET /batches?alert=ID` is the recall list. It has the batches that the alert covers, and the nut-free ones that followed a covered run unwashed, whichever run their `exposed_to` names.
+
+It stops no run that's going, and takes back no release.
+
+**Reject a batch** to record that it's scrapped or recalled, with an alert or without. One that was waiting becomes `rejected`, and one that was released becomes `recalled` and still shows its release. Both show `rejected` and `rejection_reason`. After that, a release or another rejection gets 409 `already_rejected`. It doesn't make a freezer clean.
+
+**Withdraw an alert** that was a false alarm. It stays on record, with `withdrawn` and `withdrawal_reason`, but stops counting, and its recall list is empty. Rejections stay, and so does the declaration, so declare the ingredient nut-free again if it is.
 
 ## What the spec left to us
 **Why a run is blocked.** A queued run and a refused start both have `blocked_by`, which lists what stops it now, in this order: `nuts_changed`, `run_in_progress`, `washdown_unsigned`, `needs_washdown` or `not_next`. Each has a sentence, and all but the first have the id of the run or washdown that's in the way. In a freezer's queue, `wash_before` also marks each place where the present order will take a washdown.
@@ -72,21 +90,23 @@ A list is `{"items", "next"}`, and takes `?limit=` (up to 200) and `?from=`, whi
 
 **Abandoned runs.** An abandoned run with nuts needs a washdown just as a finished one does. A run that's canceled before it starts doesn't.
 
-**Washdowns signed by mistake.** Void it. It stays on record and stops counting, so the freezer is blocked again unless another washdown covers it. Any nut-free run that relied on it is *exposed*: it and its batch show `exposed_to`, the id of the last nut run before it. An exposed batch is held until a quality lead records why it's safe, such as a lab result. `GET /batches?exposed=true&status=released` lists those that have been released, for a recall.
+**Washdowns signed by mistake.** Void it. It stays on record and stops counting, so the freezer is blocked again unless another washdown covers it. Any nut-free run that relied on it is *exposed*: it and its batch show `exposed_to`, the id of the last run before it that had nuts or is covered by a standing alert. An exposed batch is held until a quality lead records why it's safe, such as a lab result. `GET /batches?exposed=true&status=released` lists those that have been released, for a recall.
 
 ## What's proved, and what's tested
-The proofs start from an empty store, and trust the server's and the store's libraries.
+The proofs start from an empty store, and trust the server's and the store's libraries. In them, a run that a standing alert covers counts as a run with nuts wherever that decides whether a freezer is clean or a later run is exposed.
 
 **No route can break these** (src/safety.stet, src/rules.stet and src/main.stet):
-- A nut-free run only starts if each earlier run with nuts on its freezer has ended, and a washdown that began there afterward is signed and not void.
+- A nut-free run only starts if each earlier run on its freezer that had nuts, or that a standing alert covers, has ended, and a washdown that began there afterward is signed and not void.
 - The same is still true when its batch is released, unless the release records a reason.
+- A batch is never released while a standing alert covers it, or once it has been rejected.
+- An alert records just the runs that it covers, and raising it leaves its ingredient declared as containing nuts.
 - A run records its ingredients as they stand when it starts, and that record never changes.
 - A run records whether it has nuts when it's planned, and that never changes. It starts with nuts exactly if it was planned with them, unless it was queued before that was recorded.
 - No two runs or washdowns are in progress on a freezer at once, and a freezer is busy exactly while one is.
 - Each queued run is in its own freezer's queue exactly once, and nothing else is in a queue. A run only starts from the front, and only a planner changes the order.
 - Every finished run has a batch, and no other run does.
 - Each kind of change is only made by the roles that the table of routes gives it. Every route but `/healthz` needs a token.
-- Each `by` is the name of whoever made that change. Runs, washdowns and releases are only added to, and never rewritten or removed.
+- Each `by` is the name of whoever made that change. Runs, washdowns, releases, rejections and alerts are only added to, and never rewritten or removed.
 
 The rules in src/rules.stet are also checked before each change is saved. They only look at what it edits, and nothing checks the whole record as the server runs.
 
@@ -94,14 +114,16 @@ The rules in src/rules.stet are also checked before each change is saved. They o
 - An operator can start a run exactly when it's first in the queue of an idle freezer, either the freezer is clean or the run has nuts, and it hasn't gained or lost its nuts since it was planned (where that was recorded). Such a start doesn't panic, unless the store finds its own tables damaged.
 - A run that's going can be ended, which leaves its freezer idle.
 - A cleaner can begin a washdown on an idle freezer, and can sign one that's in progress, which leaves the freezer idle and clean. A cleaner or a quality lead can void any washdown that isn't void yet.
-- A quality lead can release any batch that's waiting, if the staff file was found to be sound and to list them, and not otherwise: with a reason if it's exposed, and without one if it isn't.
+- A quality lead can release any batch that's waiting and that no standing alert covers, if the staff file was found to be sound and to list them, and not otherwise: with a reason if it's exposed, and without one if it isn't.
+- A quality lead can reject any batch that isn't rejected yet, raise an alert on any declared ingredient unless its `since` is in the future, and withdraw any alert that stands.
 
-Each of those is proved of the function that makes the change. None covers a store that's full, only the first rules out a panic, and that the routes call them as they should is only tested.
+Each of those is proved of the function that makes the change. None covers a store that's full or a change that runs out of time, only the first rules out a panic, and that the routes call them as they should is only tested.
 
 **What's read agrees with the record:**
 - A batch, or a run that has started, shows `contains_nuts` exactly when it started with an ingredient that had nuts. A batch's `recipe` and `freezer` are its run's.
-- A run or a batch has `exposed_to` exactly when it's exposed, and that names the last nut run that it's exposed to. A batch's `status` and `released` are right too.
-- Each batch on a page of `GET /batches` matches its `status` and `exposed`. The rows that are searched include every batch that matches, and the filter drops none of those. That the pages between them cover all of those rows is only tested.
+- A run or a batch has `exposed_to` exactly when it's exposed, and that names the last nut run that it's exposed to. A batch's `status`, `released` and `rejected` are right too.
+- A run's or a batch's `alerts` has just the standing alerts that cover it, and is absent if there are none.
+- Each batch on a page of `GET /batches` matches its `status`, `exposed` and `alert`. The rows that are searched include every batch that matches, and the filter drops none of those. That the pages between them cover all of those rows is only tested.
 - A freezer's `running`, `washing` and `needs_washdown` are right.
 - The gate finds nothing in a queued run's way exactly when it can start.
 
@@ -111,7 +133,8 @@ Those are proved of the functions that build a reply from the saved data. They s
 - Finding whose token it is, and which number stands for which role.
 - Finding, at each release, whether the staff file is sound and lists that lead. So it's only tested that a dismissal stops releases within five seconds.
 - That ingredients, recipes, freezers and plans are accepted, and saved as they were sent. That includes the order of a queue after a run is added or canceled, or it's reshuffled.
-- The rest of what replies show, including the reasons in `blocked_by`, and `wash_before`.
+- The rest of what replies show, including the reasons in `blocked_by`, `wash_before`, the order of `alerts`, and an alert's own fields, such as `run_count`.
+- That with 20,000 batches on a freezer, raising an alert and reading the freezer or a page of batches each take under two seconds. slow/year.stet checks that, and is run by hand.
 - That people acting at once get the right answers, and that what was acknowledged outlasts crashes, power cuts and disk faults.
 
 Nothing can check that a declaration is true, or that a signed washdown was really done.
