@@ -1,7 +1,7 @@
 # Notes
 
 ## Open questions about the spec
-- Should a broken staff file also stop a withdrawal? The ticket doesn't say, so rule 16 stands. A lead who was dismissed in a broken edit can still withdraw an alert, in their own name, and another lead could release its batches once the file is mended.
+- What should releasing through a batch do about one that's held? The ticket releases every batch that's `awaiting_release`, with no reason, but one that's exposed, or that a standing alert covers, has that status too. Rules 5 and 17 outrank that, so it's passed over, and the rest are released. The reply has just the ticket's two fields, so a held batch is only missing from `released`. Should the reply name those, or should the request stop at the first?
 
 ## What must always hold
 1. Once a run with nuts has started on a freezer, no nut-free run starts there until a washdown that began after it ended has been signed, however the queue is reshuffled. An abandoned run counts, and a voided washdown doesn't.
@@ -18,12 +18,14 @@
 12. A freezer can always be made idle and clean, by ending its run and signing a washdown.
 13. Nothing but `/healthz` answers without a token.
 14. A run starts with nuts only if it was planned with nuts, and starts nut-free only if it was planned nut-free. A run that was queued before plans recorded this is exempt.
-15. Five seconds after an edit takes someone off the staff file, they can't release a batch, whatever else that edit did.
-16. No batch is released while the staff file has a bad line, is missing or lists nobody. Everything else goes on under the last good list.
+15. Five seconds after an edit takes someone off the staff file, they can't release a batch or withdraw an alert, whatever else that edit did.
+16. No batch is released, and no alert is withdrawn, while the staff file has a bad line, is missing or lists nobody. Everything else goes on under the last good list.
 17. A batch is never released while a standing alert covers it, or once it has been rejected.
 18. After a run that a standing alert covers, no nut-free run starts on that freezer without a signed washdown between them.
 19. A standing alert's recall list misses no batch that it covers or exposes, and has no others.
 20. An alert covers each run that started before it was raised, and at or after any `since`, and is recorded as nut-free with that ingredient. No later edit changes which those are.
+21. Releasing through a batch never releases one that finished after it, or one from another freezer.
+22. Its reply lists exactly the batches that the request released. A request that's refused releases none.
 
 ## Other rules
 - Editing an ingredient doesn't reach back to runs that have started. If it turns out to have had nuts all along, that takes an alert.
@@ -38,10 +40,11 @@
 - A freezer's `needs_washdown` is true from the moment that a run with nuts starts. A queued run's `blocked_by` only asks for that washdown once the nut run has ended. The same goes for a run that an alert covers.
 - Voiding a washdown doesn't stop a run that's going, or take back a release. A later washdown doesn't clear a batch that's exposed.
 - When the server's memory or disk is full, a write that adds data gets 507, even one that ends a run. A voiding may use a small reserve, which in memory has room for a reason of about 1,000 bytes. If it gets 507, send it again with a shorter one, since the washdown counts until then. An alert or a rejection has no such reserve.
-- A release goes by the staff file as it is at that moment, by name and role. So a lead who has just been removed or given another role gets 401 in the second or two before the new list is loaded. A file that can't be read again, such as a pipe, counts as broken.
-- While the staff file is broken, a lead gets `staff_file_broken` even for a batch that's unknown or already released, and other roles still get 403. A repeat of a release that succeeded, with its `Idempotency-Key`, still gets the first reply.
+- A release or a withdrawal goes by the staff file as it is at that moment, by name and role. So a lead who has just been removed or given another role gets 401 in the second or two before the new list is loaded. A file that can't be read again, such as a pipe, counts as broken.
+- While the staff file is broken, a lead gets `staff_file_broken` even for a batch or an alert that's unknown, or if there's nothing left to release or withdraw, and other roles still get 403. A repeat of a release or a withdrawal that succeeded, with its `Idempotency-Key`, still gets the first reply.
 - A withdrawn alert keeps its `run_count`. An alert can't be edited or reinstated, so raise another.
 - An alert's `since` can be any RFC 3339 time up to the server's own, and is shown in UTC.
 - If several standing alerts cover a run, the `needs_washdown` sentence names each of their ingredients once.
 - A release's 409s come in this order: `already_rejected`, `already_released`, `undeclared_nuts`, and then `exposed_to_nuts` or `not_exposed`.
 - A batch that's rejected or recalled still shows its `alerts` and `exposed_to`, and stays on a recall list. `?status=released` leaves out those that are recalled.
+- In releasing through a batch, a held one doesn't count toward the 200, or make `more` true. To get the rest, send a new `Idempotency-Key` or none, since a repeat gets the first reply.
