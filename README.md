@@ -14,7 +14,7 @@ tmp/main &
 
 The roles are 1 planner, 2 operator, 3 cleaner and 4 quality lead, and any other number can only read. Someone with two roles gets two lines, with different tokens. In place of a token, a line can have `sha256:` and the token's hash in hex. The record shows people by these names, so don't give a name to a second person.
 
-Edits to the file take effect in a second or two. But if it has a bad line, lists nobody or is missing, **the previous tokens go on working, and no batch can be released**: a quality lead's `release` or `release-anyway` gets 503 `staff_file_broken` until the file is mended. The log says what's wrong with it. Until then, someone who was removed can still do everything else, so after you remove someone, look in the log for `reload: done`. To remove everyone, leave just a comment in the file and send SIGHUP.
+Edits to the file take effect in a second or two. But if it has a bad line, lists nobody or is missing, **the previous tokens go on working, and no batch can be released or alert withdrawn**: a quality lead who tries either gets 503 `staff_file_broken` until the file is mended. The log says what's wrong with it. Until then, someone who was removed can still do everything else, so after you remove someone, look in the log for `reload: done`. To remove everyone, leave just a comment in the file and send SIGHUP.
 
 The settings are `STAFF_FILE` (staff.txt), `DATA` (the folder data), `HOST` (127.0.0.1), `PORT` (8080) and `HOSTS` (the names that it answers to). Once it has data, set `DATA_THERE=1`, so that a lost folder stops the server instead of making every freezer look clean.
 

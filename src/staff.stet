@@ -18,12 +18,18 @@ pub fn standing_of(caller: Caller) -> Standing {
 }
 
 pub fn Standing.permit_release(self) {
+  @permit("The staff file needs mending, and no batch can be released until then.")
+}
+
+pub fn Standing.permit_withdrawal(self) {
+  @permit("The staff file needs mending, and no alert can be withdrawn until then.")
+}
+
+fn Standing.permit(self, if_broken: Literal) {
   match self {
     :listed => {}
     :unlisted => fail error.new(401, "The staff file no longer lists you in this role.")
-    :file_broken => fail error.with_client_message(
-      error.unavailable(code: "staff_file_broken"),
-      "The staff file needs mending, and no batch can be released until then.",
-    )
+    :file_broken =>
+      fail error.with_client_message(error.unavailable(code: "staff_file_broken"), if_broken)
   }
 }

@@ -29,7 +29,7 @@ test "an edit that dismisses a lead and has a bad line stops all releases until 
   })
 }
 
-test "while the staff file is missing, the plant keeps running and only releases wait" {
+test "while the staff file is missing, the plant keeps running and releases wait" {
   with_plant(() => {
     (praline, washdown, vanilla) = (make("praline"), plant.wash(), make("vanilla"))
     remove_file("staff.txt")
@@ -53,7 +53,38 @@ test "while the staff file is missing, a lead can still raise an alert and rejec
     wait(5s)
     alert = plant.alert_on("milk")
     expect plant.try_reject(batch).status() == 200
+    expect is_refused(plant.try_withdraw(alert), 503, "staff_file_broken")
+  })
+}
+
+test "a bad line in the staff file stops a withdrawal, but not an alert or a rejection" {
+  with_plant(() => {
+    (batch, alert) = (make("vanilla"), plant.alert_on("pecan"))
+    write_file("staff.txt", plant.staff_file + "newcomer 2\n")
+    for id in [alert, "no-such-alert"] {
+      refused = plant.try_withdraw(id)
+      expect is_refused(refused, 503, "staff_file_broken")
+      expect refused.text_at("message")
+        == "The staff file needs mending, and no alert can be withdrawn until then."
+    }
+
+    expect viewer().get("/alerts/{alert}").text_at("status") == "standing"
+    expect is_refused(plant.planner().post("/alerts/{alert}/withdraw", why), 403, "not_allowed")
+    expect plant.try_alert("pecan").status() == 201
+    expect plant.try_reject(batch).status() == 200
+
+    write_file("staff.txt", plant.staff_file)
     expect plant.try_withdraw(alert).status() == 200
+  })
+}
+
+test "a lead who has just been dismissed gets the same 401 for a withdrawal as for a release" {
+  with_plant(() => {
+    (batch, alert) = (make("vanilla"), plant.alert_on("pecan"))
+    write_file("staff.txt", without_quinn())
+    refused = plant.try_withdraw(alert)
+    expect refused.status() == 401 and refused.body == try_release(batch).body
+    expect lead().get("/alerts/{alert}").text_at("status") == "standing"  // The token still works.
   })
 }
 
@@ -155,6 +186,11 @@ fn make_two(is_exposed: Bool) -> (Text, Text) {
   batches
 }
 
+// It covers no run, so it holds no batch.
+fn alert_by_quade() -> Text {
+  person("quade").post("/alerts", `{"ingredient":"pecan","reason":"A call."}`).text_at("id")
+}
+
 // Tries the route that suits the batch, and expects the record to agree with the reply.
 fn release_by(name: Str, batch: Str, is_exposed: Bool) -> Reply {
   reply = if is_exposed {
@@ -168,36 +204,51 @@ fn release_by(name: Str, batch: Str, is_exposed: Bool) -> Reply {
   reply
 }
 
-// Makes each edit in turn, and has both leads try to release a batch after each.
+// The same for a withdrawal.
+fn withdraw_by(name: Str, alert: Str) -> Reply {
+  reply = person(name).post("/alerts/{alert}/withdraw", why)
+  expect (viewer().get("/alerts/{alert}").text_at("status") == "withdrawn")
+    == (reply.status() == 200)
+  reply
+}
+
+// Makes each edit in turn. After each, both leads try to release a batch and withdraw an alert.
 fn try_edits(edits: [Edit]) {
   with_plant(() => {
     var time_off: Duration = 0s  // For at least this long, the file hasn't had Quinn as a lead.
     for change in edits {
       (first, second) = make_two(change.is_exposed)
+      (older, newer) = (alert_by_quade(), alert_by_quade())
       pause = length_of(change.then)
       change.save()
       wait(pause)
       time_off = if change.lists_quinn_as_lead() { 0s } else { time_off + pause }
-      by_quinn = release_by("quinn", first, change.is_exposed)
-      by_quade = release_by("quade", second, change.is_exposed)
-      if time_off >= 5s { expect by_quinn.status() != 200 }
-      if pause < 5s { continue }
-
-      if change.damage is :intact {
-        expect by_quade.status() == 200
-          and by_quinn.status() == match change.quinn {
-            :lead => 200
-            :demoted => 403
-            :dismissed => 401
-          }
-      } else {
-        expect is_refused(by_quade, 503, "staff_file_broken") and by_quinn.status() != 200
+      for (by_quinn, by_quade) in [
+        (
+          release_by("quinn", first, change.is_exposed),
+          release_by("quade", second, change.is_exposed),
+        ),
+        (withdraw_by("quinn", older), withdraw_by("quade", newer)),
+      ] {
+        if time_off >= 5s { expect by_quinn.status() != 200 }
+        if change.damage is not :intact {
+          expect is_refused(by_quade, 503, "staff_file_broken") and by_quinn.status() != 200
+        } else if pause >= 5s {
+          expect by_quade.status() == 200
+            and by_quinn.status() == match change.quinn {
+              :lead => 200
+              :demoted => 403
+              :dismissed => 401
+            }
+        }
       }
     }
   })
 }
 
-test "whatever edits are made, only a lead on a sound staff file releases a batch" (edits: Edits) {
+test "whatever edits are made, only a lead on a sound staff file releases or withdraws" (
+  edits: Edits,
+) {
   set_time_limit(5m)
   try_edits(edits)
 }
