@@ -57,6 +57,7 @@ call $LEAD POST /batches/$praline/release
 | `POST /washdowns/:id/void` | cleaner, quality lead | `{"reason"}` |
 | `POST /batches/:id/release` | quality lead | Releases a batch for shipping |
 | `POST /batches/:id/release-anyway` | quality lead | `{"reason"}`. Only for an exposed batch |
+| `POST /batches/:id/release-through` | quality lead | Releases what's waiting on this batch's freezer, up to this batch |
 | `POST /batches/:id/reject` | quality lead | `{"reason"}`. Scraps a batch, or recalls one that was released |
 | `POST /alerts` | quality lead | `{"ingredient", "reason"}` and an optional `since`. Says that the ingredient had nuts |
 | `POST /alerts/:id/withdraw` | quality lead | `{"reason"}`. For a false alarm |
@@ -67,6 +68,11 @@ Anyone with a token can `GET` these:
 - Lists with the last planned, begun or raised first: `/freezers/:name/runs`, `/freezers/:name/washdowns`, `/alerts` and `/batches`. The last takes `?status=awaiting_release`, `released`, `rejected` or `recalled`, `?exposed=true` or `false`, and `?alert=ID`.
 
 A list is `{"items", "next"}`, and takes `?limit=` (up to 200) and `?from=`, which is the previous page's `next`. An error is `{"error", "message"}`. Each action is recorded as `{"by", "at", "step"}`, where `step` gives the true order even if the clock was changed. A query parameter that's unknown is ignored, and so is an empty `status`, `exposed` or `alert`. To retry a write safely for up to a day, send an `Idempotency-Key` header. A repeat gets the first reply, or 409 `already_done` if that was too large to keep, as a long queue can be. `/healthz` needs no token.
+
+## Releasing a shift's batches
+`POST /batches/:id/release-through` releases the batches that are `awaiting_release`, among the named one and those that finished before it on the same freezer. The named batch only marks where to stop, so it may have any status. One request releases at most 200, in the order that they finished, with one `released` stamp and no `reason`. The reply is `{"released": [ids], "more"}`, and `more` says whether sending it again now would release others.
+
+**A held batch is passed over, and the reply doesn't mention it.** That's one that's exposed, or that a standing alert covers. So `more: false` doesn't mean that everything up to there may ship: go by `released`. What's left is in `GET /batches?status=awaiting_release`, with `exposed_to` or `alerts`.
 
 ## When an ingredient had nuts after all
 **Raise an alert.** It declares that the ingredient contains nuts, and *covers* each run that has started with it and is recorded as nut-free, on any freezer, even one that's going or was abandoned. `run_count` says how many. No later edit changes which they are. With `since`, a time written like `at`, it only covers runs whose `started.at` is then or later. **That trusts the clock:** a run that started while the server's clock was behind can be missed, so if in doubt, leave `since` out.

@@ -16,6 +16,7 @@ import ./freezers
 import ./ingredients
 import ./recipes
 import ./runs
+import ./shifts
 import ./staff { StaffFile }
 import ./state { database }
 import ./washdowns
@@ -27,6 +28,7 @@ fn add_routes(edit router: http.Router<Text>, staff_file: Path) {
   runs.add_routes(edit router)
   washdowns.add_routes(edit router)
   batches.add_routes(edit router)
+  shifts.add_routes(edit router)
   alerts.add_routes(edit router)
   router.health("/healthz", () => true)
   router.background(() => config.reload_tokens(staff_file, 1s))

@@ -55,6 +55,7 @@ fn set_up_plant(name: Str) -> Customer {
   plant.void_washdown(mistaken)
   expect lead().post("/batches/{exposed}/release-anyway", plant.why).status() == 200
   expect plant.try_reject(plant.make("{name}-praline", name)).status() == 200
+  expect plant.try_release_through(plant.make("{name}-praline", name)).status() == 200
   _ = plant.wash(name)
   _ = (plant.make("{name}-vanilla", name), plant.alert_on("{name}-milk"))
   expect plant.try_withdraw(plant.alert_on("{name}-milk")).status() == 200

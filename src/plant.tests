@@ -139,6 +139,16 @@ pub fn try_release_anyway(batch: Str) -> Reply {
   lead().post("/batches/{batch}/release-anyway", why)
 }
 
+pub fn try_release_through(batch: Str) -> Reply {
+  lead().post("/batches/{batch}/release-through", "")
+}
+
+// Returns the ids that a reply from release-through lists.
+pub fn released_in(reply: Reply) -> List<Text> {
+  expect reply.status() == 200
+  List.filled_by(reply.int_at("released.size"), i => reply.text_at("released.{i}"))
+}
+
 pub fn try_reject(batch: Str) -> Reply { lead().post("/batches/{batch}/reject", why) }
 
 pub fn try_alert(ingredient: Str, since: Str? = none) -> Reply {

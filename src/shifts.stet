@@ -1,0 +1,71 @@
+// The route by which a quality lead releases a shift's batches in one go.
+
+import error
+import json { Json }
+import server/http { Request, Response }
+import server/saved_state { Tx }
+import server/verbs { Verbs }
+import ./access
+import ./api { Caller }
+import ./gate
+import ./records { Batch, BatchStatus, Release, Run }
+import ./staff { Standing }
+import ./state { State, database }
+import ./tracing
+
+pub fn add_routes(edit router: http.Router<Text>) {
+  router.write("POST /batches/:id/release-through", release_through)
+}
+
+const max_releases = 200
+
+data Progress is Json { released: List<Text>, more: Bool }
+
+fn release_through(caller: Caller, request: Request, id: Str) -> Response {
+  standing = staff.standing_of(caller)
+  database.write(request, caller, (state, tx) => {
+    http.json_of(200, release_shift(edit state, tx, standing, id))
+  })
+}
+
+fn release_shift(edit state: State, tx: Tx, standing: Standing, last_id: Str) -> Progress {
+  access.permit(tx, :release)
+  standing.permit_release()
+  if not state.batches.has(last_id) { fail error.not_found() }
+
+  due = due_through(state, last_id)
+  released = due.first_items(max_releases).map(batch => batch.id)
+  release = Release { stamp: state.stamp(tx) }
+  for id in released { state.batches.put(id, Batch { release }) }
+  Progress { released, more: due.size > max_releases }
+}
+
+data Due { id: Text, finished_step: Int }
+
+// Returns the batches that are waiting and aren't held, up to this one on its freezer, in the order
+// that they finished.
+fn due_through(state: State, last_id: Str) -> List<Due> {
+  last = state.run(last_id)
+  var due = List<Due>()
+  for row in state.batches.all_with_key(it => it.status, BatchStatus.awaiting_release.name) {
+    run = state.run(row.key())
+    if run.freezer == last.freezer
+        and finished_step(run) <= finished_step(last)
+        and not is_held(state, run) {
+      due.push(Due { id: row.key(), finished_step: finished_step(run) })
+    }
+  }
+
+  due.sort_by(batch => batch.finished_step)
+  due
+}
+
+// Neither kind may be released without a reason, though its status is `awaiting_release`.
+fn is_held(state: State, run: Run) -> Bool {
+  gate.exposure(state, run) is not none or tracing.alerts_on(state, run) is not none
+}
+
+fn finished_step(run: Run) -> Int {
+  :ended(_, end) = run.progress else panic("only a finished run makes a batch")
+  end.stamp.step
+}
