@@ -1,6 +1,7 @@
 // Runs the built server on about a year of the plant's work, with no washdown: one dough, 19,999
 // vanillas and a full queue. After an alert that covers one run, and another that covers them all,
-// each answer has to be right and come within two seconds.
+// each answer has to be right and come within two seconds. So does each request that releases
+// through the last batch, both while the alerts hold them all and once they're withdrawn.
 //
 // It can take over a minute, so the gate leaves it out. Run `stet build`, and then from an empty
 // folder:
@@ -41,6 +42,7 @@ data Blocker is Json { code: Text, run: Text? = none }
 data Queued is Json { blocked_by: List<Blocker> }
 data Freezer is Json { queue: List<Queued> }
 data Page is Json { items: List<Row>, next: Text? }
+data Progress is Json { released: List<Text>, more: Bool }
 
 fn plan(planner: web.Client, recipe: Str) -> Text {
   planner.post_json<Row>("/freezers/north/runs", json.object().put("recipe", recipe).finish()).id
@@ -118,6 +120,27 @@ fn check_reads(lead: web.Client, alert: Str, batches: [Text], blocker: Blocker) 
   if recalled != batches { panic("the recall list isn't every batch") }
 }
 
+fn release_through(lead: web.Client, batch: Str) -> Progress {
+  promptly(() => lead.post_json<Progress>("/batches/{batch}/release-through", "\{}"))
+}
+
+// Withdraws each alert in turn, and then releases every batch.
+fn check_releases(lead: web.Client, alerts: [Alert], batches: [Text]) {
+  nothing = Progress { released: [], more: false }
+  for alert in alerts {
+    if release_through(lead, batches[0]) != nothing { panic("a held batch was released") }
+    _ = lead.post_json<Row>("/alerts/{alert.id}/withdraw", `{"reason":"It was another lot."}`)
+  }
+
+  oldest_first = batches.reversed()
+  for at in 0..batch_count by 200 {
+    expected = Progress { released: copy oldest_first[at..at + 200], more: at + 200 < batch_count }
+    if release_through(lead, batches[0]) != expected { panic("the wrong batches were released") }
+  }
+
+  if release_through(lead, batches[0]) != nothing { panic("a batch was released twice") }
+}
+
 fn main() {
   io.save("staff.txt", [1, 2, 4].map(role => "person-{role} {role} {token(role)}\n").join(""))
   var server = start()
@@ -144,5 +167,6 @@ fn main() {
     check_reads(lead, alert.id, batches, needs_washdown(batches[0]))
   }
 
+  check_releases(lead, [milk, cookie], batches)
   if exec.stop(server, :term, 10s) is not :exited(0) { panic("the server didn't stop cleanly") }
 }

@@ -33,35 +33,46 @@ fn release_shift(edit state: State, tx: Tx, standing: Standing, last_id: Str) ->
   standing.permit_release()
   if not state.batches.has(last_id) { fail error.not_found() }
 
-  due = due_through(state, last_id)
-  released = due.first_items(max_releases).map(batch => batch.id)
+  progress = choose(state, last_id)
   release = Release { stamp: state.stamp(tx) }
-  for id in released { state.batches.put(id, Batch { release }) }
-  Progress { released, more: due.size > max_releases }
+  for id in progress.released { state.batches.put(id, Batch { release }) }
+  progress
 }
 
-data Due { id: Text, finished_step: Int }
+// Looking for a hold reads every alert, so this stops as soon as it knows that there's more.
+fn choose(state: State, last_id: Str) -> Progress {
+  var released = List<Text>()
+  for batch in waiting_through(state, last_id) {
+    if is_held(state, batch.id) { continue }
+    if released.size == max_releases { return Progress { released, more: true } }
+    released.push(batch.id)
+  }
 
-// Returns the batches that are waiting and aren't held, up to this one on its freezer, in the order
-// that they finished.
-fn due_through(state: State, last_id: Str) -> List<Due> {
+  Progress { released, more: false }
+}
+
+data Waiting { id: Text, finished_step: Int }
+
+// Returns the batches that are waiting, up to this one on its freezer, in the order that they
+// finished. Their ids only give the order that they were planned.
+fn waiting_through(state: State, last_id: Str) -> List<Waiting> {
   last = state.run(last_id)
-  var due = List<Due>()
+  var found = List<Waiting>()
   for row in state.batches.all_with_key(it => it.status, BatchStatus.awaiting_release.name) {
     run = state.run(row.key())
-    if run.freezer == last.freezer
-        and finished_step(run) <= finished_step(last)
-        and not is_held(state, run) {
-      due.push(Due { id: row.key(), finished_step: finished_step(run) })
+    if run.freezer == last.freezer and finished_step(run) <= finished_step(last) {
+      found.push(Waiting { id: row.key(), finished_step: finished_step(run) })
     }
   }
 
-  due.sort_by(batch => batch.finished_step)
-  due
+  found.sort_by(batch => batch.finished_step)
+  found
 }
 
-// Neither kind may be released without a reason, though its status is `awaiting_release`.
-fn is_held(state: State, run: Run) -> Bool {
+// A batch that's exposed or covered is `awaiting_release` too, but a single release would refuse
+// it.
+fn is_held(state: State, id: Str) -> Bool {
+  run = state.run(id)
   gate.exposure(state, run) is not none or tracing.alerts_on(state, run) is not none
 }
 
