@@ -23,6 +23,7 @@ type Action =
   | raise_alert(Food, since: Pick?)  // `since` picks a run on f1, and is when that started.
   | withdraw_alert(Pick)
   | reject(Machine, Pick)
+  | release_through(Machine, Pick)  // It counts back from the last entry.
   | set_clock_back
   | crash
 
@@ -37,6 +38,7 @@ data Entry {
   setbacks: Int = 0,        // How often the clock had been set back when it started.
   alerts: List<Text> = [],  // The standing alerts that cover it.
   is_rejected: Bool = false,
+  is_released: Bool = false,
 }
 
 fn Entry.has_batch(self) -> Bool { @is_run and @is_over and not @is_void }
@@ -154,6 +156,7 @@ fn Model.act(edit self, action: Action) {
       expect plant.try_reject(entry.id).status() == expected
       entry.is_rejected = entry.has_batch()
     }
+    :release_through(machine, pick) => @release_through(machine, pick)
     :set_clock_back => {
       move_clock(-2h)
       @setbacks += 1
@@ -186,6 +189,28 @@ fn Model.raise_alert(edit self, food: Food, first: Entry?) {
   expect reply.int_at("run_count") == count
   @alerts.push(id)
   @has_nuts[Int(food)] = true
+}
+
+// A diary is too short to reach the limit of 200.
+fn Model.release_through(edit self, machine: Machine, pick: Pick) {
+  edit diary = @diaries[Int(machine)]
+  if diary.is_empty() { return }
+  last = diary.size - 1 - pick % diary.size
+  reply = plant.try_release_through(diary[last].id)
+  expect reply.status() == if diary[last].has_batch() { 200 } else { 404 }
+  if not diary[last].has_batch() { return }
+
+  var released = List<Text>()
+  for at in 0..=last {
+    is_exposed = not diary[at].has_nuts and has_traces(diary[..at])
+    edit entry = diary[at]
+    is_waiting = entry.has_batch() and not entry.is_released and not entry.is_rejected
+    if not is_waiting or is_exposed or not entry.alerts.is_empty() { continue }
+    entry.is_released = true
+    released.push(entry.id)
+  }
+
+  expect plant.released_in(reply) == released and reply.json_at("more") == "false"
 }
 
 fn Model.check_recalls(self) {
@@ -224,6 +249,7 @@ fn Model.check_records(self) {
         batch = viewer().get("/batches/{entry.id}")
         expect batch.json_at("contains_nuts") == "{entry.has_nuts}"
         expect batch.text_at("freezer") == machine.name
+        expect batch.contains(`"released":`) == entry.is_released
       }
 
       released = plant.try_release(entry.id)
@@ -231,6 +257,8 @@ fn Model.check_records(self) {
         expect released.status() == 404
       } else if entry.is_rejected {
         expect is_refused(released, 409, "already_rejected")
+      } else if entry.is_released {
+        expect is_refused(released, 409, "already_released")
       } else if not entry.alerts.is_empty() {
         expect is_refused(released, 409, "undeclared_nuts")
       } else if is_exposed {
@@ -296,7 +324,21 @@ test "the server agrees with the diary for alerts on a freezer with any history"
   moves: FewMoves,
 ) {
   set_time_limit(5m)
-  past: List<Move> = history.map(past => match past {
+  compare([:whole_run(:f1, :dough)] + moves_of(history) + [:bad_lot(:cookie, none)] + moves)
+}
+
+test "the server agrees with the diary for releasing through a batch after any history" (
+  history: History,
+  pick: Pick,
+  moves: FewMoves,
+) {
+  set_time_limit(5m)
+  releases: List<Move> = [:single(:release_through(:f1, pick)), :single(:release_through(:f1, 0))]
+  compare([:whole_run(:f1, :dough)] + moves_of(history) + releases + moves)
+}
+
+fn moves_of(history: History) -> List<Move> {
+  history.map(past => match past {
     :run(flavor) => :whole_run(:f1, flavor)
     :run_elsewhere(flavor) => :whole_run(:f2, flavor)
     :washdown => :whole_washdown(:f1)
@@ -304,8 +346,6 @@ test "the server agrees with the diary for alerts on a freezer with any history"
     :withdrawal(pick) => :single(:withdraw_alert(pick))
     :voiding(pick) => :single(:void_washdown(:f1, pick))
   })
-
-  compare([:whole_run(:f1, :dough)] + past + [:bad_lot(:cookie, none)] + moves)
 }
 
 type Past =
