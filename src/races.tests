@@ -234,3 +234,61 @@ test "whatever fails, an alert is saved whole or not at all, and a retry raises 
     expect is_refused(try_start(plan("vanilla")), 409, "needs_washdown")
   })
 }
+
+test "when leads release through and singly at once, each batch is in just one lead's reply" {
+  with_plant(() => {
+    (a, b, c) = (make("vanilla"), make("vanilla"), make("vanilla"))
+    (by_quinn, by_quade, singly) = simulate(
+      only: [],
+      () => tasks.all(
+        () => plant.try_release_through(b),
+        () => plant.person("quade").post("/batches/{c}/release-through", ""),
+        () => plant.try_release(a),
+      ),
+    )
+
+    var quinns = plant.released_in(by_quinn)
+    if succeeded(singly) { quinns.push(a) }
+    expect (quinns + plant.released_in(by_quade)).sorted() == [a, b, c] and not quinns.has(c)
+    for id in [a, b, c] {
+      expect viewer().get("/batches/{id}").text_at("released.by")
+        == if quinns.has(id) { "quinn" } else { "quade" }
+    }
+  })
+}
+
+test "if batches are held or rejected as they're released through, the reply goes by what came first" {
+  plant.with_cookies(() => {
+    (_, washdown, vanilla) = (make("praline"), plant.wash(), make("vanilla"))
+    (_, scrapped, dough) = (plant.wash(), make("vanilla"), make("dough"))
+    replies = simulate(only: [], () => tasks.map_index(4, i => match i {
+      0 => plant.try_release_through(dough)
+      1 => lead().post("/washdowns/{washdown}/void", why)
+      2 => plant.try_reject(scrapped)
+      else => plant.try_alert("cookie")
+    }))
+
+    // Nothing can hold the praline, so it's always first.
+    released = plant.released_in(replies[0])
+    step = viewer().get("/batches/{released[0]}").int_at("released.step")
+    expect released.has(vanilla) == (step < replies[1].int_at("voided.step"))
+    expect released.has(scrapped) == (step < replies[2].int_at("rejected.step"))
+    expect released.has(dough) == (step < replies[3].int_at("raised.step"))
+  })
+}
+
+test "whatever fails, releasing through is saved whole or not at all, and a retry lists it all" {
+  with_plant(() => {
+    (a, b, c) = (make("vanilla"), make("vanilla"), make("vanilla"))
+    retrier = lead().with_header("idempotency-key", "shift")
+    first = simulate(() => retrier.post("/batches/{b}/release-through", ""))
+    saved = plant.ids_at("/batches?status=released")
+    expect saved == [b, a] or (saved.is_empty() and not succeeded(first))
+    if first.end is :status(507) { expect saved.is_empty() }
+
+    expect plant.released_in(retrier.post("/batches/{b}/release-through", "")) == [a, b]
+    power_loss()
+    start([])
+    expect plant.ids_at("/batches?status=awaiting_release") == [c]
+  })
+}
