@@ -109,6 +109,16 @@ pub spec fn has_covered_run(state: State, id: Str) -> Bool {
   state.runs.row(id)?.start() is some(start) and is_covered(state, start)
 }
 
+// Both runs have ended, on the same freezer, and the first didn't end after the second.
+pub spec fn ended_by(state: State, id: Str, last_id: Str) -> Bool {
+  state.runs.row(id) is some(run)
+    and state.runs.row(last_id) is some(last)
+    and run.freezer == last.freezer
+    and run.progress is :ended(_, end)
+    and last.progress is :ended(_, last_end)
+    and end.stamp.step <= last_end.stamp.step
+}
+
 // The alert stands, and either covers this run, or covers one that this nut-free run followed on
 // the same freezer with no washdown that counts between them.
 pub spec fn is_on_recall_list(state: State, alert: Alert, run: Run) -> Bool {

@@ -9,6 +9,7 @@ import ./access
 import ./api { Caller }
 import ./gate
 import ./records { Batch, BatchStatus, Release, Run }
+import ./safety
 import ./staff { Standing }
 import ./state { State, database }
 import ./tracing
@@ -21,6 +22,30 @@ const max_releases = 200
 
 data Progress is Json { released: List<Text>, more: Bool }
 
+spec fn is_waiting(state: State, id: Str, last_id: Str) -> Bool {
+  state.batches.row(id) == (Batch {}) and safety.ended_by(state, id, last_id)
+}
+
+spec fn is_due(state: State, id: Str, last_id: Str) -> Bool {
+  is_waiting(state, id, last_id)
+    and not safety.is_exposed(state, id)
+    and not safety.has_covered_run(state, id)
+}
+
+// `ids` has the batches that are due, in the order that they finished, or the first 200 of them.
+spec fn are_first_due(state: State, last_id: Str, ids: [Text]) -> Bool {
+  ids.size <= 200
+    and (every id in ids { is_due(state, id, last_id) })
+    and (every later in 0..ids.size, earlier in 0..later {
+      ids[earlier] != ids[later] and safety.ended_by(state, ids[earlier], ids[later])
+    })
+    and (every id: Text {
+      if is_due(state, id, last_id) and not ids.has(id) {
+        ids.size == 200 and every listed in ids { safety.ended_by(state, listed, id) }
+      }
+    })
+}
+
 fn release_through(caller: Caller, request: Request, id: Str) -> Response {
   standing = staff.standing_of(caller)
   database.write(request, caller, (state, tx) => {
@@ -29,6 +54,33 @@ fn release_through(caller: Caller, request: Request, id: Str) -> Response {
 }
 
 fn release_shift(edit state: State, tx: Tx, standing: Standing, last_id: Str) -> Progress {
+  claim succeeds
+    == (access.role_of(tx.role) == :quality_lead
+      and standing is :listed
+      and (old state).batches.row(last_id) is not none)
+
+  // Whatever else it does, it touches no batch that finished later or on another freezer.
+  claim every id: Text {
+    if state.batches.row(id) != (old state).batches.row(id) {
+      safety.ended_by(old state, id, last_id)
+    }
+  }
+
+  // It changes just the batches that it lists, and each as a single release would.
+  claim every id: Text {
+    if succeeds and result.released.has(id) {
+      (old state).batches.row(id) == (Batch {})
+        and state.batches.row(id) == (Batch { release: Release { stamp: (old state).stamp(tx) } })
+    } else {
+      state.batches.row(id) == (old state).batches.row(id)
+    }
+  }
+
+  claim if succeeds and safety.is_valid(old state) {
+    are_first_due(old state, last_id, result.released)
+      and result.more == any id: Text { is_due(state, id, last_id) }
+  }
+
   access.permit(tx, :release)
   standing.permit_release()
   if not state.batches.has(last_id) { fail error.not_found() }
@@ -41,6 +93,12 @@ fn release_shift(edit state: State, tx: Tx, standing: Standing, last_id: Str) ->
 
 // Looking for a hold reads every alert, so this stops as soon as it knows that there's more.
 fn choose(state: State, last_id: Str) -> Progress {
+  claim every id in result.released { is_waiting(state, id, last_id) and not is_held(state, id) }
+  claim if safety.is_valid(state) {
+    are_first_due(state, last_id, result.released)
+      and result.more == any id: Text { is_due(state, id, last_id) and not result.released.has(id) }
+  }
+
   var released = List<Text>()
   for batch in waiting_through(state, last_id) {
     if is_held(state, batch.id) { continue }
@@ -56,9 +114,35 @@ data Waiting { id: Text, finished_step: Int }
 // Returns the batches that are waiting, up to this one on its freezer, in the order that they
 // finished. Their ids only give the order that they were planned.
 fn waiting_through(state: State, last_id: Str) -> List<Waiting> {
+  claim every batch in result { is_waiting(state, batch.id, last_id) }
+  claim every id: Text {
+    if is_waiting(state, id, last_id) {
+      any batch in result { batch.id == id }
+    }
+  }
+
+  claim every later in 0..result.size, earlier in 0..later {
+    result[earlier].id != result[later].id
+      and safety.ended_by(state, result[earlier].id, result[later].id)
+  }
+
   last = state.run(last_id)
   var found = List<Waiting>()
   for row in state.batches.all_with_key(it => it.status, BatchStatus.awaiting_release.name) {
+    invariant every batch in found {
+      is_waiting(state, batch.id, last_id)
+        and state.runs.row(batch.id)?.progress is some(:ended(_, end))
+        and end.stamp.step == batch.finished_step
+        and _rest.rows_left().get(batch.id) is none
+    }
+
+    invariant found.all_distinct(batch => batch.id)
+    invariant every id: Text {
+      if is_waiting(state, id, last_id) {
+        _rest.rows_left().get(id) is not none or any batch in found { batch.id == id }
+      }
+    }
+
     run = state.run(row.key())
     if run.freezer == last.freezer and finished_step(run) <= finished_step(last) {
       found.push(Waiting { id: row.key(), finished_step: finished_step(run) })
@@ -72,6 +156,10 @@ fn waiting_through(state: State, last_id: Str) -> List<Waiting> {
 // A batch that's exposed or covered is `awaiting_release` too, but a single release would refuse
 // it.
 fn is_held(state: State, id: Str) -> Bool {
+  claim if safety.is_valid(state) {
+    result == (safety.is_exposed(state, id) or safety.has_covered_run(state, id))
+  }
+
   run = state.run(id)
   gate.exposure(state, run) is not none or tracing.alerts_on(state, run) is not none
 }
