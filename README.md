@@ -74,6 +74,8 @@ A list is `{"items", "next"}`, and takes `?limit=` (up to 200) and `?from=`, whi
 
 **A held batch is passed over, and the reply doesn't mention it.** That's one that's exposed, or that a standing alert covers. So `more: false` doesn't mean that everything up to there may ship: go by `released`. What's left is in `GET /batches?status=awaiting_release`, with `exposed_to` or `alerts`.
 
+Each held batch that it passes is checked against every alert. With 20,000 held batches and 300 standing alerts, that took 0.7 s. The store gives a change about a second, and past that the request gets 422 `over_cpu` and releases nothing.
+
 ## When an ingredient had nuts after all
 **Raise an alert.** It declares that the ingredient contains nuts, and *covers* each run that has started with it and is recorded as nut-free, on any freezer, even one that's going or was abandoned. `run_count` says how many. No later edit changes which they are. With `since`, a time written like `at`, it only covers runs whose `started.at` is then or later. **That trusts the clock:** a run that started while the server's clock was behind can be missed, so if in doubt, leave `since` out.
 
@@ -121,9 +123,17 @@ The rules in src/rules.stet are also checked before each change is saved. They o
 - A run that's going can be ended, which leaves its freezer idle.
 - A cleaner can begin a washdown on an idle freezer, and can sign one that's in progress, which leaves the freezer idle and clean. A cleaner or a quality lead can void any washdown that isn't void yet.
 - A quality lead can release any batch that's waiting and that no standing alert covers, if the staff file was found to be sound and to list them, and not otherwise: with a reason if it's exposed, and without one if it isn't.
-- A quality lead can reject any batch that isn't rejected yet, raise an alert on any declared ingredient unless its `since` is in the future, and withdraw any alert that stands.
+- A quality lead can reject any batch that isn't rejected yet, and raise an alert on any declared ingredient unless its `since` is in the future.
+- A quality lead can withdraw any alert that stands, and release through any batch, if the staff file was found to be sound and to list them, and not otherwise.
 
 Each of those is proved of the function that makes the change. None covers a store that's full or a change that runs out of time, only the first rules out a panic, and that the routes call them as they should is only tested.
+
+**Releasing through a batch** (src/shifts.stet):
+- It changes no batch that finished after the named one, or on another freezer.
+- It lists exactly the batches that it changed. Each was waiting, and is now released with the same stamp, in that lead's name, and with no reason. If it refuses, it changes none.
+- The list has each batch up to there that's waiting and isn't held, once and in the order that they finished, or just the first 200 of them. `more` is true exactly when such a batch is left.
+
+Those are proved of the function that makes the change and its answer. They stop short of the route and the JSON that's sent, and don't cover a panic or a change that the store refuses.
 
 **What's read agrees with the record:**
 - A batch, or a run that has started, shows `contains_nuts` exactly when it started with an ingredient that had nuts. A batch's `recipe` and `freezer` are its run's.
@@ -137,10 +147,10 @@ Those are proved of the functions that build a reply from the saved data. They s
 
 **These are only tested:**
 - Finding whose token it is, and which number stands for which role.
-- Finding, at each release, whether the staff file is sound and lists that lead. So it's only tested that a dismissal stops releases within five seconds.
+- Finding, at each release or withdrawal, whether the staff file is sound and lists that lead. So it's only tested that a broken file stops them, and that a dismissal does within five seconds.
 - That ingredients, recipes, freezers and plans are accepted, and saved as they were sent. That includes the order of a queue after a run is added or canceled, or it's reshuffled.
 - The rest of what replies show, including the reasons in `blocked_by`, `wash_before`, the order of `alerts`, and an alert's own fields, such as `run_count`.
-- That with 20,000 batches on a freezer, raising an alert and reading the freezer or a page of batches each take under two seconds. slow/year.stet checks that, and is run by hand.
+- That with 20,000 batches on a freezer, raising an alert, releasing through a batch and reading the freezer or a page of batches each take under two seconds. slow/year.stet checks that, and is run by hand.
 - That people acting at once get the right answers, and that what was acknowledged outlasts crashes, power cuts and disk faults.
 
 Nothing can check that a declaration is true, or that a signed washdown was really done.
