@@ -101,11 +101,13 @@ It stops no run that's going, and takes back no release.
 **Washdowns signed by mistake.** Void it. It stays on record and stops counting, so the freezer is blocked again unless another washdown covers it. Any nut-free run that relied on it is *exposed*: it and its batch show `exposed_to`, the id of the last run before it that had nuts or is covered by a standing alert. An exposed batch is held until a quality lead records why it's safe, such as a lab result. `GET /batches?exposed=true&status=released` lists those that have been released, for a recall.
 
 ## What's proved, and what's tested
-The proofs start from an empty store, and trust the server's and the store's libraries. In them, a run that a standing alert covers counts as a run with nuts wherever that decides whether a freezer is clean or a later run is exposed.
+The proofs trust the server's and the store's libraries. They start from an empty store, so they don't vouch for data that an earlier version saved.
+
+Below, a freezer is *clean* if each run on it that had nuts, or that a standing alert covers, has ended, and a washdown that began there afterward is signed and not void. A nut-free run is *exposed* if, as the record stands now, its freezer wasn't clean when it started. A batch is *held* if it's exposed, or a standing alert covers it.
 
 **No route can break these** (src/safety.stet, src/rules.stet and src/main.stet):
-- A nut-free run only starts if each earlier run on its freezer that had nuts, or that a standing alert covers, has ended, and a washdown that began there afterward is signed and not void.
-- The same is still true when its batch is released, unless the release records a reason.
+- A nut-free run only starts on a clean freezer.
+- A batch is never released while it's exposed, unless the release records a reason.
 - A batch is never released while a standing alert covers it, or once it has been rejected.
 - An alert records just the runs that it covers, and raising it leaves its ingredient declared as containing nuts.
 - A run records its ingredients as they stand when it starts, and that record never changes.
@@ -122,35 +124,33 @@ The rules in src/rules.stet are also checked before each change is saved. They o
 - An operator can start a run exactly when it's first in the queue of an idle freezer, either the freezer is clean or the run has nuts, and it hasn't gained or lost its nuts since it was planned (where that was recorded). Such a start doesn't panic, unless the store finds its own tables damaged.
 - A run that's going can be ended, which leaves its freezer idle.
 - A cleaner can begin a washdown on an idle freezer, and can sign one that's in progress, which leaves the freezer idle and clean. A cleaner or a quality lead can void any washdown that isn't void yet.
-- A quality lead can release any batch that's waiting and that no standing alert covers, if the staff file was found to be sound and to list them, and not otherwise: with a reason if it's exposed, and without one if it isn't.
+- A quality lead can release any batch that's waiting and that no standing alert covers: with a reason if it's exposed, and without one if it isn't.
 - A quality lead can reject any batch that isn't rejected yet, and raise an alert on any declared ingredient unless its `since` is in the future.
-- A quality lead can withdraw any alert that stands, and release through any batch, if the staff file was found to be sound and to list them, and not otherwise.
-
-Each of those is proved of the function that makes the change. None covers a store that's full or a change that runs out of time, only the first rules out a panic, and that the routes call them as they should is only tested.
+- A quality lead can withdraw any alert that stands, and release through any batch.
+- The exception is that a release of any kind, or a withdrawal, is refused unless the staff file was found to be sound and to list that lead.
 
 **Releasing through a batch** (src/shifts.stet):
 - It changes no batch that finished after the named one, or on another freezer.
 - It lists exactly the batches that it changed. Each was waiting, and is now released with the same stamp, in that lead's name, and with no reason. If it refuses, it changes none.
 - The list has each batch up to there that's waiting and isn't held, once and in the order that they finished, or just the first 200 of them. `more` is true exactly when such a batch is left.
 
-Those are proved of the function that makes the change and its answer. They stop short of the route and the JSON that's sent, and don't cover a panic or a change that the store refuses.
-
 **What's read agrees with the record:**
 - A batch, or a run that has started, shows `contains_nuts` exactly when it started with an ingredient that had nuts. A batch's `recipe` and `freezer` are its run's.
-- A run or a batch has `exposed_to` exactly when it's exposed, and that names the last nut run that it's exposed to. A batch's `status`, `released` and `rejected` are right too.
+- A run or a batch has `exposed_to` exactly when it's exposed, and that names the last run that it's exposed to. A batch's `status`, `released` and `rejected` are right too.
 - A run's or a batch's `alerts` has just the standing alerts that cover it, and is absent if there are none.
-- Each batch on a page of `GET /batches` matches its `status`, `exposed` and `alert`. The rows that are searched include every batch that matches, and the filter drops none of those. That the pages between them cover all of those rows is only tested.
+- Each batch on a page of `GET /batches` matches its `status`, `exposed` and `alert`. The filters drop no batch that matches. Splitting the matches into pages is only tested, so it isn't proved that a recall list is complete once it's paged.
 - A freezer's `running`, `washing` and `needs_washdown` are right.
-- The gate finds nothing in a queued run's way exactly when it can start.
+- The check behind `blocked_by` finds nothing in a queued run's way exactly when it can start. Which reasons `blocked_by` then shows, if any, is only tested.
 
-Those are proved of the functions that build a reply from the saved data. They stop short of the routes that call them and the JSON that's sent, and don't cover a panic or the reply to a write.
+**Where the last three lists stop.** They're proved of the functions that make a change or build an answer. It's only tested that each route hands them the right request, and sends their answer as JSON. A request may still fail because the store is full or it runs out of time, and a panic is only ruled out for a start.
 
 **These are only tested:**
 - Finding whose token it is, and which number stands for which role.
 - Finding, at each release or withdrawal, whether the staff file is sound and lists that lead. So it's only tested that a broken file stops them, and that a dismissal does within five seconds.
 - That ingredients, recipes, freezers and plans are accepted, and saved as they were sent. That includes the order of a queue after a run is added or canceled, or it's reshuffled.
-- The rest of what replies show, including the reasons in `blocked_by`, `wash_before`, the order of `alerts`, and an alert's own fields, such as `run_count`.
-- That with 20,000 batches on a freezer, raising an alert, releasing through a batch and reading the freezer or a page of batches each take under two seconds. slow/year.stet checks that, and is run by hand.
-- That people acting at once get the right answers, and that what was acknowledged outlasts crashes, power cuts and disk faults.
+- That a reason with nothing to see is refused. REVIEWS.md has a case that gets through.
+- The rest of what replies show, including most replies to a write, `wash_before`, the order of `alerts`, and an alert's own fields, such as `run_count`.
+- That with 20,000 batches on a freezer and up to two alerts, raising an alert, releasing through a batch and reading the freezer or a page of batches each take under two seconds. slow/year.stet checks that, and is run by hand.
+- That people acting at once get the right answers, and that what was acknowledged outlasts crashes, power cuts and disk faults. That doesn't cover a data file that's cut short after a crash, which loses the latest changes and can make a freezer look clean.
 
 Nothing can check that a declaration is true, or that a signed washdown was really done.
