@@ -35,18 +35,20 @@ A second review of the same code, which looked where the first didn't. It found 
 ### What was tried
 This was on the built server, unless it says otherwise.
 - Data from both earlier sets of stored types (311412f and d59c1ff), after a clean stop and after a kill, with a run going and a washdown open. It read the same, and alerts, recall lists, release-through and an old `Idempotency-Key` all worked on it. The older builds refuse data that has an alert, and leave it whole.
-- A disk that takes no more, by a limit on file size and in a scene. Each write got 507 and saved nothing, and nothing acknowledged was lost. Both ways also shut out a voiding's reserve, so that's still untried.
+- A disk that takes no more, by a limit on file size and in a scene. Each write got 507 and saved nothing, and nothing acknowledged was lost. Both ways also shut out a voiding's reserve, so that's still untried on disk. At the memory limit, it took reasons of 1,000 bytes and refused one of 4,000, as NOTES.md says.
 - In a scene, a clock that was 400 days fast, and then 400 days slow after a kill. Alerts, recall lists and release-through stayed right and in order.
 - 300,000 batches of 12 ingredients on ten freezers, which is 15 years of work. An alert that covered them all took 0.8 s of the second or so that a change gets, and starting up took 1.6 s.
 - 20,000 batches with up to 300 alerts, standing or withdrawn, with 12 readers at once or a backlog of writes. Paged to its end, a recall list had each of the 20,000 once.
 - One `Idempotency-Key` from several people, cursors from another filter, wrong methods, odd paths, unknown fields, and `since` from the years 0 to 9999.
 - A staff file with 5,000 people, hashes or comments, one edited without changing its size or time, and a named pipe, for which a release waits 30 s for its 503.
+- A declaration and a withdrawal whose bodies trickled in for 8 or 25 s, while their lead was dismissed or given a new token. Each was refused.
+- Rejecting each page of a recall list before reading the next, with a restart between pages. No batch was missed.
 
 ### Bugs
 **1. A dismissed lead's waiting requests still withdraw an alert and release a batch, well after the five seconds.** They also do it while the staff file is broken.
 - Input: on north, make dough and then 19,999 vanillas, as in slow/year.stet, and raise an alert on cookie. As the lead quinn, send 300 `release-through`s of the last batch at once, each on its own connection. They release nothing, since every batch is held. After 1.5 s, send quinn's withdrawal of the alert, and half a second later, quinn's `release` of the dough. Half a second after that, take quinn off the staff file. Or leave quinn on it, and add the line `newcomer 2`.
 - Right answer: 401 for both, or 503 `staff_file_broken` for the bad line, with the alert standing and the dough held. Rule 15 gives a dismissal five seconds, and rule 16 and TICKET.md say that no alert is withdrawn while the file is broken. NOTES.md says that a release or a withdrawal goes by the file "as it is at that moment".
-- What it did: six seconds after the dismissal, the log had `reload: done`, a new request from quinn got 401, the alert stood and the dough was waiting. So an owner who checked would think that it was safe. Then both requests got 200, and the dough was `released` as nut-free, with both stamps in quinn's name and 14 to 16 s after the edit. With the bad line, it was 13 to 15 s. It happened in all four tries, and with 400 requests and two alerts on milk, a release came 26 s after the dismissal.
+- What it did: six seconds after the dismissal, the log had `reload: done`, a new request from quinn got 401, the alert stood and the dough was waiting. So an owner who checked would think that it was safe. Then both requests got 200, and the dough was `released` as nut-free, with both stamps in quinn's name and 14 to 16 s after the edit. With the bad line, it was 13 to 15 s. It happened in all four tries, and with 400 requests and two alerts on milk, a release came 26 s after the dismissal. Two more tries on a fresh build took 19 to 21 s. In the one with the bad line, the single `release` got 409, but the dough was released in quinn's name all the same, with only the release-throughs left to have done it.
 - How likely: it took a backlog of that lead's own requests, sent before the edit, as from a script that retries or from someone who expects to be dismissed. Another lead's backlog didn't delay them.
 
 ### Gaps for the owner to decide
@@ -54,5 +56,5 @@ Each was seen. None is counted as a bug, since a ticket, README.md or NOTES.md a
 
 1. **A run that was planned before an alert can ship as nut-free while the alert stands.** Queue dough and vanilla, and raise an alert on cookie, which blocks the dough with `nuts_changed`. Declare cookie nut-free again, as when a good lot arrives. The block lifted, both ran with no washdown, release-through released both, and the recall list was empty. An earlier ticket says that the mix is made hours before the start, so it may be from the bad lot. Should such a run stay blocked until it's planned again?
 2. **Release-through ignores a body, though a release can't be undone.** With `{"except": [ID]}` and `?dry_run=true`, it got 200 and released that batch with the rest. A plain `release` likewise drops a `reason` without a word. Routes that take a body refuse an unknown field with 400. Should these refuse a body?
-3. **README.md's 0.7 s for 300 alerts only holds if each covers few runs.** This adds to the first review's gap 8, since it needs no large recipe. With 20,000 batches of one or two ingredients, and alerts on milk, which cover them all, release-through took 1.0 s at 100 alerts and got 422 `over_cpu` at 150. With 12 ingredients, ten freezers and the longest reasons, a page of `?exposed=false` took 2.6 s at 100 such alerts and 18 s at 300, when 12 readers at once all got 504. Other writes went on.
+3. **README.md's 0.7 s for 300 alerts only holds if each covers few runs.** This adds to the first review's gap 8, since it needs no large recipe. With 20,000 batches of one or two ingredients, and alerts on milk, which cover them all, release-through took 1.0 s at 100 alerts and got 422 `over_cpu` at 150, or at 100 on a second try. With 12 ingredients, ten freezers and the longest reasons, a page of `?exposed=false` took 2.6 s at 100 such alerts and 18 s at 300, when 12 readers at once all got 504. Other writes went on.
 4. **A run that the first version queued isn't blocked by an alert.** Such a dough was planned nut-free, started with nuts after an alert on cookie, and was released by release-through. Its record says that it has nuts, but its packaging wouldn't. Rule 14 exempts it, so it only matters if such runs are still queued. Planning them again would close it.
