@@ -5,22 +5,27 @@ import ./plant { lead, make, operator, with_plant }
 
 with scenarios
 
-type Kind = space | control | format | ignorable
+// The characters that don't make a reason. The ignorable ones include a few invisible letters.
+type Kind = space | control | format | ignorable | mark | punctuation | symbol | private_use
 
 // Each kind's name in Unicode's tables.
 table property_of(kind: Kind) -> Str {
-  :space     => "White_Space"
-  :control   => "Control"
-  :format    => "Format"
-  :ignorable => "Default_Ignorable_Code_Point"
+  :space       => "White_Space"
+  :control     => "Control"
+  :format      => "Format"
+  :ignorable   => "Default_Ignorable_Code_Point"
+  :mark        => "Mark"
+  :punctuation => "Punctuation"
+  :symbol      => "Symbol"
+  :private_use => "Private_Use"
 }
 
-data Unseen { kind: Kind, range: u8, offset: u16 }
-type Padding = List<Unseen> where it.size <= 4
+data Filler { kind: Kind, range: u8, offset: u16 }
+type Padding = List<Filler> where it.size <= 4
 
 fn text_of(padding: Padding) -> Text {
   var text = ""
-  for Unseen { kind, range, offset } in padding {
+  for Filler { kind, range, offset } in padding {
     bounds = unicode.property_ranges(property_of(kind)) else panic("Unicode has this property")
     at = Int(range) % (bounds.size / 2) * 2
     code = bounds[at] + Int(offset) % (bounds[at + 1] - bounds[at] + 1)
@@ -36,9 +41,9 @@ fn alert_with(reason: Str) -> Text {
   json.object().put("ingredient", "pecan").put("reason", reason).finish()
 }
 
-const words: List<Text> = ["Lab 7 found none.", "Ореха нет", "未检出", "🥜", "?"]
+const words: List<Text> = ["Lab 7 found none.", "Ореха нет", "未检出", "𠀀", "7", "٧"]
 
-test "every route takes a reason exactly when it has something to see, and keeps it as sent" (
+test "every route takes a reason exactly when it has a letter or a digit, and keeps it as sent" (
   before: Padding,
   after: Padding,
   pick: u8,
@@ -62,5 +67,12 @@ test "every route takes a reason exactly when it has something to see, and keeps
       expect client.post(path, body_with(blank)).status() == 400
       expect client.post(path, body_with(reason)).text_at(field) == reason
     }
+  })
+}
+
+test "a letter that's drawn as a blank isn't a reason" {
+  letter = each("\u{115F}", "\u{1160}", "\u{3164}", "\u{FFA0}", "\u{13441}", "\u{13442}")
+  with_plant(() => {
+    expect lead().post("/alerts", alert_with(letter)).status() == 400
   })
 }
