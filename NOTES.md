@@ -32,7 +32,8 @@
 - A washdown is begun in the service and then signed, with no typed-in times.
 - All nuts are alike. One nut may follow another with no washdown, and a batch that was released with a reason needs no second one.
 - A new freezer is clean.
-- A name is 1 to 64 lower-case letters, digits or hyphens. A recipe has 1 to 100 ingredients, a queue has at most 500 runs, and a reason has at most 1,000 characters and isn't blank. Spaces, control characters and invisible ones count as blank.
+- A name is 1 to 64 lower-case letters, digits or hyphens. A recipe has 1 to 100 ingredients, a queue has at most 500 runs, and a reason has at most 1,000 characters.
+- A new reason needs a letter or a decimal digit, in any script. A letter that's drawn as a blank, such as U+3164 or U+13441, doesn't count. A reason that was saved without one still reads.
 - An ingredient has to be declared before a recipe can use it.
 - Ingredients, recipes and freezers can't be renamed or removed. Only the last edit to an ingredient or a recipe is kept, apart from the copy in each run.
 - Work can change hands: any operator may end a run, and any cleaner may sign or void a washdown that another began.

@@ -62,6 +62,8 @@ call $LEAD POST /batches/$praline/release
 | `POST /alerts` | quality lead | `{"ingredient", "reason"}` and an optional `since`. Says that the ingredient had nuts |
 | `POST /alerts/:id/withdraw` | quality lead | `{"reason"}`. For a false alarm |
 
+A `reason` needs at least one letter or digit, in any script.
+
 Anyone with a token can `GET` these:
 - One thing: `/recipes/:name`, `/freezers/:name` (with its queue), `/runs/:id`, `/washdowns/:id`, `/batches/:id` and `/alerts/:id`.
 - Lists by name: `/ingredients`, `/recipes` and `/freezers`.
@@ -148,7 +150,7 @@ The rules in src/rules.stet are also checked before each change is saved. They o
 - Finding whose token it is, and which number stands for which role.
 - Finding, at each release or withdrawal, whether the staff file is sound and lists that lead. So it's only tested that a broken file stops them, and that a dismissal does within five seconds.
 - That ingredients, recipes, freezers and plans are accepted, and saved as they were sent. That includes the order of a queue after a run is added or canceled, or it's reshuffled.
-- That a reason with nothing to see is refused. REVIEWS.md has a case that gets through.
+- That a reason with no letter or digit is refused.
 - The rest of what replies show, including most replies to a write, `wash_before`, the order of `alerts`, and an alert's own fields, such as `run_count`.
 - That with 20,000 batches on a freezer and up to two alerts, raising an alert, releasing through a batch and reading the freezer or a page of batches each take under two seconds. slow/year.stet checks that, and is run by hand.
 - That people acting at once get the right answers, and that what was acknowledged outlasts crashes, power cuts and disk faults. That doesn't cover a data file that's cut short after a crash, which loses the latest changes and can make a freezer look clean.

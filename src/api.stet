@@ -12,10 +12,15 @@ pub type Caller = http.SignedIn<Text>
 pub data Why is Json { reason: NewReason }
 
 // This asks more than `Reason` does, which has to go on reading every reason that was ever saved.
-pub type NewReason = Reason where it.chars.any(is_visible), "must not be blank"
+pub type NewReason = Reason where it.chars.any(is_legible), "must have a letter or a digit"
 
-fn is_visible(c: Char) -> Bool {
-  unicode.is_printable(c) and not c.is_space() and not unicode.is_default_ignorable(c)
+fn is_legible(c: Char) -> Bool {
+  unicode.is_digit(c) or (unicode.is_letter(c) and not is_blank_letter(c))
+}
+
+// Unicode counts the Hangul fillers and two blank hieroglyphs as letters.
+fn is_blank_letter(c: Char) -> Bool {
+  unicode.is_default_ignorable(c) or c is '\u{13441}' | '\u{13442}'
 }
 
 pub type PageSize = Int where 1 <= it <= 200

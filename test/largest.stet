@@ -102,7 +102,7 @@ fn main() {
   _ = post(cleaner, "/washdowns/{washdown}/sign")
   _ = lead.post_json<Row>(
     "/washdowns/{washdown}/void",
-    json.object().put("reason", "🥜".repeat(1_000)).finish(),
+    json.object().put("reason", "𠀀".repeat(1_000)).finish(),
   )
 
   var order = List<Text>()
@@ -138,10 +138,10 @@ fn main() {
   _ = post(operator, "/runs/{order[0]}/start")
   _ = post(operator, "/runs/{order[0]}/finish")
 
-  longest_reason = json.object().put("reason", "🥜".repeat(1_000)).finish()
+  longest_reason = json.object().put("reason", "𠀀".repeat(1_000)).finish()
   alert = lead.post_json<Row>(
     "/alerts",
-    json.object().put("ingredient", last_ingredient).put("reason", "🥜".repeat(1_000)).finish(),
+    json.object().put("ingredient", last_ingredient).put("reason", "𠀀".repeat(1_000)).finish(),
   ).id
 
   put(lead, "/ingredients/{last_ingredient}", `{"contains_nuts":false}`)
