@@ -278,6 +278,8 @@ test "a reason needs a letter or a digit, even if it has something else that's p
       expect post_reason("/batches/{batches[0]}/release-anyway", reason).status() == 400
     }
 
+    expect post_reason("/batches/{batches[0]}/release-anyway?dry_run=true", "lab ok").status()
+      == 400
     expect post_reason("/batches/{batches[0]}/reject", "\u{2800}").status() == 400
     expect plant.lead().post("/alerts", `{"ingredient":"milk","reason":"\u2800"}`).status() == 400
     expect ids_at("/batches?status=awaiting_release&exposed=true") == batches.reversed()

@@ -152,3 +152,21 @@ test "it goes by the staff file as a single release does" {
     expect lead().get("/batches/{batch}").text_at("status") == "awaiting_release"
   })
 }
+
+test "a release that's sent with a body or a query is refused, and releases nothing" {
+  with_plant(() => {
+    (a, b, c) = (make("vanilla"), make("vanilla"), make("vanilla"))
+    for body in ["\{\"except\": [\"{a}\"]}", "stop"] {
+      expect lead().post("/batches/{b}/release-through", body).status() == 400
+    }
+
+    expect lead().post("/batches/{b}/release-through?dry_run=true", "").status() == 400
+    expect lead().post("/batches/{a}/release", `{"reason": "checked"}`).status() == 400
+    expect lead().post("/batches/{a}/release?dry_run=true", "").status() == 400
+    expect ids_at("/batches?status=awaiting_release") == [c, b, a]
+
+    expect lead().post("/batches/{a}/release", `{}`).status() == 200
+    expect through(c) == ([b, c], false)
+    expect viewer().get("/batches?dry_run=true").status() == 200
+  })
+}
