@@ -76,3 +76,53 @@ test "a letter that's drawn as a blank isn't a reason" {
     expect lead().post("/alerts", alert_with(letter)).status() == 400
   })
 }
+
+type Release = single | anyway | through
+
+// Bodies and queries are made of these, so that some come close to being empty.
+const body_parts: List<Text> = ["\{}", " ", "\{", "}", `"except":[]`, "[]", "null", "stop", "\r\n"]
+const query_parts: List<Text> = ["&", "dry_run", "=", "true", "%20", "?", ";", "id", "%ff"]
+
+type Picks = List<u8> where it.size <= 3
+
+fn joined(parts: [Text], picks: Picks) -> Text {
+  picks.map(pick => parts[Int(pick) % parts.size]).join("")
+}
+
+// Sends one release, and expects it to go through if it's plain, and else to change nothing.
+fn send_release(release: Release, query: Str, body: Str, is_json: Bool, is_plain: Bool) {
+  with_plant(() => {
+    (_, washdown, batch) = (make("praline"), plant.wash(), make("vanilla"))
+    if release is :anyway { plant.void_washdown(washdown) }
+    route = match release {
+      :single => "release"
+      :anyway => "release-anyway"
+      :through => "release-through"
+    }
+
+    before = lead().get("/batches").body
+    reply =
+      lead().post("/batches/{batch}/{route}{query}", body, if is_json { :json } else { :form })
+    expect reply.status() == if is_plain { 200 } else { 400 }
+    expect (lead().get("/batches").body != before) == is_plain
+  })
+}
+
+test "a release goes through exactly when its query has no parameter" (
+  release: Release,
+  picks: Picks,
+) {
+  query = joined(query_parts, picks)
+  body = if release is :anyway { plant.why } else { "" }
+  send_release(release, "?{query}", body, is_json: true, is_plain: query.replace("&", "") == "")
+}
+
+test "a release with no reason goes through exactly when its body is nothing or an empty object" (
+  is_through: Bool,
+  picks: Picks,
+  is_json: Bool,
+) {
+  body = joined(body_parts, picks)
+  is_plain = body == "" or body.replace(" ", "").replace("\r\n", "") == "\{}"
+  send_release(if is_through { :through } else { :single }, "", body, is_json, is_plain)
+}
