@@ -1,7 +1,7 @@
 # Notes
 
 ## Open questions about the spec
-- What should releasing through a batch do about one that's held? The ticket releases every batch that's `awaiting_release`, with no reason, but one that's exposed, or that a standing alert covers, has that status too. Rules 5 and 17 outrank that, so it's passed over, and the rest are released. The reply has just the ticket's two fields, so a held batch is only missing from `released`. Should the reply name those, or should the request stop at the first?
+None.
 
 ## What must always hold
 1. Once a run with nuts has started on a freezer, no nut-free run starts there until a washdown that began after it ended has been signed, however the queue is reshuffled. An abandoned run counts, and a voided washdown doesn't.
@@ -25,7 +25,8 @@
 19. A standing alert's recall list misses no batch that it covers or exposes, and has no others.
 20. An alert covers each run that started before it was raised, and at or after any `since`, and is recorded as nut-free with that ingredient. No later edit changes which those are.
 21. Releasing through a batch never releases one that finished after it, or one from another freezer.
-22. Its reply lists exactly the batches that the request released. A request that's refused releases none.
+22. Its reply lists exactly the batches that the request released. A held batch is passed over, and the reply doesn't name it.
+23. A refused request changes nothing.
 
 ## Other rules
 - Editing an ingredient doesn't reach back to runs that have started. If it turns out to have had nuts all along, that takes an alert.
@@ -46,6 +47,7 @@
 - A withdrawn alert keeps its `run_count`. An alert can't be edited or reinstated, so raise another.
 - An alert's `since` can be any RFC 3339 time up to the server's own, and is shown in UTC.
 - If several standing alerts cover a run, the `needs_washdown` sentence names each of their ingredients once.
+- A release's 400 for a body or a query comes before any 403, or any refusal by the staff file. A body of only spaces is refused, `{}` is taken whatever its content type, and a bare `?` has no parameter.
 - A release's 409s come in this order: `already_rejected`, `already_released`, `undeclared_nuts`, and then `exposed_to_nuts` or `not_exposed`.
 - A batch that's rejected or recalled still shows its `alerts` and `exposed_to`, and stays on a recall list. `?status=released` leaves out those that are recalled.
 - In releasing through a batch, a held one doesn't count toward the 200, or make `more` true. To get the rest, send a new `Idempotency-Key` or none, since a repeat gets the first reply.

@@ -62,14 +62,14 @@ call $LEAD POST /batches/$praline/release
 | `POST /alerts` | quality lead | `{"ingredient", "reason"}` and an optional `since`. Says that the ingredient had nuts |
 | `POST /alerts/:id/withdraw` | quality lead | `{"reason"}`. For a false alarm |
 
-A `reason` needs at least one letter or digit, in any script.
+A `reason` needs at least one letter or digit, in any script. A release can't be undone, so all three kinds get 400 for any query parameter, and `release` and `release-through` get 400 for any body but an empty one or `{}`.
 
 Anyone with a token can `GET` these:
 - One thing: `/recipes/:name`, `/freezers/:name` (with its queue), `/runs/:id`, `/washdowns/:id`, `/batches/:id` and `/alerts/:id`.
 - Lists by name: `/ingredients`, `/recipes` and `/freezers`.
 - Lists with the last planned, begun or raised first: `/freezers/:name/runs`, `/freezers/:name/washdowns`, `/alerts` and `/batches`. The last takes `?status=awaiting_release`, `released`, `rejected` or `recalled`, `?exposed=true` or `false`, and `?alert=ID`.
 
-A list is `{"items", "next"}`, and takes `?limit=` (up to 200) and `?from=`, which is the previous page's `next`. An error is `{"error", "message"}`. Each action is recorded as `{"by", "at", "step"}`, where `step` gives the true order even if the clock was changed. A query parameter that's unknown is ignored, and so is an empty `status`, `exposed` or `alert`. To retry a write safely for up to a day, send an `Idempotency-Key` header. A repeat gets the first reply, or 409 `already_done` if that was too large to keep, as a long queue can be. `/healthz` needs no token.
+A list is `{"items", "next"}`, and takes `?limit=` (up to 200) and `?from=`, which is the previous page's `next`. An error is `{"error", "message"}`. Each action is recorded as `{"by", "at", "step"}`, where `step` gives the true order even if the clock was changed. Except in a release, a query parameter that's unknown is ignored, and so is an empty `status`, `exposed` or `alert`. To retry a write safely for up to a day, send an `Idempotency-Key` header. A repeat gets the first reply, or 409 `already_done` if that was too large to keep, as a long queue can be. `/healthz` needs no token.
 
 ## Releasing a shift's batches
 `POST /batches/:id/release-through` releases the batches that are `awaiting_release`, among the named one and those that finished before it on the same freezer. The named batch only marks where to stop, so it may have any status. One request releases at most 200, in the order that they finished, with one `released` stamp and no `reason`. The reply is `{"released": [ids], "more"}`, and `more` says whether sending it again now would release others.
@@ -150,7 +150,7 @@ The rules in src/rules.stet are also checked before each change is saved. They o
 - Finding whose token it is, and which number stands for which role.
 - Finding, at each release or withdrawal, whether the staff file is sound and lists that lead. So it's only tested that a broken file stops them, and that a dismissal does within five seconds.
 - That ingredients, recipes, freezers and plans are accepted, and saved as they were sent. That includes the order of a queue after a run is added or canceled, or it's reshuffled.
-- That a reason with no letter or digit is refused.
+- That a reason with no letter or digit is refused, and so is a release with a query or a body that it doesn't take.
 - The rest of what replies show, including most replies to a write, `wash_before`, the order of `alerts`, and an alert's own fields, such as `run_count`.
 - That with 20,000 batches on a freezer and up to two alerts, raising an alert, releasing through a batch and reading the freezer or a page of batches each take under two seconds. slow/year.stet checks that, and is run by hand.
 - That people acting at once get the right answers, and that what was acknowledged outlasts crashes, power cuts and disk faults. That doesn't cover a data file that's cut short after a crash, which loses the latest changes and can make a freezer look clean.

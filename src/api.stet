@@ -23,6 +23,24 @@ fn is_blank_letter(c: Char) -> Bool {
   unicode.is_default_ignorable(c) or c is '\u{13441}' | '\u{13442}'
 }
 
+// A route ignores what it doesn't read. One that can't be undone calls these, so that nobody thinks
+// that they've asked it for less.
+pub fn refuse_query(request: http.Request) {
+  (_, query) = request.target().cut('?')
+  if query is some(text) and text.split('&').any(parameter => not parameter.is_empty()) {
+    fail error.bad_request("This route takes no query parameters.")
+  }
+}
+
+data NoFields is Json {}
+
+pub fn refuse_body(body: http.Body) {
+  if body.bytes.is_empty() { return }
+  _ = json.decode_strict<NoFields>(body.bytes) catch _ {
+    fail error.bad_request("This route takes no body, except an empty JSON object.")
+  }
+}
+
 pub type PageSize = Int where 1 <= it <= 200
 pub data Paging is http.Query { from: Text = "", limit: PageSize = 50 }
 

@@ -174,12 +174,15 @@ fn show(_: Caller, request: Request, id: Str) -> BatchView {
   database.read(request, state => view(state, id, error.found(state.batches.get(id))))
 }
 
-fn release(caller: Caller, request: Request, id: Str) -> Response {
+fn release(caller: Caller, request: Request, id: Str, body: http.Body) -> Response {
+  api.refuse_query(request)
+  api.refuse_body(body)
   standing = staff.standing_of(caller)
   database.write(request, caller, (state, tx) => release_batch(edit state, tx, standing, id, none))
 }
 
 fn release_anyway(caller: Caller, request: Request, id: Str, why: Why) -> Response {
+  api.refuse_query(request)
   standing = staff.standing_of(caller)
   database.write(request, caller, (state, tx) => {
     release_batch(edit state, tx, standing, id, why.reason)
