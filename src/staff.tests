@@ -121,6 +121,48 @@ test "a release that a broken file refused can be retried, and one that was done
   })
 }
 
+fn declare_by(name: Str, ingredient: Str, contains_nuts: Bool) -> Reply {
+  person(name).put("/ingredients/{ingredient}", "\{\"contains_nuts\":{contains_nuts}}")
+}
+
+fn save_milk_alone(name: Str, recipe: Str) -> Reply {
+  person(name).put("/recipes/{recipe}", `{"ingredients":["milk"]}`)
+}
+
+fn menu() -> Text {
+  viewer().get("/ingredients").body + viewer().get("/recipes").body
+}
+
+test "while the staff file is broken, nuts can be declared, but not declared or edited away" {
+  plant.with_cookies(() => {
+    before = menu()
+    write_file("staff.txt", without_quinn() + "newcomer 2\n")
+    wait(6s)
+    for ingredient in ["pecan", "sugar"] {
+      for name in ["quinn", "quade"] {
+        expect is_refused(declare_by(name, ingredient, false), 503, "staff_file_broken")
+      }
+
+      expect is_refused(declare_by("otto", ingredient, false), 403, "not_allowed")
+    }
+
+    for name in ["quinn", "pam"] {
+      expect is_refused(save_milk_alone(name, "praline"), 503, "staff_file_broken")
+    }
+
+    expect is_refused(save_milk_alone("otto", "praline"), 403, "not_allowed")
+    expect menu() == before
+    expect declare_by("quade", "cookie", true).status() == 200
+    _ = make("praline")
+
+    write_file("staff.txt", without_quinn())
+    wait(5s)
+    expect declare_by("quinn", "cookie", false).status() == 401
+    expect declare_by("quade", "cookie", false).status() == 200
+    expect save_milk_alone("pam", "praline").status() == 200
+  })
+}
+
 test "a lead can't outlast a dismissal by sending a release slowly" {
   with_plant(() => {
     // The server gives up on the slower one before its route sees it.
