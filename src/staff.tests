@@ -254,7 +254,16 @@ fn withdraw_by(name: Str, alert: Str) -> Reply {
   reply
 }
 
-// Makes each edit in turn. After each, both leads try to release a batch and withdraw an alert.
+// The same for a declaration or a recipe, which gets a new stamp whenever it's saved.
+fn edit_menu(send: fn() -> Reply) -> Reply {
+  before = menu()
+  reply = send()
+  expect (menu() != before) == (reply.status() == 200)
+  reply
+}
+
+// Makes each edit in turn. After each, both leads try all that could let nuts ship: they release a
+// batch, withdraw an alert, declare something nut-free and save a recipe.
 fn try_edits(edits: [Edit]) {
   with_plant(() => {
     var time_off: Duration = 0s  // For at least this long, the file hasn't had Quinn as a lead.
@@ -271,6 +280,14 @@ fn try_edits(edits: [Edit]) {
           release_by("quade", second, change.is_exposed),
         ),
         (withdraw_by("quinn", older), withdraw_by("quade", newer)),
+        (
+          edit_menu(() => declare_by("quinn", "sugar", false)),
+          edit_menu(() => declare_by("quade", "sugar", false)),
+        ),
+        (
+          edit_menu(() => save_milk_alone("quinn", "plain")),
+          edit_menu(() => save_milk_alone("quade", "plain")),
+        ),
       ] {
         if time_off >= 5s { expect by_quinn.status() != 200 }
         if change.damage is not :intact {
@@ -284,13 +301,13 @@ fn try_edits(edits: [Edit]) {
             }
         }
       }
+
+      expect edit_menu(() => declare_by("quade", "sugar", true)).status() == 200
     }
   })
 }
 
-test "whatever edits are made, only a lead on a sound staff file releases or withdraws" (
-  edits: Edits,
-) {
+test "whatever edits are made, only a lead on a sound staff file can let nuts ship" (edits: Edits) {
   set_time_limit(5m)
   try_edits(edits)
 }
