@@ -14,7 +14,7 @@ tmp/main &
 
 The roles are 1 planner, 2 operator, 3 cleaner and 4 quality lead, and any other number can only read. Someone with two roles gets two lines, with different tokens. In place of a token, a line can have `sha256:` and the token's hash in hex. The record shows people by these names, so don't give a name to a second person.
 
-Edits to the file take effect in a second or two. But if it has a bad line, lists nobody or is missing, **the previous tokens go on working, and no batch can be released or alert withdrawn**: a quality lead who tries either gets 503 `staff_file_broken` until the file is mended. The log says what's wrong with it. Until then, someone who was removed can still do everything else, so after you remove someone, look in the log for `reload: done`. To remove everyone, leave just a comment in the file and send SIGHUP.
+Edits to the file take effect in a second or two. But if it has a bad line, lists nobody or is missing, **the previous tokens go on working, but nobody can release a batch, withdraw an alert, declare anything nut-free or save a recipe**. Those four go by the file itself, and get 503 `staff_file_broken` until the file is mended. The log says what's wrong with it. Until then, someone who was removed can still do everything else, so after you remove someone, look in the log for `reload: done`. To remove everyone, leave just a comment in the file and send SIGHUP.
 
 The settings are `STAFF_FILE` (staff.txt), `DATA` (the folder data), `HOST` (127.0.0.1), `PORT` (8080) and `HOSTS` (the names that it answers to). Once it has data, set `DATA_THERE=1`, so that a lost folder stops the server instead of making every freezer look clean.
 
@@ -148,7 +148,7 @@ The rules in src/rules.stet are also checked before each change is saved. They o
 
 **These are only tested:**
 - Finding whose token it is, and which number stands for which role.
-- Finding, at each release or withdrawal, whether the staff file is sound and lists that lead. So it's only tested that a broken file stops them, and that a dismissal does within five seconds.
+- Finding, at each release, withdrawal, nut-free declaration or saving of a recipe, whether the staff file is sound and lists that person. So it's only tested that a broken file stops them, and that a dismissal does within five seconds.
 - That ingredients, recipes, freezers and plans are accepted, and saved as they were sent. That includes the order of a queue after a run is added or canceled, or it's reshuffled.
 - That a reason with no letter or digit is refused, and so is a release with a query or a body that it doesn't take.
 - The rest of what replies show, including most replies to a write, `wash_before`, the order of `alerts`, and an alert's own fields, such as `run_count`.

@@ -6,6 +6,7 @@ import server/verbs { Verbs }
 import ./access
 import ./api { Caller, Listing, Paging }
 import ./records { Ingredient, Stamp }
+import ./staff
 import ./state { database }
 
 pub fn add_routes(edit router: http.Router<Text>) {
@@ -29,8 +30,11 @@ fn list(_: Caller, request: Request, paging: Paging) -> Listing<IngredientView> 
 data Declaration is Json { contains_nuts: Bool }
 
 fn declare(caller: Caller, request: Request, name: Str, declaration: Declaration) -> Response {
+  // A warning of nuts is taken whatever state the staff file is in.
+  standing = if declaration.contains_nuts { none } else { some(staff.standing_of(caller)) }
   database.write(request, caller, (state, tx) => {
     access.permit(tx, :edit_ingredient)
+    if standing is some(found) { found.permit_nut_free() }
     ingredient = Ingredient { contains_nuts: declaration.contains_nuts, edited: state.stamp(tx) }
     state.ingredients.put(api.new_name(name), ingredient)
     http.json_of(200, view(name, ingredient))

@@ -7,6 +7,7 @@ import server/verbs { Verbs }
 import ./access
 import ./api { Caller, Listing, Paging }
 import ./records { Component, IngredientNames, Recipe, Stamp, has_nuts }
+import ./staff
 import ./state { State, database }
 
 pub fn add_routes(edit router: http.Router<Text>) {
@@ -41,8 +42,10 @@ fn show(_: Caller, request: Request, name: Str) -> RecipeView {
 data NewRecipe is Json { ingredients: IngredientNames }
 
 fn save(caller: Caller, request: Request, name: Str, new: NewRecipe) -> Response {
+  standing = staff.standing_of(caller)
   database.write(request, caller, (state, tx) => {
     access.permit(tx, :edit_recipe)
+    standing.permit_recipe()
     if new.ingredients.find_where(each => not state.ingredients.has(each)) is some(at) {
       unknown = error.bad_request(
         "A quality lead has to declare this ingredient first.",

@@ -25,6 +25,14 @@ pub fn Standing.permit_withdrawal(self) {
   @permit("The staff file needs mending, and no alert can be withdrawn until then.")
 }
 
+pub fn Standing.permit_nut_free(self) {
+  @permit("The staff file needs mending, and nothing can be declared nut-free until then.")
+}
+
+pub fn Standing.permit_recipe(self) {
+  @permit("The staff file needs mending, and no recipe can be saved until then.")
+}
+
 fn Standing.permit(self, if_broken: Literal) {
   match self {
     :listed => {}
