@@ -17,7 +17,7 @@ import web
 const batch_count = 20_000
 const queue_size = 500
 
-fn start() -> exec.Child {
+pub fn start() -> exec.Child {
   program = settings.program("PROGRAM") else panic("PROGRAM isn't set")
   options = exec.Start { output: :pipe, overrides: exec.any_environment() }
   :started(server) = exec.start(program, options) else panic("the server didn't start")
@@ -25,9 +25,9 @@ fn start() -> exec.Child {
   server
 }
 
-fn token(role: Int) -> Text { "token-for-the-role-{role}" }
+pub fn token(role: Int) -> Text { "token-for-the-role-{role}" }
 
-fn client(role: Int) -> web.Client {
+pub fn client(role: Int) -> web.Client {
   url = settings.url("URL") else panic("URL isn't set")
   web.Client { site: web.site(url), auth: web.bearer_from_secret(token(role), url) }
 }
@@ -36,20 +36,26 @@ fn put(client: web.Client, path: Url, body: Str) {
   _ = client.request(path, web.Request { method: "PUT", body: :bytes("application/json", body) })
 }
 
-data Row is Json { id: Text }
-data Alert is Json { id: Text, run_count: Int }
+pub data Row is Json { id: Text }
+pub data Alert is Json { id: Text, run_count: Int }
 data Blocker is Json { code: Text, run: Text? = none }
 data Queued is Json { blocked_by: List<Blocker> }
 data Freezer is Json { queue: List<Queued> }
-data Page is Json { items: List<Row>, next: Text? }
+pub data Page is Json { items: List<Row>, next: Text? }
 data Progress is Json { released: List<Text>, more: Bool }
 
 fn plan(planner: web.Client, recipe: Str) -> Text {
   planner.post_json<Row>("/freezers/north/runs", json.object().put("recipe", recipe).finish()).id
 }
 
-// Returns the ids of the batches, newest first.
-fn work_for_a_year(planner: web.Client, operator: web.Client) -> List<Text> {
+// Sets up the plant and runs it. Returns the ids of the batches, newest first.
+pub fn work_for_a_year() -> List<Text> {
+  (planner, operator, lead) = (client(1), client(2), client(4))
+  for name in ["milk", "cookie"] { put(lead, "/ingredients/{name}", `{"contains_nuts":false}`) }
+  put(lead, "/recipes/vanilla", `{"ingredients":["milk"]}`)
+  put(lead, "/recipes/dough", `{"ingredients":["milk","cookie"]}`)
+  _ = planner.post_json<Freezer>("/freezers", `{"name":"north"}`)
+
   var batches = List<Text>()
   for i in 0..batch_count {
     id = plan(planner, if i == 0 { "dough" } else { "vanilla" })
@@ -69,7 +75,7 @@ fn promptly<T: Owned, E>(call: fn() -> T fails E) -> T fails E {
   answer
 }
 
-fn raise(lead: web.Client, ingredient: Str) -> Alert {
+pub fn raise(lead: web.Client, ingredient: Str) -> Alert {
   body = json.object().put("ingredient", ingredient).put("reason", "The supplier called.").finish()
   promptly(() => lead.post_json<Alert>("/alerts", body))
 }
@@ -144,12 +150,7 @@ fn check_releases(lead: web.Client, alerts: [Alert], batches: [Text]) {
 fn main() {
   io.save("staff.txt", [1, 2, 4].map(role => "person-{role} {role} {token(role)}\n").join(""))
   var server = start()
-  (planner, operator, lead) = (client(1), client(2), client(4))
-  for name in ["milk", "cookie"] { put(lead, "/ingredients/{name}", `{"contains_nuts":false}`) }
-  put(lead, "/recipes/vanilla", `{"ingredients":["milk"]}`)
-  put(lead, "/recipes/dough", `{"ingredients":["milk","cookie"]}`)
-  _ = planner.post_json<Freezer>("/freezers", `{"name":"north"}`)
-  batches = work_for_a_year(planner, operator)
+  (lead, batches) = (client(4), work_for_a_year())
 
   cookie = raise(lead, "cookie")
   if cookie.run_count != 1 { panic("the alert on cookie doesn't cover just the dough") }
