@@ -1,7 +1,7 @@
 // Scenes in which the staff file is edited, broken and mended as the server runs.
 
 import tasks
-import server/scenarios { Reply, remove_file, wait, write_file }
+import server/scenarios { Reply, remove_file, set_disk_fault, wait, write_file }
 import ./plant { is_refused, lead, make, person, try_release, viewer, why, with_plant }
 
 with scenarios
@@ -321,4 +321,47 @@ test "a lead who was taken off a broken file gets no chance in the moment that i
     Edit { quinn, damage: :intact, then: :no_time, is_exposed },
     Edit { quinn: :lead, damage: :intact, then: :five_seconds, is_exposed },
   ])
+}
+
+// Each request that goes by the staff file.
+type Guarded = release | release_anyway | release_through | withdrawal | nut_free | recipe
+
+fn send_as_quinn(request: Guarded, batch: Str, alert: Str) -> Reply {
+  match request {
+    :release => try_release(batch)
+    :release_anyway => plant.try_release_anyway(batch)
+    :release_through => plant.try_release_through(batch)
+    :withdrawal => plant.try_withdraw(alert)
+    :nut_free => declare_by("quinn", "pecan", false)
+    :recipe => save_milk_alone("quinn", "praline")
+  }
+}
+
+fn records() -> Text {
+  menu() + viewer().get("/batches").body + viewer().get("/alerts").body
+}
+
+test "a request that's held up for over three seconds changes nothing, and can be sent again" {
+  request = Guarded.all[each(0..Guarded.all.size)]
+  (delay, is_too_long) = [(2.9s, false), (3.1s, true), (12s, true)][each(0..3)]
+  with_plant(() => {
+    ((batch, _), alert) = (make_two(is_exposed: request is :release_anyway), alert_by_quade())
+    before = records()
+    set_disk_fault(:stalled("staff.txt"))
+    (reply, _) = tasks.all(
+      () => send_as_quinn(request, batch, alert),
+      () => {
+        wait(delay)
+        set_disk_fault(:ok)
+      },
+    )
+
+    expect (records() == before) == is_too_long
+    if is_too_long {
+      expect is_refused(reply, 503, "waited_too_long") and reply.contains("Send it again")
+      expect send_as_quinn(request, batch, alert).status() == 200
+    } else {
+      expect reply.status() == 200
+    }
+  })
 }
