@@ -18,8 +18,8 @@ None.
 12. A freezer can always be made idle and clean, by ending its run and signing a washdown.
 13. Nothing but `/healthz` answers without a token.
 14. A run starts with nuts only if it was planned with nuts, and starts nut-free only if it was planned nut-free. A run that was queued before plans recorded this is exempt.
-15. Five seconds after an edit takes someone off the staff file, they can't release a batch, withdraw an alert, declare anything nut-free or save a recipe, whatever else that edit did.
-16. Nobody does any of those while the staff file has a bad line, is missing or lists nobody. Everything else goes on under the last good list.
+15. Five seconds after an edit takes someone off the staff file, they can't release a batch, withdraw an alert, declare anything nut-free or save a recipe, whatever else that edit did, and however early they sent the request.
+16. Nobody does any of those while the staff file has a bad line, is missing or lists nobody. A request that was sent before it broke has the same five seconds. Everything else goes on under the last good list.
 17. A batch is never released while a standing alert covers it, or once it has been rejected.
 18. After a run that a standing alert covers, no nut-free run starts on that freezer without a signed washdown between them.
 19. A standing alert's recall list misses no batch that it covers or exposes, and has no others.
@@ -42,7 +42,8 @@ None.
 - A freezer's `needs_washdown` is true from the moment that a run with nuts starts. A queued run's `blocked_by` only asks for that washdown once the nut run has ended. The same goes for a run that an alert covers.
 - Voiding a washdown doesn't stop a run that's going, or take back a release. A later washdown doesn't clear a batch that's exposed.
 - When the server's memory or disk is full, a write that adds data gets 507, even one that ends a run. A voiding may use a small reserve, which in memory has room for a reason of about 1,000 bytes. If it gets 507, send it again with a shorter one, since the washdown counts until then. An alert or a rejection has no such reserve.
-- A release, a withdrawal, a nut-free declaration or a recipe goes by the staff file as it is at that moment, by name and role. So someone who has just been removed or given another role gets 401 in the second or two before the new list is loaded. A file that can't be read again, such as a pipe, counts as broken.
+- A release, a withdrawal, a nut-free declaration or a recipe goes by the staff file as it is when the request arrives, by name and role. So someone who has just been removed or given another role gets 401 in the second or two before the new list is loaded. A file that can't be read again, such as a pipe, counts as broken.
+- `waited_too_long` has a `Retry-After` of one second, and can take the place of a 403, a 404 or a 409. It's only sent once the request gets its turn.
 - While the staff file is broken, a lead gets `staff_file_broken` even for a batch or an alert that's unknown, or if there's nothing left to release or withdraw. So does a declaration or a recipe that changes nothing, or has a bad name in its path or an unknown ingredient. A role that may not use the route still gets 403. A repeat of a request that succeeded, with its `Idempotency-Key`, still gets the first reply.
 - A withdrawn alert keeps its `run_count`. An alert can't be edited or reinstated, so raise another.
 - An alert's `since` can be any RFC 3339 time up to the server's own, and is shown in UTC.

@@ -16,6 +16,8 @@ The roles are 1 planner, 2 operator, 3 cleaner and 4 quality lead, and any other
 
 Edits to the file take effect in a second or two. But if it has a bad line, lists nobody or is missing, **the previous tokens go on working, but nobody can release a batch, withdraw an alert, declare anything nut-free or save a recipe**. Those four go by the file itself, and get 503 `staff_file_broken` until the file is mended. The log says what's wrong with it. Until then, someone who was removed can still do everything else, so after you remove someone, look in the log for `reload: done`. To remove everyone, leave just a comment in the file and send SIGHUP.
 
+Those four read the file as they arrive. **One that isn't done within three seconds,** as behind a backlog, changes nothing and gets 503 `waited_too_long`, so send it again. That way none takes effect more than five seconds after an edit that forbids it, so long as the disk saves a change within the other two.
+
 The settings are `STAFF_FILE` (staff.txt), `DATA` (the folder data), `HOST` (127.0.0.1), `PORT` (8080) and `HOSTS` (the names that it answers to). Once it has data, set `DATA_THERE=1`, so that a lost folder stops the server instead of making every freezer look clean.
 
 ## A first shift
@@ -129,7 +131,7 @@ The rules in src/rules.stet are also checked before each change is saved. They o
 - A quality lead can release any batch that's waiting and that no standing alert covers: with a reason if it's exposed, and without one if it isn't.
 - A quality lead can reject any batch that isn't rejected yet, and raise an alert on any declared ingredient unless its `since` is in the future.
 - A quality lead can withdraw any alert that stands, and release through any batch.
-- The exception is that a release of any kind, or a withdrawal, is refused unless the staff file was found to be sound and to list that lead.
+- The exception is that a release of any kind, or a withdrawal, is refused unless the staff file was found to be sound and to list that lead, and the request is done within three seconds.
 
 **Releasing through a batch** (src/shifts.stet):
 - It changes no batch that finished after the named one, or on another freezer.
@@ -148,7 +150,7 @@ The rules in src/rules.stet are also checked before each change is saved. They o
 
 **These are only tested:**
 - Finding whose token it is, and which number stands for which role.
-- Finding, at each release, withdrawal, nut-free declaration or saving of a recipe, whether the staff file is sound and lists that person. So it's only tested that a broken file stops them, and that a dismissal does within five seconds.
+- Finding, at each release, withdrawal, nut-free declaration or saving of a recipe, whether the staff file is sound and lists that person. So it's only tested that a broken file or a dismissal stops them within five seconds, even if they were already waiting. slow/backlog.stet tries that behind 300 requests, and is run by hand.
 - That ingredients, recipes, freezers and plans are accepted, and saved as they were sent. That includes the order of a queue after a run is added or canceled, or it's reshuffled.
 - That a reason with no letter or digit is refused, and so is a release with a query or a body that it doesn't take.
 - The rest of what replies show, including most replies to a write, `wash_before`, the order of `alerts`, and an alert's own fields, such as `run_count`.

@@ -99,8 +99,7 @@ fn record_alert(edit state: State, edit tx: Tx, new: NewAlert) -> Response {
 
 // This is for a false alarm. The ingredient stays declared as it is.
 fn withdraw(caller: Caller, request: Request, id: Str, why: Why) -> Response {
-  standing = staff.standing_of(caller)
-  database.write(request, caller, (state, tx) => {
+  staff.write(request, caller, (state, tx, standing) => {
     record_withdrawal(edit state, tx, standing, id, why.reason)
   })
 }

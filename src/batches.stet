@@ -177,14 +177,16 @@ fn show(_: Caller, request: Request, id: Str) -> BatchView {
 fn release(caller: Caller, request: Request, id: Str, body: http.Body) -> Response {
   api.refuse_query(request)
   api.refuse_body(body)
-  standing = staff.standing_of(caller)
-  database.write(request, caller, (state, tx) => release_batch(edit state, tx, standing, id, none))
+  staff.write(
+    request,
+    caller,
+    (state, tx, standing) => release_batch(edit state, tx, standing, id, none),
+  )
 }
 
 fn release_anyway(caller: Caller, request: Request, id: Str, why: Why) -> Response {
   api.refuse_query(request)
-  standing = staff.standing_of(caller)
-  database.write(request, caller, (state, tx) => {
+  staff.write(request, caller, (state, tx, standing) => {
     release_batch(edit state, tx, standing, id, why.reason)
   })
 }

@@ -2,12 +2,13 @@
 
 import json { Json }
 import server/http { Request, Response }
+import server/saved_state { Tx }
 import server/verbs { Verbs }
 import ./access
 import ./api { Caller, Listing, Paging }
 import ./records { Ingredient, Stamp }
 import ./staff
-import ./state { database }
+import ./state { State, database }
 
 pub fn add_routes(edit router: http.Router<Text>) {
   router.read("GET /ingredients", list)
@@ -31,12 +32,22 @@ data Declaration is Json { contains_nuts: Bool }
 
 fn declare(caller: Caller, request: Request, name: Str, declaration: Declaration) -> Response {
   // A warning of nuts is taken whatever state the staff file is in.
-  standing = if declaration.contains_nuts { none } else { some(staff.standing_of(caller)) }
-  database.write(request, caller, (state, tx) => {
+  if declaration.contains_nuts {
+    return database.write(request, caller, (state, tx) => {
+      access.permit(tx, :edit_ingredient)
+      record(edit state, tx, name, contains_nuts: true)
+    })
+  }
+
+  staff.write(request, caller, (state, tx, standing) => {
     access.permit(tx, :edit_ingredient)
-    if standing is some(found) { found.permit_nut_free() }
-    ingredient = Ingredient { contains_nuts: declaration.contains_nuts, edited: state.stamp(tx) }
-    state.ingredients.put(api.new_name(name), ingredient)
-    http.json_of(200, view(name, ingredient))
+    standing.permit_nut_free()
+    record(edit state, tx, name, contains_nuts: false)
   })
+}
+
+fn record(edit state: State, tx: Tx, name: Str, contains_nuts: Bool) -> Response {
+  ingredient = Ingredient { contains_nuts, edited: state.stamp(tx) }
+  state.ingredients.put(api.new_name(name), ingredient)
+  http.json_of(200, view(name, ingredient))
 }

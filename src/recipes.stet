@@ -42,8 +42,7 @@ fn show(_: Caller, request: Request, name: Str) -> RecipeView {
 data NewRecipe is Json { ingredients: IngredientNames }
 
 fn save(caller: Caller, request: Request, name: Str, new: NewRecipe) -> Response {
-  standing = staff.standing_of(caller)
-  database.write(request, caller, (state, tx) => {
+  staff.write(request, caller, (state, tx, standing) => {
     access.permit(tx, :edit_recipe)
     standing.permit_recipe()
     if new.ingredients.find_where(each => not state.ingredients.has(each)) is some(at) {

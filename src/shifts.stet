@@ -49,8 +49,7 @@ spec fn are_first_due(state: State, last_id: Str, ids: [Text]) -> Bool {
 fn release_through(caller: Caller, request: Request, id: Str, body: http.Body) -> Response {
   api.refuse_query(request)
   api.refuse_body(body)
-  standing = staff.standing_of(caller)
-  database.write(request, caller, (state, tx) => {
+  staff.write(request, caller, (state, tx, standing) => {
     http.json_of(200, release_shift(edit state, tx, standing, id))
   })
 }

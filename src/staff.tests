@@ -343,7 +343,9 @@ fn records() -> Text {
 
 test "a request that's held up for over three seconds changes nothing, and can be sent again" {
   request = Guarded.all[each(0..Guarded.all.size)]
-  (delay, is_too_long) = [(2.9s, false), (3.1s, true), (12s, true)][each(0..3)]
+
+  // The fake disk lets a stalled call go on up to a second after it's mended.
+  (delay, is_too_long) = [(2s, false), (3s, true), (12s, true)][each(0..3)]
   with_plant(() => {
     ((batch, _), alert) = (make_two(is_exposed: request is :release_anyway), alert_by_quade())
     before = records()
