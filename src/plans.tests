@@ -1,8 +1,10 @@
-// Scenes in which a recipe or an ingredient is edited between planning a run and starting it.
+// Scenes in which a recipe or an ingredient is edited, or an alert is raised, between planning a
+// run and starting it.
 
-import server/scenarios { kill, start }
+import server/scenarios { kill, move_clock, start }
 import ./plant {
-  declare, finish_run, is_refused, plan, planner, try_start, viewer, with_plant, write_recipe,
+  alert_on, declare, finish_run, is_refused, plan, planner, try_start, viewer, with_cookies,
+  with_plant, write_recipe,
 }
 
 with scenarios
@@ -101,5 +103,79 @@ test "the reason says which way the run changed and what to do, and names nothin
       expect refused.json_at("blocked_by")
         == "[\{\"code\":\"nuts_changed\",\"message\":\"{message}\"}]"
     }
+  })
+}
+
+// Returns whether the run's start is refused for this alert, and for nothing else.
+fn is_blocked_by(run: Str, alert: Str) -> Bool {
+  refused = try_start(run)
+  is_refused(refused, 409, "planned_before_alert")
+    and refused.int_at("blocked_by.size") == 1
+    and refused.text_at("blocked_by.0.alert") == alert
+}
+
+test "a run that was planned before an alert stays blocked until it's planned again" {
+  with_cookies(() => {
+    (dough, vanilla, alert) = (plan("dough"), plan("vanilla"), alert_on("cookie"))
+    expect viewer().get("/alerts/{alert}").int_at("run_count") == 0
+    expect reasons(dough) == ["nuts_changed", "planned_before_alert"] and is_kept_to_plan(dough)
+    expect reasons(vanilla) == ["not_next"]
+
+    declare("cookie", false)
+    expect is_blocked_by(dough, alert)
+    kill()
+    start([])
+    expect is_blocked_by(dough, alert)
+    expect try_start(dough).text_at("message")
+      == "This run was planned nut-free before an alert said that cookie had nuts. A planner should cancel it and plan it again."
+
+    expect planner().post("/runs/{dough}/cancel", "").status() == 200
+    for run in [vanilla, plan("dough")] {
+      expect try_start(run).status() == 200
+      finish_run(run)
+      expect plant.try_release(run).status() == 200
+    }
+
+    expect plant.ids_at("/batches?alert={alert}").is_empty()
+  })
+}
+
+test "the oldest alert blocks a run whose recipe had its ingredient at the plan or at the alert" {
+  with_cookies(() => {
+    declare("biscuit", false)
+    runs = [plan("dough"), plan("vanilla", "f2")]
+    write_recipe("dough", ["milk", "biscuit"])
+    write_recipe("vanilla", ["milk", "cookie"])
+    alerts = [alert_on("cookie"), alert_on("cookie")]
+    write_recipe("vanilla", ["milk"])
+    for alert in alerts {
+      for run in runs { expect is_blocked_by(run, alert) }
+      expect plant.try_withdraw(alert).status() == 200
+    }
+
+    for run in runs { expect try_start(run).json_at("contains_nuts") == "false" }
+  })
+}
+
+test "an alert doesn't block a run that was planned with nuts, or gained its ingredient later" {
+  with_cookies(() => {
+    write_recipe("praline", ["milk", "pecan", "cookie"])
+    (praline, vanilla, _) = (plan("praline"), plan("vanilla", "f2"), alert_on("cookie"))
+    expect try_start(praline).status() == 200
+
+    declare("cookie", false)
+    write_recipe("vanilla", ["milk", "cookie"])
+    expect try_start(vanilla).status() == 200
+  })
+}
+
+test "an alert blocks a run whatever its `since`, and whatever the clock did" {
+  with_cookies(() => {
+    dough = plan("dough")
+    move_clock(each(-24h, 24h))
+    now = viewer().get("/runs/{plan("vanilla", "f2")}").text_at("planned.at")
+    alert = alert_on("cookie", since: now)
+    declare("cookie", false)
+    expect is_blocked_by(dough, alert)
   })
 }
