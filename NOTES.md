@@ -36,7 +36,7 @@ None.
 - A name is 1 to 64 lower-case letters, digits or hyphens. A recipe has 1 to 100 ingredients, a queue has at most 500 runs, and a reason has at most 1,000 characters.
 - A new reason needs a letter or a decimal digit, in any script. A letter that's drawn as a blank, such as U+3164 or U+13441, doesn't count. A reason that was saved without one still reads.
 - An ingredient has to be declared before a recipe can use it.
-- Ingredients, recipes and freezers can't be renamed or removed. Only the last edit to an ingredient or a recipe is kept, apart from the copy in each run.
+- Ingredients, recipes and freezers can't be renamed or removed. Only the last edit to an ingredient is kept, apart from the copy in each run. Every version of a recipe is kept, so each saving adds data, but only the last is shown.
 - Work can change hands: any operator may end a run, and any cleaner may sign or void a washdown that another began.
 - A washdown that's given up is voided, which frees its freezer. Voiding can't be undone.
 - A freezer's `needs_washdown` is true from the moment that a run with nuts starts. A queued run's `blocked_by` only asks for that washdown once the nut run has ended. The same goes for a run that an alert covers.

@@ -54,7 +54,7 @@ fn save(caller: Caller, request: Request, name: Str, new: NewRecipe) -> Response
     }
 
     recipe = Recipe { ingredients: new.ingredients, edited: state.stamp(tx) }
-    state.recipes.put(api.new_name(name), recipe)
+    state.save_recipe(api.new_name(name), recipe)
     http.json_of(200, view(state, name, recipe))
   })
 }

@@ -21,6 +21,17 @@ pub fn recipes_are_whole(before: State, after: State) -> Bool {
   })
 }
 
+// An alert goes by what a recipe had earlier. That can be lost, or made up, from either table.
+pub fn recipes_keep_their_past(before: State, after: State) -> Bool {
+  replaced_are_kept = after.recipes.all_changes(before.recipes, (name, was, _) => {
+    was is none or after.past_recipes.get((name, before.steps)) == was
+  })
+
+  replaced_are_kept and after.past_recipes.all_changes(before.past_recipes, (key, was, now) => {
+    was is none and key.1 == before.steps and now == before.recipes.get(key.0)
+  })
+}
+
 pub fn freezers_stay(before: State, after: State) -> Bool {
   after.freezers.all_changes(before.freezers, (_, _, now) => now is not none)
 }

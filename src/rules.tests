@@ -303,11 +303,27 @@ test "only a planner or a quality lead edits a recipe, in their own name" {
   before = plant_with(:queued)
   edited = Recipe { ingredients: ["milk", "milk"], edited: by("ann") }
   for name in ["vanilla", "new"] {
-    expect roles_for(rule, before, state => state.recipes.put(name, edited)) == [planner, lead]
+    expect roles_for(rule, before, state => state.save_recipe(name, edited)) == [planner, lead]
   }
 
   forged = Recipe { ..edited, edited: by("pam") }
   expect refusal(before, planner, state => state.recipes.put("vanilla", forged)) == rule
+}
+
+test "an edit to a recipe keeps the version that it replaces, for good" {
+  rule: Text = "an edit to a recipe keeps the version that it replaces, for good"
+  var before = plant_with(:queued)
+  edited = Recipe { ingredients: ["milk", "milk"], edited: by("ann") }
+  expect refusal(before, planner, state => state.save_recipe("vanilla", edited)) is none
+  expect refusal(before, planner, state => state.recipes.put("vanilla", edited)) == rule
+  for step in [-1, 0] {
+    expect refusal(before, planner, state => state.past_recipes.put(("vanilla", step), edited))
+      == rule
+  }
+
+  before.save_recipe("vanilla", edited)
+  expect refusal(before, planner, state => state.past_recipes.put(("vanilla", 0), edited)) == rule
+  expect refusal(before, planner, state => state.past_recipes.remove(("vanilla", 0))) == rule
 }
 
 test "only a planner adds a freezer" {

@@ -33,6 +33,8 @@ pub BatchIndexes is store.Indexes<Text, Batch> {
 pub type State {
   pub ingredients: store.Table<Text, Ingredient> = store.Table(),
   pub recipes: store.Table<Text, Recipe> = store.Table(),
+  // The versions that edits have replaced, by name and then by the step of that edit.
+  pub past_recipes: store.Table<(Text, Int), Recipe> = store.Table(),
   pub freezers: store.Table<Text, Freezer> = store.Table(),
   pub runs: store.Table<Text, Run, store.InMemory, RunIndexes> = store.Table(),
   pub washdowns: store.Table<Text, Washdown, store.InMemory, WashdownIndexes> = store.Table(),
@@ -56,6 +58,7 @@ pub State is saved_state.Stored {
     State {
       ingredients: _,
       recipes: _,
+      past_recipes: _,
       freezers: _,
       runs: _,
       washdowns: _,
@@ -177,6 +180,12 @@ pub State is saved_state.Stored {
     )
     proved require recipes_have_their_editors
 
+    recipes_keep_their_past = tx.keeps_rule(
+      "an edit to a recipe keeps the version that it replaces, for good",
+      rules.recipes_keep_their_past(before, after),
+    )
+    proved require recipes_keep_their_past
+
     planners_add_freezers =
       tx.keeps_rule("only a planner adds a freezer", rules.planners_add_freezers(before, after, tx))
     proved require planners_add_freezers
@@ -255,6 +264,12 @@ pub fn State.mix_of(self, recipe_name: Str) -> List<Component> {
     ingredient = @ingredients.get(name) else panic("a recipe's ingredients are all declared")
     Component { name, contains_nuts: ingredient.contains_nuts }
   })
+}
+
+// Saves a recipe, and keeps any version that it replaces.
+pub fn State.save_recipe(edit self, name: Str, recipe: Recipe) {
+  if @recipes.get(name) is some(replaced) { @past_recipes.insert((name, @steps), replaced) }
+  @recipes.put(name, recipe)
 }
 
 // These are for a name or an id that comes from another row, and not from a request.
