@@ -179,3 +179,124 @@ test "an alert blocks a run whatever its `since`, and whatever the clock did" {
     expect is_blocked_by(dough, alert)
   })
 }
+
+// A plain model of what alerts block. It keeps no recipe's past, and marks the runs as each alert
+// is raised. Each run has a freezer to itself, so nothing but its plan can stop it.
+type Food = cookie | biscuit | pecan
+type Flavor = dough | swirl
+type Pick = Int where 0 <= it <= 3
+
+type Action =
+  | plan(Flavor)
+  | add_or_remove(Flavor, Food)
+  | declare(Food, has_nuts: Bool)
+  | raise_alert(Food, is_declared_back: Bool)
+  | withdraw(Pick)
+  | start_run(Pick)
+  | crash
+
+type Actions = List<Action> where it.size <= 20
+
+data Waiting {
+  id: Text,
+  flavor: Flavor,
+  planned_foods: List<Food>,
+  planned_with_nuts: Bool,
+  alerts: List<Text> = [],  // The standing alerts that block it, oldest first.
+}
+
+type Model {
+  recipes: List<List<Food>> = [[:cookie], []],  // by Flavor, apart from the milk
+  has_nuts: List<Bool> = [false, false, true],  // by Food
+  runs: List<Waiting> = [],
+  alerts: List<Text> = [],
+  freezers: Int = 0,
+}
+
+fn Model.calls_for_nuts(self, flavor: Flavor) -> Bool {
+  @recipes[Int(flavor)].any(food => @has_nuts[Int(food)])
+}
+
+fn Model.reasons(self, run: Waiting) -> List<Text> {
+  var codes = List<Text>()
+  if run.planned_with_nuts != @calls_for_nuts(run.flavor) { codes.push("nuts_changed") }
+  if not run.alerts.is_empty() { codes.push("planned_before_alert") }
+  codes
+}
+
+fn Model.act(edit self, action: Action) {
+  match action {
+    :plan(flavor) => {
+      @freezers += 1
+      plant.add_freezer("own-{@freezers}")
+      @runs.push(Waiting {
+        id: plan(flavor.name, "own-{@freezers}"),
+        flavor,
+        planned_foods: @recipes[Int(flavor)],
+        planned_with_nuts: @calls_for_nuts(flavor),
+      })
+    }
+    :add_or_remove(flavor, food) => {
+      edit foods = @recipes[Int(flavor)]
+      if foods.has(food) { foods.retain(other => other != food) } else { foods.push(food) }
+      write_recipe(flavor.name, foods.map(each => "{each.name}") + ["milk"])
+    }
+    :declare(food, has_nuts) => {
+      declare(food.name, has_nuts)
+      @has_nuts[Int(food)] = has_nuts
+    }
+    :raise_alert(food, is_declared_back) => {
+      id = alert_on(food.name)
+      @alerts.push(id)
+      for edit run in @runs {
+        had_food = run.planned_foods.has(food) or @recipes[Int(run.flavor)].has(food)
+        if had_food and not run.planned_with_nuts { run.alerts.push(id) }
+      }
+
+      if is_declared_back { declare(food.name, false) }
+      @has_nuts[Int(food)] = not is_declared_back
+    }
+    :withdraw(at) => if at < @alerts.size {
+      id = @alerts.remove(at)
+      expect plant.try_withdraw(id).status() == 200
+      for edit run in @runs { run.alerts.retain(other => other != id) }
+    }
+    :start_run(at) => if at < @runs.size {
+      reply = try_start(@runs[at].id)
+      if @reasons(@runs[at]).first() is some(code) {
+        expect is_refused(reply, 409, code)
+      } else {
+        expect reply.status() == 200
+        _ = @runs.remove(at)
+      }
+    }
+    :crash => {
+      kill()
+      start([])
+    }
+  }
+}
+
+fn Model.check(self) {
+  for run in @runs {
+    codes = @reasons(run)
+    expect reasons(run.id) == codes
+    if run.alerts.first() is some(oldest) {
+      expect viewer().get("/runs/{run.id}").text_at("blocked_by.{codes.size - 1}.alert") == oldest
+    }
+  }
+}
+
+test "whatever is edited, a run is blocked by just the alerts that marked it" (actions: Actions) {
+  set_time_limit(5m)
+  with_cookies(() => {
+    declare("biscuit", false)
+    write_recipe("swirl", ["milk"])
+    var model = Model {}
+    for flavor in Flavor.all { model.act(:plan(flavor)) }
+    for action in actions {
+      model.act(action)
+      model.check()
+    }
+  })
+}

@@ -24,7 +24,7 @@ type Action =
 
 type Actions = List<Action> where it.size <= 16
 
-data Waiting { id: Text, flavor: Flavor, planned_with_nuts: Bool }
+data Waiting { id: Text, flavor: Flavor, planned_with_nuts: Bool, is_before_alert: Bool = false }
 
 type Model {
   queue: List<Waiting> = [],
@@ -47,6 +47,10 @@ fn Model.reasons(self, at: Int) -> List<Text> {
   has_nuts = @has_nuts(@queue[at].flavor)
   var codes = List<Text>()
   if has_nuts != @queue[at].planned_with_nuts { codes.push("nuts_changed") }
+  if @queue[at].is_before_alert and not @queue[at].planned_with_nuts {
+    codes.push("planned_before_alert")
+  }
+
   if @running is not none { codes.push("run_in_progress") }
   if @washing is not none { codes.push("washdown_unsigned") }
   if (@is_dirty or @covers_ended) and not has_nuts { codes.push("needs_washdown") }
@@ -80,6 +84,7 @@ fn Model.act(edit self, action: Action) {
       // Every run has milk, and one that isn't covered has nuts anyway.
       @covers_ended = @alert is not none and @is_used
       @covers_running = @alert is not none and @running is not none
+      for edit run in @queue { run.is_before_alert = @alert is not none }
     }
     :cancel(at) => if at < @queue.size {
       expect planner().post("/runs/{@queue.remove(at).id}/cancel", "").status() == 200

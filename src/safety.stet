@@ -3,7 +3,7 @@
 // the gate, and don't trust what a freezer's row remembers of its work or its nuts, or an alert's
 // of its runs, so a slip in any of those can't hide here.
 
-import ./records { Alert, CoveredRun, NutRun, Run, Start }
+import ./records { Alert, CoveredRun, NutRun, Recipe, Run, Start }
 import ./state { State }
 
 spec fn had_nuts(start: Start) -> Bool {
@@ -105,6 +105,57 @@ pub spec fn no_held_batch_is_released(before: State, after: State) -> Bool {
   }
 }
 
+// By the record, the recipe had this ingredient as the change with this step began. It's false of
+// a step from before the earliest version that was kept.
+pub spec fn had_ingredient(state: State, recipe_name: Str, step: Int, ingredient: Str) -> Bool {
+  (state.recipes.row(recipe_name) is some(recipe)
+    and recipe.edited.step < step
+    and lists(recipe, ingredient))
+    or any replaced_step: Int {
+      state.past_recipes.row((recipe_name, replaced_step)) is some(past)
+        and past.edited.step < step <= replaced_step
+        and lists(past, ingredient)
+    }
+}
+
+pub spec fn lists(recipe: Recipe, ingredient: Str) -> Bool {
+  any name in recipe.ingredients { name == ingredient }
+}
+
+// The alert stands, the run was planned nut-free before it, and its recipe had the alert's
+// ingredient at one of those two moments.
+pub spec fn blocks(state: State, alert_id: Str, run: Run) -> Bool {
+  state.alerts.row(alert_id) is some(alert)
+    and alert.withdrawal is none
+    and run.planned_with_nuts == false
+    and run.planned.step < alert.raised.step
+    and (had_ingredient(state, run.recipe, run.planned.step, alert.ingredient)
+      or had_ingredient(state, run.recipe, alert.raised.step, alert.ingredient))
+}
+
+pub spec fn is_blocked_by_alert(state: State, run: Run) -> Bool {
+  any alert_id: Text { blocks(state, alert_id, run) }
+}
+
+pub spec fn no_blocked_run_starts(before: State, after: State) -> Bool {
+  every id: Text {
+    if before.runs.row(id) is some(run)
+        and run.progress is :queued
+        and after.runs.row(id)?.start() is not none {
+      not is_blocked_by_alert(before, run)
+    }
+  }
+}
+
+// No edit changes what a recipe had earlier, so none lifts a block or adds one.
+pub spec fn no_edit_changes_the_past(before: State, after: State) -> Bool {
+  every name: Text, step: Int, ingredient: Text {
+    if step <= before.steps {
+      had_ingredient(after, name, step, ingredient) == had_ingredient(before, name, step, ingredient)
+    }
+  }
+}
+
 pub spec fn has_covered_run(state: State, id: Str) -> Bool {
   state.runs.row(id)?.start() is some(start) and is_covered(state, start)
 }
@@ -192,8 +243,8 @@ pub spec fn is_clean(state: State, freezer: Str) -> Bool {
   }
 }
 
-// The run is first in the queue of an idle freezer, either that's clean or the run has nuts, and
-// it has nuts exactly if it was planned with them, where that was recorded.
+// The run is first in the queue of an idle freezer, either that's clean or the run has nuts, it
+// has nuts exactly if it was planned with them, where that was recorded, and no alert blocks it.
 pub spec fn is_ready(state: State, id: Str) -> Bool {
   state.runs.row(id) is some(run)
     and state.freezers.row(run.freezer) is some(freezer)
@@ -202,6 +253,7 @@ pub spec fn is_ready(state: State, id: Str) -> Bool {
     and (is_clean(state, run.freezer) or calls_for_nuts(state, run.recipe))
     and (run.planned_with_nuts is none
       or run.planned_with_nuts == calls_for_nuts(state, run.recipe))
+    and not is_blocked_by_alert(state, run)
 }
 
 spec fn calls_for_nuts(state: State, recipe_name: Str) -> Bool {
@@ -222,6 +274,7 @@ pub spec fn is_valid(state: State) -> Bool {
     and batches_are_finished_runs(state)
     and runs_take_turns(state)
     and alerts_know_their_runs(state)
+    and versions_take_turns(state)
 }
 
 pub proof fn new_state_is_valid() { claim is_valid(State {}) }
@@ -381,6 +434,26 @@ spec fn runs_take_turns(state: State) -> Bool {
       earlier.progress is :ended(_, end) and end.stamp.step < start.stamp.step
     }
   }
+}
+
+// Each version of a recipe was saved once the earlier ones had been replaced, so at any step it had
+// at most one, and now it has the one in `recipes`.
+pub spec fn versions_take_turns(state: State) -> Bool {
+  (every name: Text {
+    if state.recipes.row(name) is some(recipe) { recipe.edited.step < state.steps }
+  })
+    and (every name: Text, step: Int {
+      if state.past_recipes.row((name, step)) is not none {
+        state.recipes.row(name) is some(recipe) and step <= recipe.edited.step
+      }
+    })
+    and (every name: Text, step: Int, later_step: Int {
+      if step < later_step
+          and state.past_recipes.row((name, step)) is not none
+          and state.past_recipes.row((name, later_step)) is some(later) {
+        step <= later.edited.step
+      }
+    })
 }
 
 pub spec fn alerts_know_their_runs(state: State) -> Bool {

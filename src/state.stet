@@ -239,6 +239,8 @@ pub State is saved_state.Stored {
       proved require if safety.is_valid(before) { safety.no_start_follows_nuts(before, after) }
       proved require if safety.is_valid(before) { safety.no_release_follows_nuts(before, after) }
       proved require if safety.is_valid(before) { safety.no_held_batch_is_released(before, after) }
+      proved require if safety.is_valid(before) { safety.no_blocked_run_starts(before, after) }
+      proved require if safety.is_valid(before) { safety.no_edit_changes_the_past(before, after) }
     }
   }
 }
