@@ -14,7 +14,7 @@ None.
 8. Each change is made by a role that README.md's table of routes allows.
 9. Every finished run has a batch, and no other run does.
 10. A run or a batch is shown as exposed exactly when it is, whether to a run with nuts or to one that a standing alert covers, and the list for a recall has just the batches that were asked for.
-11. An operator can start the first run in the queue of an idle freezer, if the freezer is clean (by rules 1 and 18) or the run has nuts, unless rule 14 forbids it.
+11. An operator can start the first run in the queue of an idle freezer, if the freezer is clean (by rules 1 and 18) or the run has nuts, unless rule 14 or 24 forbids it.
 12. A freezer can always be made idle and clean, by ending its run and signing a washdown.
 13. Nothing but `/healthz` answers without a token.
 14. A run starts with nuts only if it was planned with nuts, and starts nut-free only if it was planned nut-free. A run that was queued before plans recorded this is exempt.
@@ -27,6 +27,7 @@ None.
 21. Releasing through a batch never releases one that finished after it, or one from another freezer.
 22. Its reply lists exactly the batches that the request released. A held batch is passed over, and the reply doesn't name it.
 23. A refused request changes nothing.
+24. A standing alert blocks each queued run that was planned nut-free before it, if its recipe had that ingredient when it was planned or when the alert was raised. Such a run never starts while that alert stands, whatever is edited, and whatever the alert's `since`. What older data doesn't record blocks nothing.
 
 ## Other rules
 - Editing an ingredient doesn't reach back to runs that have started. If it turns out to have had nuts all along, that takes an alert.
@@ -47,6 +48,7 @@ None.
 - While the staff file is broken, a lead gets `staff_file_broken` even for a batch or an alert that's unknown, or if there's nothing left to release or withdraw. So does a declaration or a recipe that changes nothing, or has a bad name in its path or an unknown ingredient. A role that may not use the route still gets 403. A repeat of a request that succeeded, with its `Idempotency-Key`, still gets the first reply.
 - A withdrawn alert keeps its `run_count`. An alert can't be edited or reinstated, so raise another.
 - An alert's `since` can be any RFC 3339 time up to the server's own, and is shown in UTC.
+- A run that an alert blocks keeps its place in the queue, isn't in `run_count`, and makes no difference to `wash_before`.
 - If several standing alerts cover a run, the `needs_washdown` sentence names each of their ingredients once.
 - A release's 400 for a body or a query comes before any 403, or any refusal by the staff file. A body of only spaces is refused, `{}` is taken whatever its content type, and a bare `?` has no parameter.
 - A release's 409s come in this order: `already_rejected`, `already_released`, `undeclared_nuts`, and then `exposed_to_nuts` or `not_exposed`.

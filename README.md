@@ -87,18 +87,23 @@ Each held batch that it passes is checked against every alert. With 20,000 held 
 - A covered run and its batch show it in `alerts`, oldest first. Their `contains_nuts` and `ingredients` stay as recorded, to match the packaging.
 - A covered batch that's waiting gets 409 `undeclared_nuts` from both `release` and `release-anyway`.
 - A covered run counts as a run with nuts for its freezer and for later runs. So the freezer needs a washdown unless it has had one since, and nut-free runs that followed it unwashed are exposed.
+- A queued run that was planned nut-free before the alert is *blocked* with `planned_before_alert`, if its recipe had the ingredient when it was planned or when the alert was raised. Its mix may be from the bad lot, so neither `since` nor any later edit matters. A planner should cancel it and plan it again.
 - `GET /batches?alert=ID` is the recall list. It has the batches that the alert covers, and the nut-free ones that followed a covered run unwashed, whichever run their `exposed_to` names.
 
 It stops no run that's going, and takes back no release.
+
+**What older data doesn't say blocks nothing.** A run that was queued before plans recorded their nuts is never blocked by an alert. And the service used to keep just the last version of a recipe, so it doesn't know what one had before the last time that an earlier release saved it. If that was after a run was planned, only the moment of the alert counts, and if it was after the alert too, neither does. Plan such runs again when you upgrade.
+
+Each queued run is checked against each standing alert that came after it. With 500 runs of 100 ingredients, reading or reshuffling the queue took 0.1 s with 30 such alerts, and 0.7 s with 300.
 
 **Reject a batch** to record that it's scrapped or recalled, with an alert or without. One that was waiting becomes `rejected`, and one that was released becomes `recalled` and still shows its release. Both show `rejected` and `rejection_reason`. After that, a release or another rejection gets 409 `already_rejected`. It doesn't make a freezer clean.
 
 **Withdraw an alert** that was a false alarm. It stays on record, with `withdrawn` and `withdrawal_reason`, but stops counting, and its recall list is empty. Rejections stay, and so does the declaration, so declare the ingredient nut-free again if it is.
 
 ## What the spec left to us
-**Why a run is blocked.** A queued run and a refused start both have `blocked_by`, which lists what stops it now, in this order: `nuts_changed`, `run_in_progress`, `washdown_unsigned`, `needs_washdown` or `not_next`. Each has a sentence, and all but the first have the id of the run or washdown that's in the way. In a freezer's queue, `wash_before` also marks each place where the present order will take a washdown.
+**Why a run is blocked.** A queued run and a refused start both have `blocked_by`, which lists what stops it now, in this order: `nuts_changed`, `planned_before_alert`, `run_in_progress`, `washdown_unsigned`, `needs_washdown` or `not_next`. Each has a sentence, and all but the first have the id of the `alert`, `run` or `washdown` that's in the way. Of several alerts, it's the oldest. In a freezer's queue, `wash_before` also marks each place where the present order will take a washdown.
 
-**Edits after a run is planned.** A queued run's `contains_nuts`, `ingredients` and `wash_before` follow its recipe as it stands, and it records its ingredients when it starts. But if an edit to the recipe or to an ingredient changes whether it contains nuts, it's blocked with `nuts_changed`. A planner should cancel it and plan it again. The block also lifts if the answer changes back. **Only the moments of planning and starting are compared,** so nothing notices a mix that was made while the recipe said otherwise in between. A run that was queued before the service recorded this starts as its recipe stands.
+**Edits after a run is planned.** A queued run's `contains_nuts`, `ingredients` and `wash_before` follow its recipe as it stands, and it records its ingredients when it starts. But if an edit to the recipe or to an ingredient changes whether it contains nuts, it's blocked with `nuts_changed`. A planner should cancel it and plan it again. That block also lifts if the answer changes back, unlike an alert's. **Only the moments of planning and starting are compared,** so nothing notices a mix that was made while the recipe said otherwise in between. A run that was queued before the service recorded this starts as its recipe stands.
 
 **Abandoned runs.** An abandoned run with nuts needs a washdown just as a finished one does. A run that's canceled before it starts doesn't.
 
@@ -113,6 +118,7 @@ Below, a freezer is *clean* if each run on it that had nuts, or that a standing 
 - A nut-free run only starts on a clean freezer.
 - A batch is never released while it's exposed, unless the release records a reason.
 - A batch is never released while a standing alert covers it, or once it has been rejected.
+- A run that a standing alert blocks never starts. No edit changes what a recipe is recorded to have had earlier, so none lifts that block.
 - An alert records just the runs that it covers, and raising it leaves its ingredient declared as containing nuts.
 - A run records its ingredients as they stand when it starts, and that record never changes.
 - A run records whether it has nuts when it's planned, and that never changes. It starts with nuts exactly if it was planned with them, unless it was queued before that was recorded.
@@ -125,7 +131,7 @@ Below, a freezer is *clean* if each run on it that had nuts, or that a standing 
 The rules in src/rules.stet are also checked before each change is saved. They only look at what it edits, and nothing checks the whole record as the server runs.
 
 **What should be allowed is allowed:**
-- An operator can start a run exactly when it's first in the queue of an idle freezer, either the freezer is clean or the run has nuts, and it hasn't gained or lost its nuts since it was planned (where that was recorded). Such a start doesn't panic, unless the store finds its own tables damaged.
+- An operator can start a run exactly when it's first in the queue of an idle freezer, either the freezer is clean or the run has nuts, it hasn't gained or lost its nuts since it was planned (where that was recorded), and no alert blocks it. Such a start doesn't panic, unless the store finds its own tables damaged.
 - A run that's going can be ended, which leaves its freezer idle.
 - A cleaner can begin a washdown on an idle freezer, and can sign one that's in progress, which leaves the freezer idle and clean. A cleaner or a quality lead can void any washdown that isn't void yet.
 - A quality lead can release any batch that's waiting and that no standing alert covers: with a reason if it's exposed, and without one if it isn't.
@@ -144,7 +150,7 @@ The rules in src/rules.stet are also checked before each change is saved. They o
 - A run's or a batch's `alerts` has just the standing alerts that cover it, and is absent if there are none.
 - Each batch on a page of `GET /batches` matches its `status`, `exposed` and `alert`. The filters drop no batch that matches. Splitting the matches into pages is only tested, so it isn't proved that a recall list is complete once it's paged.
 - A freezer's `running`, `washing` and `needs_washdown` are right.
-- The check behind `blocked_by` finds nothing in a queued run's way exactly when it can start. Which reasons `blocked_by` then shows, if any, is only tested.
+- The check behind `blocked_by` finds nothing in a queued run's way exactly when it can start. Which reasons `blocked_by` then shows, if any, is only tested, and so is that it names the oldest alert.
 
 **Where the last three lists stop.** They're proved of the functions that make a change or build an answer. It's only tested that each route hands them the right request, and sends their answer as JSON. A request may still fail because the store is full or it runs out of time, and a panic is only ruled out for a start.
 

@@ -38,7 +38,7 @@ fn put(client: web.Client, path: Url, body: Str) {
 
 pub data Row is Json { id: Text }
 pub data Alert is Json { id: Text, run_count: Int }
-data Blocker is Json { code: Text, run: Text? = none }
+data Blocker is Json { code: Text, run: Text? = none, alert: Text? = none }
 data Queued is Json { blocked_by: List<Blocker> }
 data Freezer is Json { queue: List<Queued> }
 pub data Page is Json { items: List<Row>, next: Text? }
@@ -91,9 +91,9 @@ fn page(lead: web.Client, alert: Str, status: Str, exposed: Str, from: Str = "")
 
 fn needs_washdown(run: Str) -> Blocker { Blocker { code: "needs_washdown", run } }
 
-fn check_reads(lead: web.Client, alert: Str, batches: [Text], blocker: Blocker) {
+fn check_reads(lead: web.Client, alert: Str, batches: [Text], blockers: [Blocker]) {
   queue = promptly(() => lead.get_json<Freezer>("/freezers/north")).queue
-  if queue.count(run => run.blocked_by[0] == blocker) != queue_size {
+  if queue.count(run => run.blocked_by.first_items(blockers.size) == blockers) != queue_size {
     panic("a queued run isn't blocked as it should be")
   }
 
@@ -154,18 +154,19 @@ fn main() {
 
   cookie = raise(lead, "cookie")
   if cookie.run_count != 1 { panic("the alert on cookie doesn't cover just the dough") }
-  check_reads(lead, cookie.id, batches, needs_washdown(batches[batch_count - 1]))
+  check_reads(lead, cookie.id, batches, [needs_washdown(batches[batch_count - 1])])
 
   milk = raise(lead, "milk")
   if milk.run_count != batch_count { panic("the alert on milk doesn't cover every run") }
-  check_reads(lead, milk.id, batches, Blocker { code: "nuts_changed" })
+  planned_before = Blocker { code: "planned_before_alert", alert: milk.id }
+  check_reads(lead, milk.id, batches, [Blocker { code: "nuts_changed" }, planned_before])
 
   // With milk declared nut-free again, only the saved alert can block the queue.
   put(lead, "/ingredients/milk", `{"contains_nuts":false}`)
   _ = exec.stop(server, :kill, 0s)
   server = start()
   for alert in [cookie, milk] {
-    check_reads(lead, alert.id, batches, needs_washdown(batches[0]))
+    check_reads(lead, alert.id, batches, [planned_before, needs_washdown(batches[0])])
   }
 
   check_releases(lead, [milk, cookie], batches)

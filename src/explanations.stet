@@ -6,12 +6,13 @@ import ./records { Run }
 import ./state { State }
 import ./tracing
 
-// `code` is for programs, `message` is for people, and `run` or `washdown` is the cause's id.
+// `code` is for programs, `message` is for people, and each of the others is a cause's id.
 pub data Explanation is Json {
   code: Text,
   message: Text,
   run: Text? = none,
   washdown: Text? = none,
+  alert: Text? = none,
 }
 
 pub fn of(state: State, blockers: [Blocker]) -> List<Explanation> {
@@ -31,6 +32,11 @@ fn explain(state: State, blocker: Blocker) -> Explanation {
         code: "nuts_changed",
         message: "This run {change}. A planner should cancel it and plan it again.",
       }
+    }
+    :planned_before_alert(id) => Explanation {
+      code: "planned_before_alert",
+      message: "This run was planned nut-free before an alert said that {state.alert(id).ingredient} had nuts. A planner should cancel it and plan it again.",
+      alert: id,
     }
     :not_next(id) => Explanation {
       code: "not_next",

@@ -1,6 +1,7 @@
 // Decides whether a queued run may start. Operators are refused, and planners are told why, by the
 // same function. Here a run that a standing alert covers counts as a run with nuts.
 
+import ./plans
 import ./records { Alert, CoveredRun, NutRun, Run, has_nuts }
 import ./safety
 import ./state { State }
@@ -8,6 +9,7 @@ import ./tracing
 
 pub type Blocker =
   | nuts_changed(has_nuts_now: Bool)
+  | planned_before_alert(alert_id: Text)
   | not_next(first_id: Text)
   | run_in_progress(run_id: Text)
   | washdown_unsigned(washdown_id: Text)
@@ -24,6 +26,10 @@ pub fn blockers(state: State, id: Str, run: Run) -> List<Blocker> {
   var found = List<Blocker>()
   if run.planned_with_nuts is some(planned) and planned != has_nuts_now {
     found.push(:nuts_changed(has_nuts_now))
+  }
+
+  if plans.blocking_alert(state, run) is some(alert_id) {
+    found.push(:planned_before_alert(alert_id))
   }
 
   match freezer.activity {

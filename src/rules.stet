@@ -4,6 +4,7 @@
 import server/saved_state { Tx }
 import ./access
 import ./gate
+import ./plans
 import ./records { Activity, Alert, Run, Stamp, Start, Washdown, has_nuts }
 import ./state { State }
 import ./tracing
@@ -56,6 +57,10 @@ pub fn runs_start_as_planned(before: State, after: State) -> Bool {
   all_starts(before, after, (_, run, start) => {
     run.planned_with_nuts is none or run.planned_with_nuts == has_nuts(start.mix)
   })
+}
+
+pub fn blocked_runs_wait(before: State, after: State) -> Bool {
+  all_starts(before, after, (_, run, _) => plans.blocking_alert(before, run) is none)
 }
 
 pub fn runs_start_when_idle(before: State, after: State) -> Bool {

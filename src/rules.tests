@@ -579,3 +579,27 @@ test "only a quality lead withdraws an alert, which keeps its record and can't b
     expect refusal(before, lead, state => state.alerts.put("a1", wrong)) == alert_rule
   }
 }
+
+fn at_step(step: Int) -> Stamp { Stamp { ..by("pam"), step } }
+
+// Tries to start r1, which was planned at step -4, with an alert on its milk from step -2. Only the
+// last version of its recipe is known, as in data that an earlier release saved.
+fn refusal_after_alert(planned_with_nuts: Bool?, edited_step: Int) -> Text? {
+  var before = plant_with(:queued)
+  queued = Run { ..run(:queued), planned: at_step(-4), planned_with_nuts }
+  before.save_run("r1", queued)
+  before.recipes.put("vanilla", Recipe { ingredients: ["milk"], edited: at_step(edited_step) })
+  before.alerts.put("a1", Alert { ingredient: "milk", reason: "A call.", raised: at_step(-2) })
+  started = Run { ..queued, progress: :running(start_with(false)) }
+  refusal(before, operator, state => state.save_run("r1", started))
+}
+
+test "a run that a standing alert blocks never starts" {
+  rule: Text = "a run that a standing alert blocks never starts"
+  for edited_step in [-5, -3] { expect refusal_after_alert(false, edited_step) == rule }
+}
+
+test "an alert blocks nothing if older data doesn't say what was planned, or what a recipe had" {
+  expect refusal_after_alert(none, edited_step: -5) is none
+  expect refusal_after_alert(false, edited_step: -1) is none
+}

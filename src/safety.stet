@@ -109,8 +109,8 @@ pub spec fn no_held_batch_is_released(before: State, after: State) -> Bool {
 // a step from before the earliest version that was kept.
 pub spec fn had_ingredient(state: State, recipe_name: Str, step: Int, ingredient: Str) -> Bool {
   (state.recipes.row(recipe_name) is some(recipe)
-    and recipe.edited.step < step
-    and lists(recipe, ingredient))
+      and recipe.edited.step < step
+      and lists(recipe, ingredient))
     or any replaced_step: Int {
       state.past_recipes.row((recipe_name, replaced_step)) is some(past)
         and past.edited.step < step <= replaced_step
@@ -151,7 +151,8 @@ pub spec fn no_blocked_run_starts(before: State, after: State) -> Bool {
 pub spec fn no_edit_changes_the_past(before: State, after: State) -> Bool {
   every name: Text, step: Int, ingredient: Text {
     if step <= before.steps {
-      had_ingredient(after, name, step, ingredient) == had_ingredient(before, name, step, ingredient)
+      had_ingredient(after, name, step, ingredient)
+        == had_ingredient(before, name, step, ingredient)
     }
   }
 }

@@ -104,6 +104,12 @@ pub State is saved_state.Stored {
     )
     proved require runs_start_as_planned
 
+    blocked_runs_wait = tx.keeps_rule(
+      "a run that a standing alert blocks never starts",
+      rules.blocked_runs_wait(before, after),
+    )
+    proved require blocked_runs_wait
+
     runs_start_when_idle = tx.keeps_rule(
       "a run only starts on an idle freezer",
       rules.runs_start_when_idle(before, after),

@@ -61,7 +61,8 @@ fn blockers_of(run: Str) -> List<(Text, Text)> {
   shown = viewer().get("/runs/{run}")
   List.filled_by(shown.int_at("blocked_by.size"), i => {
     code = shown.text_at("blocked_by.{i}.code")
-    (code, if code == "nuts_changed" { "" } else { shown.text_at("blocked_by.{i}.run") })
+    names_no_run = code == "nuts_changed" or code == "planned_before_alert"
+    (code, if names_no_run { "" } else { shown.text_at("blocked_by.{i}.run") })
   })
 }
 
@@ -80,7 +81,8 @@ test "case 1: an alert holds its batch, exposes the next and blocks the queue, e
       expect is_refused(try_release(vanilla), 409, "exposed_to_nuts")
       expect viewer().get("/freezers/f1").json_at("queue.0.wash_before") == "true"
       expect blockers_of(next_vanilla) == [("needs_washdown", dough)]
-      expect blockers_of(next_dough) == [("nuts_changed", ""), ("not_next", next_vanilla)]
+      expect blockers_of(next_dough)
+        == [("nuts_changed", ""), ("planned_before_alert", ""), ("not_next", next_vanilla)]
       kill()
       start([])
     }

@@ -146,7 +146,9 @@ fn main() {
 
   put(lead, "/ingredients/{last_ingredient}", `{"contains_nuts":false}`)
   alerted = planner.get_json<Freezer>("/freezers/{freezer}").queue
-  if alerted.count(run => run.blocked_by[0].code == "needs_washdown") != queue_size - 1 {
+  codes: List<Text> = ["planned_before_alert", "needs_washdown"]
+  if alerted.count(run => run.blocked_by.first_items(2).map(each => each.code) == codes)
+      != queue_size - 1 {
     panic("an alert didn't block the queue")
   }
 
