@@ -42,7 +42,19 @@ fn had(state: State, recipe_name: Str, step: Int, ingredient: Str) -> Bool {
   }
 
   for row in state.past_recipes.all().under(recipe_name).from((recipe_name, step)) {
+    spec key = row.key()
+    prove key.0 == recipe_name
+    prove step <= key.1
+    prove state.past_recipes.row((recipe_name, key.1)) == row.value()
+    prove every other: Int {
+      if step <= other < key.1 { state.past_recipes.row((recipe_name, other)) is none }
+    }
+
     return is_listed_by(row.value(), step, ingredient)
+  }
+
+  prove every other: Int {
+    if step <= other { state.past_recipes.row((recipe_name, other)) is none }
   }
 
   state.recipes.read(recipe_name, recipe => is_listed_by(recipe, step, ingredient)) == true
