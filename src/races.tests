@@ -292,3 +292,26 @@ test "whatever fails, releasing through is saved whole or not at all, and a retr
     expect plant.ids_at("/batches?status=awaiting_release") == [c]
   })
 }
+
+test "if a run is planned as an alert is raised and its recipe edited, it goes by what came first" {
+  plant.with_cookies(() => {
+    (planned, raised, edited) = simulate(
+      only: [],
+      () => tasks.all(
+        () => planner().post("/freezers/f1/runs", `{"recipe":"dough"}`),
+        () => plant.try_alert("cookie"),
+        () => plant.person("quade").put("/recipes/dough", `{"ingredients":["milk"]}`),
+      ),
+    )
+
+    step = planned.int_at("planned.step")
+    started = try_start(planned.text_at("id"))
+    if edited.int_at("edited.step") < step {
+      expect succeeded(started)
+    } else if step < raised.int_at("raised.step") {
+      expect is_refused(started, 409, "planned_before_alert")
+    } else {
+      expect is_refused(started, 409, "nuts_changed") and started.int_at("blocked_by.size") == 1
+    }
+  })
+}
