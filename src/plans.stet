@@ -41,6 +41,7 @@ fn had(state: State, recipe_name: Str, step: Int, ingredient: Str) -> Bool {
     result == safety.had_ingredient(state, recipe_name, step, ingredient)
   }
 
+  // The version that stood then is the first that was replaced since, or else the one it has now.
   for row in state.past_recipes.all().under(recipe_name).from((recipe_name, step)) {
     spec key = row.key()
     prove key.0 == recipe_name
