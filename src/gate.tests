@@ -1,7 +1,7 @@
 import server/scenarios { move_clock }
 import ./plant {
-  begin_run, finish_run, is_refused, make, operator, plan, planner, reorder, try_start, viewer,
-  wash, why, with_plant,
+  Blocker, begin_run, finish_run, is_refused, make, operator, plan, planner, reorder, try_start,
+  viewer, wash, why, with_plant,
 }
 
 with scenarios
@@ -95,5 +95,32 @@ test "a freezer is blocked again once every washdown since its nuts is void" {
     plant.void_washdown(first)
     plant.void_washdown(plant.begin_washdown())
     expect is_kept_from_nuts(plan("vanilla"))
+  })
+}
+
+test "each reason names the run or the washdown that's in the way, and says so in a sentence" {
+  with_plant(() => {
+    (praline, vanilla) = (plan("praline"), plan("vanilla"))
+    expect plant.blockers_of(vanilla) == [
+      Blocker {
+        code: "not_next",
+        message: "A run of praline is first in the queue.",
+        run: praline,
+      },
+    ]
+
+    expect try_start(praline).status() == 200
+    message = "A run of praline has to be finished or abandoned first."
+    expect plant.blockers_of(vanilla)
+      == [Blocker { code: "run_in_progress", message, run: praline }]
+
+    finish_run(praline)
+    washdown = plant.begin_washdown()
+    expect plant.reasons(vanilla) == ["washdown_unsigned", "needs_washdown"]
+    expect plant.blockers_of(vanilla)[0] == Blocker {
+      code: "washdown_unsigned",
+      message: "The washdown that cleo began hasn't been signed yet.",
+      washdown,
+    }
   })
 }

@@ -3,17 +3,11 @@
 
 import server/scenarios { kill, move_clock, start }
 import ./plant {
-  alert_on, declare, finish_run, is_refused, plan, planner, try_start, viewer, with_cookies,
-  with_plant, write_recipe,
+  alert_on, declare, finish_run, is_refused, plan, planner, reasons, try_start, viewer,
+  with_cookies, with_plant, write_recipe,
 }
 
 with scenarios
-
-// Returns the codes in a queued run's `blocked_by`.
-fn reasons(run: Str) -> List<Text> {
-  shown = viewer().get("/runs/{run}")
-  List.filled_by(shown.int_at("blocked_by.size"), i => shown.text_at("blocked_by.{i}.code"))
-}
 
 fn is_kept_to_plan(run: Str) -> Bool { is_refused(try_start(run), 409, "nuts_changed") }
 
@@ -110,8 +104,8 @@ test "the reason says which way the run changed and what to do, and names nothin
 fn is_blocked_by(run: Str, alert: Str) -> Bool {
   refused = try_start(run)
   is_refused(refused, 409, "planned_before_alert")
-    and refused.int_at("blocked_by.size") == 1
-    and refused.text_at("blocked_by.0.alert") == alert
+    and plant.blockers_in(refused) is [only]
+    and only.alert == alert
 }
 
 test "a run that was planned before an alert stays blocked until it's planned again" {
@@ -279,11 +273,9 @@ fn Model.act(edit self, action: Action) {
 
 fn Model.check(self) {
   for run in @runs {
-    codes = @reasons(run)
-    expect reasons(run.id) == codes
-    if run.alerts.first() is some(oldest) {
-      expect viewer().get("/runs/{run.id}").text_at("blocked_by.{codes.size - 1}.alert") == oldest
-    }
+    blockers = plant.blockers_of(run.id)
+    expect blockers.map(blocker => blocker.code) == @reasons(run)
+    expect blockers.last()?.alert == run.alerts.first()
   }
 }
 

@@ -1,6 +1,6 @@
 // What the scenes share: the real server on a simulated machine, and the plant's staff.
 
-import json
+import json { Json }
 import server/scenarios { Reply, TestClient, as_user }
 import ./main
 
@@ -93,6 +93,27 @@ pub fn queue(freezer: Str = "f1") -> List<Text> {
   shown = viewer().get("/freezers/{freezer}")
   List.filled_by(shown.int_at("queue.size"), i => shown.text_at("queue.{i}.id"))
 }
+
+// One entry in a queued run's `blocked_by`.
+pub data Blocker is Json {
+  code: Text,
+  message: Text,
+  run: Text? = none,
+  washdown: Text? = none,
+  alert: Text? = none,
+}
+
+// Reads the `blocked_by` at this path in a reply.
+pub fn blockers_in(reply: Reply, path: Str = "blocked_by") -> List<Blocker> {
+  json.decode_strict<List<Blocker>>(reply.json_at(path)) catch _ {
+    panic("it isn't a `blocked_by`")
+  }
+}
+
+pub fn blockers_of(run: Str) -> List<Blocker> { blockers_in(viewer().get("/runs/{run}")) }
+
+// Returns just their codes.
+pub fn reasons(run: Str) -> List<Text> { blockers_of(run).map(blocker => blocker.code) }
 
 pub const why: Str = `{"reason":"It was a mistake."}`
 

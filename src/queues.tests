@@ -140,9 +140,8 @@ fn Model.check(self) {
   expect shown.int_at("queue.size") == @queue.size and shown.int_at("queued_runs") == @queue.size
   for at, run in @queue {
     expect shown.text_at("queue.{at}.id") == run.id
-    path = "queue.{at}.blocked_by"
-    codes = List.filled_by(shown.int_at("{path}.size"), i => shown.text_at("{path}.{i}.code"))
-    expect codes == @reasons(at)
+    blockers = plant.blockers_in(shown, "queue.{at}.blocked_by")
+    expect blockers.map(blocker => blocker.code) == @reasons(at)
 
     follows_nuts = if at > 0 {
       @has_nuts(@queue[at - 1].flavor)

@@ -56,14 +56,9 @@ test "case 4: edits before or after an alert don't change what it covers" {
   })
 }
 
-// Returns the code of each of a queued run's blockers, and the run that it names or "".
-fn blockers_of(run: Str) -> List<(Text, Text)> {
-  shown = viewer().get("/runs/{run}")
-  List.filled_by(shown.int_at("blocked_by.size"), i => {
-    code = shown.text_at("blocked_by.{i}.code")
-    names_no_run = code == "nuts_changed" or code == "planned_before_alert"
-    (code, if names_no_run { "" } else { shown.text_at("blocked_by.{i}.run") })
-  })
+// Returns the code of each of a queued run's blockers, and any run that it names.
+fn causes(run: Str) -> List<(Text, Text?)> {
+  plant.blockers_of(run).map(blocker => (blocker.code, blocker.run))
 }
 
 test "case 1: an alert holds its batch, exposes the next and blocks the queue, even after a restart" {
@@ -80,9 +75,9 @@ test "case 1: an alert holds its batch, exposes the next and blocks the queue, e
       expect viewer().get("/batches/{vanilla}").text_at("exposed_to") == dough
       expect is_refused(try_release(vanilla), 409, "exposed_to_nuts")
       expect viewer().get("/freezers/f1").json_at("queue.0.wash_before") == "true"
-      expect blockers_of(next_vanilla) == [("needs_washdown", dough)]
-      expect blockers_of(next_dough)
-        == [("nuts_changed", ""), ("planned_before_alert", ""), ("not_next", next_vanilla)]
+      expect causes(next_vanilla) == [("needs_washdown", dough)]
+      expect causes(next_dough)
+        == [("nuts_changed", none), ("planned_before_alert", none), ("not_next", next_vanilla)]
       kill()
       start([])
     }
@@ -100,12 +95,12 @@ test "a covered run that's going makes its freezer dirty, and is named once it h
     _ = alert_on("cookie")
     expect needs_washdown("f2")
     expect viewer().get("/freezers/f2").json_at("queue.0.wash_before") == "true"
-    expect blockers_of(after_it) == [("run_in_progress", alone)]
-    expect blockers_of(next) == [("run_in_progress", going), ("needs_washdown", first)]
+    expect causes(after_it) == [("run_in_progress", alone)]
+    expect causes(next) == [("run_in_progress", going), ("needs_washdown", first)]
     expect viewer().get("/runs/{going}").text_at("exposed_to") == first
 
     plant.finish_run(going)
-    expect blockers_of(next) == [("needs_washdown", going)]
+    expect causes(next) == [("needs_washdown", going)]
   })
 }
 
@@ -114,11 +109,11 @@ test "the last run is the one that counts, whether it had nuts or is covered" {
     (_, washdown, dough) = (make("praline"), wash(), make("dough"))
     (_, praline) = (make("dough", "f2"), make("praline", "f2"))
     _ = alert_on("cookie")
-    expect blockers_of(plan("vanilla", "f2")) == [("needs_washdown", praline)]
+    expect causes(plan("vanilla", "f2")) == [("needs_washdown", praline)]
     next = plan("vanilla")
-    expect blockers_of(next) == [("needs_washdown", dough)]
+    expect causes(next) == [("needs_washdown", dough)]
     plant.void_washdown(washdown)
-    expect blockers_of(next) == [("needs_washdown", dough)]
+    expect causes(next) == [("needs_washdown", dough)]
   })
 }
 
