@@ -1,4 +1,4 @@
-import server/scenarios { becomes_true, write_file }
+import server/scenarios
 import ./plant {
   alert_on, with_cookies, begin_run, cleaner, ids_at, is_refused, make, operator, person, planner,
   try_reject, try_release, viewer, why, with_plant,
@@ -18,19 +18,6 @@ test "only a quality lead can release a batch" {
     expect ids_at("/batches?status=awaiting_release") == [second]
     expect ids_at("/batches?status=released") == [first]
     expect ids_at("/batches") == [second, first]
-  })
-}
-
-test "a batch still shows who released it after they've left, and another lead can't replace them" {
-  with_plant(() => {
-    batch = make("vanilla")
-    expect try_release(batch).status() == 200
-    write_file("staff.txt", plant.staff_file.replace("quinn", "rosa"))
-    expect becomes_true(5s, () => person("rosa").get("/batches").status() == 200)
-    expect try_release(batch).status() == 401
-
-    expect is_refused(person("rosa").post("/batches/{batch}/release", ""), 409, "already_released")
-    expect viewer().get("/batches/{batch}").text_at("released.by") == "quinn"
   })
 }
 

@@ -2,7 +2,7 @@
 
 import server/access_test { Customer }
 import server/request_search
-import server/scenarios { anonymous, becomes_true, write_file }
+import server/scenarios { anonymous }
 import ./plant { cleaner, lead, operator, person, planner, viewer, with_server }
 
 with scenarios
@@ -12,27 +12,6 @@ test "nothing can be read without a token from the staff file" {
     expect anonymous().get("/ingredients").status() == 401
     expect person("stranger").get("/ingredients").status() == 401
     expect viewer().get("/ingredients").status() == 200
-  })
-}
-
-test "edits to the staff file take effect without a restart" {
-  with_server(() => {
-    write_file("staff.txt", plant.staff_file.replace("quinn", "rosa"))
-    expect becomes_true(5s, () => lead().get("/ingredients").status() == 401)
-    expect person("rosa").put("/ingredients/milk", `{"contains_nuts":false}`).status() == 200
-  })
-}
-
-test "signing in goes by the last good list until a bad line is mended" {
-  with_server(() => {
-    without_quinn = plant.staff_file.replace("quinn", "rosa")
-    write_file("staff.txt", without_quinn + "newcomer 2\n")
-    scenarios.wait(1m)
-    expect lead().get("/ingredients").status() == 200
-    expect person("rosa").get("/ingredients").status() == 401
-
-    write_file("staff.txt", without_quinn)
-    expect becomes_true(5s, () => lead().get("/ingredients").status() == 401)
   })
 }
 

@@ -1,4 +1,4 @@
-import server/scenarios { kill, move_clock, start, write_file }
+import server/scenarios { kill, move_clock, start }
 import ./plant {
   alert_on, begin_run, cleaner, finish_run, ids_at, is_refused, lead, make, operator, person, plan,
   planner, released_in, try_reject, try_release, try_release_through, try_start, viewer, why,
@@ -135,21 +135,6 @@ test "a held batch doesn't count toward the 200, or as one more" {
     (held, _) = (make("dough"), alert_on("cookie"))
     expect through(held) == (copy batches[..200], count == 201)
     expect through(held) == (copy batches[200..], false)
-  })
-}
-
-test "it goes by the staff file as a single release does" {
-  with_plant(() => {
-    batch = make("vanilla")
-    write_file("staff.txt", plant.staff_file + "newcomer 2\n")
-    for id in [batch, "nothing"] {
-      expect is_refused(try_release_through(id), 503, "staff_file_broken")
-    }
-
-    expect planner().post("/batches/{batch}/release-through", "").status() == 403
-    write_file("staff.txt", plant.staff_file.replace("quinn", "rosa"))
-    expect try_release_through(batch).status() == 401
-    expect lead().get("/batches/{batch}").text_at("status") == "awaiting_release"
   })
 }
 

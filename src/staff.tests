@@ -1,19 +1,84 @@
-// Scenes in which the staff file is edited, broken and mended as the server runs.
+// Scenes in which the staff file is edited, broken and mended as the server runs. No other
+// scenes edit it.
 
 import tasks
-import server/scenarios { Reply, remove_file, set_disk_fault, wait, write_file }
+import server/scenarios { Reply, becomes_true, remove_file, set_disk_fault, wait, write_file }
 import ./plant { is_refused, lead, make, person, try_release, viewer, why, with_plant }
 
 with scenarios
 
-fn without_quinn() -> Text {
-  plant.staff_file.replace("quinn 4 token-of-quinn-for-tests\n", "")
+// What an edit does to Quinn, and what else it does to the file. Quade is a lead throughout.
+type Quinn = lead | demoted | dismissed | replaced_by_rosa
+
+type Damage =
+  | intact
+  | bad_first_line
+  | bad_last_line
+  | cut_short
+  | comments_only
+  | emptied
+  | deleted
+
+table line_for(quinn: Quinn) -> Str {
+  :lead             => "quinn 4 token-of-quinn-for-tests\n"
+  :demoted          => "quinn 0 token-of-quinn-for-tests\n"
+  :dismissed        => ""
+  :replaced_by_rosa => "rosa 4 token-of-rosa-for-tests\n"
+}
+
+// Saves the plant's usual staff file, with these differences.
+fn save_staff(quinn: Quinn = :lead, damage: Damage = :intact) {
+  staff = plant.staff_file.replace(line_for(:lead), line_for(quinn))
+  match damage {
+    :intact => write_file("staff.txt", staff)
+    :bad_first_line => write_file("staff.txt", "newcomer 2\n" + staff)
+    :bad_last_line => write_file("staff.txt", staff + "newcomer 2\n")
+    :cut_short => write_file("staff.txt", staff + "newcomer 2 token")
+    :comments_only => write_file("staff.txt", "# Nobody works here.\n")
+    :emptied => write_file("staff.txt", "")
+    :deleted => remove_file("staff.txt")
+  }
+}
+
+fn restore_staff() { save_staff(quinn: :lead, damage: :intact) }
+
+test "edits to the staff file take effect without a restart" {
+  plant.with_server(() => {
+    save_staff(quinn: :replaced_by_rosa)
+    expect becomes_true(5s, () => lead().get("/ingredients").status() == 401)
+    expect person("rosa").put("/ingredients/milk", `{"contains_nuts":false}`).status() == 200
+  })
+}
+
+test "signing in goes by the last good list until a bad line is mended" {
+  plant.with_server(() => {
+    save_staff(quinn: :replaced_by_rosa, damage: :bad_last_line)
+    wait(1m)
+    expect lead().get("/ingredients").status() == 200
+    expect person("rosa").get("/ingredients").status() == 401
+
+    save_staff(quinn: :replaced_by_rosa)
+    expect becomes_true(5s, () => lead().get("/ingredients").status() == 401)
+  })
+}
+
+test "a batch still shows who released it after they've left, and another lead can't replace them" {
+  with_plant(() => {
+    batch = make("vanilla")
+    expect try_release(batch).status() == 200
+    save_staff(quinn: :replaced_by_rosa)
+    expect becomes_true(5s, () => person("rosa").get("/batches").status() == 200)
+    expect try_release(batch).status() == 401
+
+    expect is_refused(person("rosa").post("/batches/{batch}/release", ""), 409, "already_released")
+    expect viewer().get("/batches/{batch}").text_at("released.by") == "quinn"
+  })
 }
 
 test "an edit that dismisses a lead and has a bad line stops all releases until it's mended" {
   with_plant(() => {
     batch = make("vanilla")
-    write_file("staff.txt", without_quinn() + "newcomer 2\n")
+    save_staff(quinn: :dismissed, damage: :bad_last_line)
     wait(5s)
     for name in ["quinn", "quade"] {
       refused = person(name).post("/batches/{batch}/release", "")
@@ -22,7 +87,7 @@ test "an edit that dismisses a lead and has a bad line stops all releases until 
 
     expect viewer().get("/batches/{batch}").text_at("status") == "awaiting_release"
 
-    write_file("staff.txt", without_quinn())
+    save_staff(quinn: :dismissed)
     wait(5s)
     expect try_release(batch).status() == 401
     expect person("quade").post("/batches/{batch}/release", "").text_at("released.by") == "quade"
@@ -32,7 +97,7 @@ test "an edit that dismisses a lead and has a bad line stops all releases until 
 test "while the staff file is missing, the plant keeps running and releases wait" {
   with_plant(() => {
     (praline, washdown, vanilla) = (make("praline"), plant.wash(), make("vanilla"))
-    remove_file("staff.txt")
+    save_staff(damage: :deleted)
     wait(5s)
     plant.void_washdown(washdown)
     expect viewer().get("/batches/{vanilla}").text_at("exposed_to") == praline
@@ -40,7 +105,7 @@ test "while the staff file is missing, the plant keeps running and releases wait
     expect is_refused(refused, 503, "staff_file_broken")
     _ = plant.begin_run("praline")
 
-    write_file("staff.txt", plant.staff_file)
+    restore_staff()
     wait(5s)
     expect lead().post("/batches/{vanilla}/release-anyway", why).status() == 200
   })
@@ -49,7 +114,7 @@ test "while the staff file is missing, the plant keeps running and releases wait
 test "while the staff file is missing, a lead can still raise an alert and reject a batch" {
   with_plant(() => {
     batch = make("vanilla")
-    remove_file("staff.txt")
+    save_staff(damage: :deleted)
     wait(5s)
     alert = plant.alert_on("milk")
     expect plant.try_reject(batch).status() == 200
@@ -60,7 +125,7 @@ test "while the staff file is missing, a lead can still raise an alert and rejec
 test "a bad line in the staff file stops a withdrawal, but not an alert or a rejection" {
   with_plant(() => {
     (batch, alert) = (make("vanilla"), plant.alert_on("pecan"))
-    write_file("staff.txt", plant.staff_file + "newcomer 2\n")
+    save_staff(damage: :bad_last_line)
     for id in [alert, "no-such-alert"] {
       refused = plant.try_withdraw(id)
       expect is_refused(refused, 503, "staff_file_broken")
@@ -73,7 +138,7 @@ test "a bad line in the staff file stops a withdrawal, but not an alert or a rej
     expect plant.try_alert("pecan").status() == 201
     expect plant.try_reject(batch).status() == 200
 
-    write_file("staff.txt", plant.staff_file)
+    restore_staff()
     expect plant.try_withdraw(alert).status() == 200
   })
 }
@@ -81,7 +146,7 @@ test "a bad line in the staff file stops a withdrawal, but not an alert or a rej
 test "a lead who has just been dismissed gets the same 401 for a withdrawal as for a release" {
   with_plant(() => {
     (batch, alert) = (make("vanilla"), plant.alert_on("pecan"))
-    write_file("staff.txt", without_quinn())
+    save_staff(quinn: :dismissed)
     refused = plant.try_withdraw(alert)
     expect refused.status() == 401 and refused.body == try_release(batch).body
     expect lead().get("/alerts/{alert}").text_at("status") == "standing"  // The token still works.
@@ -91,7 +156,7 @@ test "a lead who has just been dismissed gets the same 401 for a withdrawal as f
 test "a lead is told just that the file needs mending, and anyone else is refused as usual" {
   with_plant(() => {
     batch = make("vanilla")
-    write_file("staff.txt", plant.staff_file + "newcomer 2\n")
+    save_staff(damage: :bad_last_line)
     wait(5s)
     for id in [batch, "no-such-batch"] {
       expect try_release(id).body
@@ -103,19 +168,34 @@ test "a lead is told just that the file needs mending, and anyone else is refuse
   })
 }
 
+test "releasing through a batch goes by the staff file as a single release does" {
+  with_plant(() => {
+    batch = make("vanilla")
+    save_staff(damage: :bad_last_line)
+    for id in [batch, "nothing"] {
+      expect is_refused(plant.try_release_through(id), 503, "staff_file_broken")
+    }
+
+    expect plant.planner().post("/batches/{batch}/release-through", "").status() == 403
+    save_staff(quinn: :replaced_by_rosa)
+    expect plant.try_release_through(batch).status() == 401
+    expect lead().get("/batches/{batch}").text_at("status") == "awaiting_release"
+  })
+}
+
 test "a release that a broken file refused can be retried, and one that was done isn't denied" {
   with_plant(() => {
     (batch, retrier) = (make("vanilla"), lead().with_header("idempotency-key", "release"))
-    remove_file("staff.txt")
+    save_staff(damage: :deleted)
     wait(5s)
     expect is_refused(retrier.post("/batches/{batch}/release", ""), 503, "staff_file_broken")
 
-    write_file("staff.txt", plant.staff_file)
+    restore_staff()
     wait(5s)
     released = retrier.post("/batches/{batch}/release", "")
     expect released.status() == 200
 
-    remove_file("staff.txt")
+    save_staff(damage: :deleted)
     wait(5s)
     expect retrier.post("/batches/{batch}/release", "").body == released.body
   })
@@ -136,7 +216,7 @@ fn menu() -> Text {
 test "while the staff file is broken, nuts can be declared, but not declared or edited away" {
   plant.with_cookies(() => {
     before = menu()
-    write_file("staff.txt", without_quinn() + "newcomer 2\n")
+    save_staff(quinn: :dismissed, damage: :bad_last_line)
     wait(6s)
     for ingredient in ["pecan", "sugar"] {
       for name in ["quinn", "quade"] {
@@ -155,7 +235,7 @@ test "while the staff file is broken, nuts can be declared, but not declared or 
     expect declare_by("quade", "cookie", true).status() == 200
     _ = make("praline")
 
-    write_file("staff.txt", without_quinn())
+    save_staff(quinn: :dismissed)
     wait(5s)
     expect declare_by("quinn", "cookie", false).status() == 401
     expect declare_by("quade", "cookie", false).status() == 200
@@ -172,7 +252,7 @@ test "a lead can't outlast a dismissal by sending a release slowly" {
       () => lead().with_slow_body(delay).post("/batches/{batch}/release-anyway", why),
       () => {
         wait(500ms)
-        write_file("staff.txt", without_quinn())
+        save_staff(quinn: :dismissed)
       },
     )
 
@@ -181,33 +261,13 @@ test "a lead can't outlast a dismissal by sending a release slowly" {
   })
 }
 
-// What an edit does to Quinn, and what else it does to the file. Quade is a lead throughout.
-type Quinn = lead | demoted | dismissed
-type Damage = intact | bad_line | cut_short | comments_only | emptied | deleted
 type Pause = no_time | a_second | five_seconds | minutes
 
 data Edit { quinn: Quinn, damage: Damage, then: Pause, is_exposed: Bool = false }
 type Edits = List<Edit> where it.size <= 6
 
-fn Edit.save(self) {
-  staff = plant.staff_file.replace("quinn 4 token-of-quinn-for-tests\n", match @quinn {
-    :lead => "quinn 4 token-of-quinn-for-tests\n"
-    :demoted => "quinn 0 token-of-quinn-for-tests\n"
-    :dismissed => ""
-  })
-
-  match @damage {
-    :intact => write_file("staff.txt", staff)
-    :bad_line => write_file("staff.txt", "newcomer 2\n" + staff)
-    :cut_short => write_file("staff.txt", staff + "newcomer 2 token")
-    :comments_only => write_file("staff.txt", "# Nobody works here.\n")
-    :emptied => write_file("staff.txt", "")
-    :deleted => remove_file("staff.txt")
-  }
-}
-
 fn Edit.lists_quinn_as_lead(self) -> Bool {
-  @quinn is :lead and @damage is :intact | :bad_line | :cut_short
+  @quinn is :lead and @damage is :intact | :bad_first_line | :bad_last_line | :cut_short
 }
 
 table length_of(pause: Pause) -> Duration {
@@ -271,7 +331,7 @@ fn try_edits(edits: [Edit]) {
       (first, second) = make_two(change.is_exposed)
       (older, newer) = (alert_by_quade(), alert_by_quade())
       pause = length_of(change.then)
-      change.save()
+      save_staff(change.quinn, change.damage)
       wait(pause)
       time_off = if change.lists_quinn_as_lead() { 0s } else { time_off + pause }
       for (by_quinn, by_quade) in [
@@ -297,7 +357,7 @@ fn try_edits(edits: [Edit]) {
             and by_quinn.status() == match change.quinn {
               :lead => 200
               :demoted => 403
-              :dismissed => 401
+              :dismissed | :replaced_by_rosa => 401
             }
         }
       }
@@ -314,7 +374,7 @@ test "whatever edits are made, only a lead on a sound staff file can let nuts sh
 
 test "a lead who was taken off a broken file gets no chance in the moment that it's mended" {
   set_time_limit(5m)
-  (quinn, damage) = (Quinn.all[each(1..3)], Damage.all[each(1..6)])
+  (quinn, damage) = (each(Quinn.all[1..]), each(Damage.all[1..]))
   is_exposed = each(0..2) == 1
   try_edits([
     Edit { quinn, damage, then: :minutes, is_exposed },
