@@ -247,7 +247,7 @@ test "a lead can't outlast a dismissal by sending a release slowly" {
   with_plant(() => {
     // The server gives up on the slower one before its route sees it.
     (delay, status) = [(1s, 401), (7s, 503)][each(0..2)]
-    (batch, _) = make_two(is_exposed: true)
+    batch = Guarded.release_anyway.prepare()
     (refused, _) = tasks.all(
       () => lead().with_slow_body(delay).post("/batches/{batch}/release-anyway", why),
       () => {
@@ -261,14 +261,66 @@ test "a lead can't outlast a dismissal by sending a release slowly" {
   })
 }
 
-type Pause = no_time | a_second | five_seconds | minutes
+// Each request that goes by the staff file. The tests below try them all, so list a new one here.
+type Guarded = release | release_anyway | release_through | withdrawal | nut_free | recipe
 
-data Edit { quinn: Quinn, damage: Damage, then: Pause, is_exposed: Bool = false }
-type Edits = List<Edit> where it.size <= 6
-
-fn Edit.lists_quinn_as_lead(self) -> Bool {
-  @quinn is :lead and @damage is :intact | :bad_first_line | :bad_last_line | :cut_short
+// Returns the id or the name of something that this request can be sent for. It works whatever has
+// been done to the staff file.
+fn Guarded.prepare(self) -> Text {
+  match self {
+    :release | :release_through => {
+      _ = plant.wash()
+      make("vanilla")
+    }
+    :release_anyway => {
+      (_, washdown, batch) = (make("praline"), plant.wash(), make("vanilla"))
+      expect plant.cleaner().post("/washdowns/{washdown}/void", why).status() == 200
+      batch
+    }
+    // This alert covers no run, so it holds no batch.
+    :withdrawal =>
+      person("quade").post("/alerts", `{"ingredient":"pecan","reason":"A call."}`).text_at("id")
+    :nut_free => {
+      expect declare_by("quade", "sugar", true).status() == 200
+      "sugar"
+    }
+    :recipe => "plain"
+  }
 }
+
+fn records() -> Text {
+  menu() + viewer().get("/batches").body + viewer().get("/alerts").body
+}
+
+// Sends the request as this person, and expects the record to agree with the reply. A declaration
+// or a recipe gets a new stamp whenever it's saved.
+fn Guarded.send(self, name: Str, target: Str) -> Reply {
+  before = records()
+  reply = match self {
+    :release => person(name).post("/batches/{target}/release", "")
+    :release_anyway => person(name).post("/batches/{target}/release-anyway", why)
+    :release_through => person(name).post("/batches/{target}/release-through", "")
+    :withdrawal => person(name).post("/alerts/{target}/withdraw", why)
+    :nut_free => declare_by(name, target, false)
+    :recipe => save_milk_alone(name, target)
+  }
+
+  expect (records() != before) == (reply.status() == 200)
+  if reply.status() == 200 { expect @is_done(target) }
+  reply
+}
+
+fn Guarded.is_done(self, target: Str) -> Bool {
+  match self {
+    :release | :release_anyway | :release_through =>
+      viewer().get("/batches/{target}").text_at("status") == "released"
+    :withdrawal => viewer().get("/alerts/{target}").text_at("status") == "withdrawn"
+    :nut_free => menu().contains("\"name\":\"{target}\",\"contains_nuts\":false")
+    :recipe => viewer().get("/recipes/{target}").int_at("ingredients.size") == 1
+  }
+}
+
+type Pause = no_time | a_second | five_seconds | minutes
 
 table length_of(pause: Pause) -> Duration {
   :no_time      => 0s
@@ -277,78 +329,25 @@ table length_of(pause: Pause) -> Duration {
   :minutes      => 3m
 }
 
-// Returns two batches that are waiting, which are both exposed or both not.
-fn make_two(is_exposed: Bool) -> (Text, Text) {
-  (_, washdown) = (make("praline"), plant.wash())
-  batches = (make("vanilla"), make("vanilla"))
-  if is_exposed {
-    expect plant.cleaner().post("/washdowns/{washdown}/void", why).status() == 200
-  }
+data Edit { quinn: Quinn, damage: Damage, then: Pause }
+type Edits = List<Edit> where it.size <= 6
 
-  batches
+fn Edit.lists_quinn_as_lead(self) -> Bool {
+  @quinn is :lead and @damage is :intact | :bad_first_line | :bad_last_line | :cut_short
 }
 
-// It covers no run, so it holds no batch.
-fn alert_by_quade() -> Text {
-  person("quade").post("/alerts", `{"ingredient":"pecan","reason":"A call."}`).text_at("id")
-}
-
-// Tries the route that suits the batch, and expects the record to agree with the reply.
-fn release_by(name: Str, batch: Str, is_exposed: Bool) -> Reply {
-  reply = if is_exposed {
-    person(name).post("/batches/{batch}/release-anyway", why)
-  } else {
-    person(name).post("/batches/{batch}/release", "")
-  }
-
-  expect (viewer().get("/batches/{batch}").text_at("status") == "released")
-    == (reply.status() == 200)
-  reply
-}
-
-// The same for a withdrawal.
-fn withdraw_by(name: Str, alert: Str) -> Reply {
-  reply = person(name).post("/alerts/{alert}/withdraw", why)
-  expect (viewer().get("/alerts/{alert}").text_at("status") == "withdrawn")
-    == (reply.status() == 200)
-  reply
-}
-
-// The same for a declaration or a recipe, which gets a new stamp whenever it's saved.
-fn edit_menu(send: fn() -> Reply) -> Reply {
-  before = menu()
-  reply = send()
-  expect (menu() != before) == (reply.status() == 200)
-  reply
-}
-
-// Makes each edit in turn. After each, both leads try all that could let nuts ship: they release a
-// batch, withdraw an alert, declare something nut-free and save a recipe.
+// Makes each edit in turn. After each, both leads send every request that could let nuts ship.
 fn try_edits(edits: [Edit]) {
   with_plant(() => {
     var time_off: Duration = 0s  // For at least this long, the file hasn't had Quinn as a lead.
     for change in edits {
-      (first, second) = make_two(change.is_exposed)
-      (older, newer) = (alert_by_quade(), alert_by_quade())
+      trials = Guarded.all.map(request => (request, request.prepare(), request.prepare()))
       pause = length_of(change.then)
       save_staff(change.quinn, change.damage)
       wait(pause)
       time_off = if change.lists_quinn_as_lead() { 0s } else { time_off + pause }
-      for (by_quinn, by_quade) in [
-        (
-          release_by("quinn", first, change.is_exposed),
-          release_by("quade", second, change.is_exposed),
-        ),
-        (withdraw_by("quinn", older), withdraw_by("quade", newer)),
-        (
-          edit_menu(() => declare_by("quinn", "sugar", false)),
-          edit_menu(() => declare_by("quade", "sugar", false)),
-        ),
-        (
-          edit_menu(() => save_milk_alone("quinn", "plain")),
-          edit_menu(() => save_milk_alone("quade", "plain")),
-        ),
-      ] {
+      for (request, first, second) in trials {
+        (by_quinn, by_quade) = (request.send("quinn", first), request.send("quade", second))
         if time_off >= 5s { expect by_quinn.status() != 200 }
         if change.damage is not :intact {
           expect is_refused(by_quade, 503, "staff_file_broken") and by_quinn.status() != 200
@@ -362,7 +361,8 @@ fn try_edits(edits: [Edit]) {
         }
       }
 
-      expect edit_menu(() => declare_by("quade", "sugar", true)).status() == 200
+      before = menu()
+      expect declare_by("quade", "sugar", true).status() == 200 and menu() != before
     }
   })
 }
@@ -375,53 +375,32 @@ test "whatever edits are made, only a lead on a sound staff file can let nuts sh
 test "a lead who was taken off a broken file gets no chance in the moment that it's mended" {
   set_time_limit(5m)
   (quinn, damage) = (each(Quinn.all[1..]), each(Damage.all[1..]))
-  is_exposed = each(0..2) == 1
   try_edits([
-    Edit { quinn, damage, then: :minutes, is_exposed },
-    Edit { quinn, damage: :intact, then: :no_time, is_exposed },
-    Edit { quinn: :lead, damage: :intact, then: :five_seconds, is_exposed },
+    Edit { quinn, damage, then: :minutes },
+    Edit { quinn, damage: :intact, then: :no_time },
+    Edit { quinn: :lead, damage: :intact, then: :five_seconds },
   ])
 }
 
-// Each request that goes by the staff file.
-type Guarded = release | release_anyway | release_through | withdrawal | nut_free | recipe
-
-fn send_as_quinn(request: Guarded, batch: Str, alert: Str) -> Reply {
-  match request {
-    :release => try_release(batch)
-    :release_anyway => plant.try_release_anyway(batch)
-    :release_through => plant.try_release_through(batch)
-    :withdrawal => plant.try_withdraw(alert)
-    :nut_free => declare_by("quinn", "pecan", false)
-    :recipe => save_milk_alone("quinn", "praline")
-  }
-}
-
-fn records() -> Text {
-  menu() + viewer().get("/batches").body + viewer().get("/alerts").body
-}
-
-test "a request that's held up for over three seconds changes nothing, and can be sent again" {
-  request = Guarded.all[each(0..Guarded.all.size)]
+test "a request that's delayed for over three seconds changes nothing, and can be sent again" {
+  request = each(Guarded.all)
 
   // The fake disk lets a stalled call go on up to a second after it's mended.
   (delay, is_too_long) = [(2s, false), (3s, true), (12s, true)][each(0..3)]
   with_plant(() => {
-    ((batch, _), alert) = (make_two(is_exposed: request is :release_anyway), alert_by_quade())
-    before = records()
+    target = request.prepare()
     set_disk_fault(:stalled("staff.txt"))
     (reply, _) = tasks.all(
-      () => send_as_quinn(request, batch, alert),
+      () => request.send("quinn", target),
       () => {
         wait(delay)
         set_disk_fault(:ok)
       },
     )
 
-    expect (records() == before) == is_too_long
     if is_too_long {
       expect is_refused(reply, 503, "waited_too_long") and reply.contains("Send it again")
-      expect send_as_quinn(request, batch, alert).status() == 200
+      expect request.send("quinn", target).status() == 200
     } else {
       expect reply.status() == 200
     }
