@@ -1,3 +1,5 @@
+// Scenes about what routes accept: reasons, and what may be sent with a release.
+
 import json
 import unicode
 import server/scenarios
@@ -41,15 +43,8 @@ fn alert_with(reason: Str) -> Text {
   json.object().put("ingredient", "pecan").put("reason", reason).finish()
 }
 
-const words: List<Text> = ["Lab 7 found none.", "Ореха нет", "未检出", "𠀀", "7", "٧"]
-
-test "every route takes a reason exactly when it has a letter or a digit, and keeps it as sent" (
-  before: Padding,
-  after: Padding,
-  pick: u8,
-) {
-  blank = text_of(before) + text_of(after)
-  reason = text_of(before) + words[Int(pick) % words.size] + text_of(after)
+// Expects every route that takes a reason to refuse the blank one, and to keep the other as sent.
+fn try_reasons(blank: Str, reason: Str) {
   with_plant(() => {
     (_, washdown, batch) = (make("praline"), plant.wash(), make("vanilla"))
     run = plant.begin_run("vanilla")
@@ -57,23 +52,79 @@ test "every route takes a reason exactly when it has a letter or a digit, and ke
     raised = lead().post("/alerts", alert_with(reason))
     expect raised.text_at("reason") == reason
     alert = raised.text_at("id")
-    for (client, path, field) in [
-      (operator(), "/runs/{run}/abandon", "reason"),
-      (lead(), "/washdowns/{washdown}/void", "reason"),
-      (lead(), "/batches/{batch}/release-anyway", "reason"),
-      (lead(), "/batches/{batch}/reject", "rejection_reason"),
-      (lead(), "/alerts/{alert}/withdraw", "withdrawal_reason"),
+    for (client, record, action, field) in [
+      (operator(), "/runs/{run}", "abandon", "reason"),
+      (lead(), "/washdowns/{washdown}", "void", "reason"),
+      (lead(), "/batches/{batch}", "release-anyway", "reason"),
+      (lead(), "/batches/{batch}", "reject", "rejection_reason"),
+      (lead(), "/alerts/{alert}", "withdraw", "withdrawal_reason"),
     ] {
-      expect client.post(path, body_with(blank)).status() == 400
-      expect client.post(path, body_with(reason)).text_at(field) == reason
+      before = lead().get(record).body
+      expect client.post("{record}/{action}", body_with(blank)).status() == 400
+      expect lead().get(record).body == before
+
+      taken = client.post("{record}/{action}", body_with(reason))
+      expect taken.status() == 200 and taken.text_at(field) == reason
+      expect lead().get(record).text_at(field) == reason
     }
   })
 }
 
-test "a letter that's drawn as a blank isn't a reason" {
-  letter = each("\u{115F}", "\u{1160}", "\u{3164}", "\u{FFA0}", "\u{13441}", "\u{13442}")
+const words: List<Text> = [
+  "Lab 7 found none.",
+  "Ореха нет",
+  "未检出",
+  "检验合格",
+  "𠀀",
+  "7",
+  "٧",
+  "ok\u{2800}",
+]
+
+test "every route takes a reason exactly when it has a letter or a digit, and keeps it as sent" (
+  before: Padding,
+  after: Padding,
+  pick: u8,
+) {
+  try_reasons(
+    blank: text_of(before) + text_of(after),
+    reason: text_of(before) + words[Int(pick) % words.size] + text_of(after),
+  )
+}
+
+const invisible: List<Text> = ["\u{200B}", "\u{0}", "\u{FEFF} \u{3164}", "\u{2800}", "\u{1D159}"]
+
+const blank_letters: List<Text> = [
+  "\u{115F}",
+  "\u{1160}",
+  "\u{3164}",
+  "\u{FFA0}",
+  "\u{13441}",
+  "\u{13442}",
+]
+
+const only_marks: List<Text> = ["\u{301}", "?!"]
+
+test "a reason that can't be read is refused, even if it's printed or Unicode calls it a letter" {
+  try_reasons(blank: each(invisible + blank_letters + only_marks), reason: each(words))
+}
+
+test "a release that's sent with a body or a query is refused, and releases nothing" {
   with_plant(() => {
-    expect lead().post("/alerts", alert_with(letter)).status() == 400
+    (a, b, c) = (make("vanilla"), make("vanilla"), make("vanilla"))
+    for body in ["\{\"except\": [\"{a}\"]}", "stop"] {
+      expect lead().post("/batches/{b}/release-through", body).status() == 400
+    }
+
+    expect lead().post("/batches/{b}/release-through?dry_run=true", "").status() == 400
+    expect lead().post("/batches/{a}/release", `{"reason": "checked"}`).status() == 400
+    expect lead().post("/batches/{a}/release?dry_run=true", "").status() == 400
+    expect plant.ids_at("/batches?status=awaiting_release") == [c, b, a]
+
+    expect lead().post("/batches/{a}/release", `{}`).status() == 200
+    rest = plant.try_release_through(c)
+    expect plant.released_in(rest) == [b, c] and rest.json_at("more") == "false"
+    expect plant.viewer().get("/batches?dry_run=true").status() == 200
   })
 }
 
@@ -106,6 +157,10 @@ fn send_release(release: Release, query: Str, body: Str, is_json: Bool, is_plain
     expect reply.status() == if is_plain { 200 } else { 400 }
     expect (lead().get("/batches").body != before) == is_plain
   })
+}
+
+test "a release with a reason is refused too if it's sent with a query" {
+  send_release(:anyway, "?dry_run=true", plant.why, is_json: true, is_plain: false)
 }
 
 test "a release goes through exactly when its query has no parameter" (

@@ -80,18 +80,6 @@ test "an exposed batch is held until a quality lead says why it's safe" {
   })
 }
 
-test "a reason that nobody can see doesn't release an exposed batch" {
-  with_plant(() => {
-    (_, mistaken, vanilla) = (make("praline"), plant.wash(), make("vanilla"))
-    plant.void_washdown(mistaken)
-    for body in [`{"reason":"\u200b"}`, `{"reason":"\u0000"}`, `{"reason":"\ufeff \u3164"}`] {
-      expect plant.lead().post("/batches/{vanilla}/release-anyway", body).status() == 400
-    }
-
-    expect viewer().get("/batches/{vanilla}").text_at("status") == "awaiting_release"
-  })
-}
-
 // Follows `next` to the end of a list.
 fn ids_on_every_page(path: Str) -> List<Text> {
   var ids = List<Text>(), from = ""
@@ -254,30 +242,4 @@ test "case 7: an unknown alert has no recall list, even if there are no batches"
     expect viewer().get("/batches?alert={batch}").status() == 404
     expect ids_at("/batches?alert=") == [batch]
   })
-}
-
-test "a reason needs a letter or a digit, even if it has something else that's printed" {
-  with_plant(() => {
-    (_, mistaken) = (make("praline"), plant.wash())
-    batches = List.filled_by(3, _ => make("vanilla"))
-    plant.void_washdown(mistaken)
-    for reason in ["\u{2800}", "\u{1D159}", "\u{3164}", "\u{301}", "?!"] {
-      expect post_reason("/batches/{batches[0]}/release-anyway", reason).status() == 400
-    }
-
-    expect post_reason("/batches/{batches[0]}/release-anyway?dry_run=true", "lab ok").status()
-      == 400
-    expect post_reason("/batches/{batches[0]}/reject", "\u{2800}").status() == 400
-    expect plant.lead().post("/alerts", `{"ingredient":"milk","reason":"\u2800"}`).status() == 400
-    expect ids_at("/batches?status=awaiting_release&exposed=true") == batches.reversed()
-
-    for at, reason in ["7", "检验合格", "ok\u{2800}"] {
-      expect post_reason("/batches/{batches[at]}/release-anyway", reason).status() == 200
-      expect viewer().get("/batches/{batches[at]}").text_at("reason") == reason
-    }
-  })
-}
-
-fn post_reason(path: Str, reason: Str) -> scenarios.Reply {
-  plant.lead().post(path, json.object().put("reason", reason).finish())
 }

@@ -137,21 +137,3 @@ test "a held batch doesn't count toward the 200, or as one more" {
     expect through(held) == (copy batches[200..], false)
   })
 }
-
-test "a release that's sent with a body or a query is refused, and releases nothing" {
-  with_plant(() => {
-    (a, b, c) = (make("vanilla"), make("vanilla"), make("vanilla"))
-    for body in ["\{\"except\": [\"{a}\"]}", "stop"] {
-      expect lead().post("/batches/{b}/release-through", body).status() == 400
-    }
-
-    expect lead().post("/batches/{b}/release-through?dry_run=true", "").status() == 400
-    expect lead().post("/batches/{a}/release", `{"reason": "checked"}`).status() == 400
-    expect lead().post("/batches/{a}/release?dry_run=true", "").status() == 400
-    expect ids_at("/batches?status=awaiting_release") == [c, b, a]
-
-    expect lead().post("/batches/{a}/release", `{}`).status() == 200
-    expect through(c) == ([b, c], false)
-    expect viewer().get("/batches?dry_run=true").status() == 200
-  })
-}
