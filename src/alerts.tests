@@ -61,7 +61,7 @@ test "`since` takes in a run that started at that very time, and trusts the cloc
   })
 }
 
-test "case 7: an alert or a rejection that's refused changes nothing" {
+test "an alert or a rejection that's refused changes nothing" {
   with_cookies(() => {
     dough = make("dough")
     expect planner().post("/alerts", `{"ingredient":"cookie","reason":"A call."}`).status() == 403
@@ -96,7 +96,7 @@ test "a withdrawn alert stays on record, with who withdrew it and why" {
   })
 }
 
-test "case 6: a withdrawal leaves other alerts, rejections and the declaration as they are" {
+test "a withdrawal leaves other alerts, rejections and the declaration as they are" {
   with_cookies(() => {
     (first, second) = (make("dough"), make("dough"))
     (older, newer) = (alert_on("cookie"), alert_on("cookie"))

@@ -1,3 +1,5 @@
+// Scenes about a single batch's release or rejection, and then about the lists for a recall.
+
 import server/scenarios
 import ./plant {
   alert_on, with_cookies, begin_run, cleaner, ids_at, is_refused, make, operator, person, planner,
@@ -80,45 +82,6 @@ test "an exposed batch is held until a quality lead says why it's safe" {
   })
 }
 
-// Follows `next` to the end of a list.
-fn ids_on_every_page(path: Str) -> List<Text> {
-  var ids = List<Text>(), from = ""
-  loop {
-    page = viewer().get("{path}&from={from}")
-    for i in 0..page.int_at("items.size") { ids.push(page.text_at("items.{i}.id")) }
-    if page.json_at("next") == "null" { return ids }
-    from = page.text_at("next")
-  }
-}
-
-test "a recall finds each batch once, whatever the size of its pages and the gaps between them" {
-  with_plant(() => {
-    var recalled = List<Text>()
-    for is_mistake in [true, false, false, true, false] {
-      (_, washdown) = (make("praline"), plant.wash())
-      for is_released in [true, false, true] {
-        batch = make("vanilla")
-        if is_released { expect try_release(batch).status() == 200 }
-        if is_released and is_mistake { recalled.insert(0, batch) }
-      }
-
-      if is_mistake { plant.void_washdown(washdown) }
-    }
-
-    for limit in 1..=5 {
-      expect ids_on_every_page("/batches?exposed=true&status=released&limit={limit}") == recalled
-    }
-  })
-}
-
-test "a search that's misspelled is refused, and doesn't look like a recall that found nothing" {
-  with_plant(() => {
-    for query in ["exposed=ture", "status=shipped"] {
-      expect viewer().get("/batches?{query}").status() == 400
-    }
-  })
-}
-
 test "a batch that's exposed to several nut runs shows the last of them" {
   with_plant(() => {
     (_, last, mistaken, vanilla) = (make("praline"), make("praline"), plant.wash(), make("vanilla"))
@@ -167,7 +130,46 @@ test "there's no batch to reject while a run is going" {
   with_plant(() => { expect try_reject(begin_run("vanilla")).status() == 404 })
 }
 
-test "case 2: a recall list grows when a washdown is voided, and keeps a batch that's recalled" {
+// Follows `next` to the end of a list.
+fn ids_on_every_page(path: Str) -> List<Text> {
+  var ids = List<Text>(), from = ""
+  loop {
+    page = viewer().get("{path}&from={from}")
+    for i in 0..page.int_at("items.size") { ids.push(page.text_at("items.{i}.id")) }
+    if page.json_at("next") == "null" { return ids }
+    from = page.text_at("next")
+  }
+}
+
+test "a recall finds each batch once, whatever the size of its pages and the gaps between them" {
+  with_plant(() => {
+    var recalled = List<Text>()
+    for is_mistake in [true, false, false, true, false] {
+      (_, washdown) = (make("praline"), plant.wash())
+      for is_released in [true, false, true] {
+        batch = make("vanilla")
+        if is_released { expect try_release(batch).status() == 200 }
+        if is_released and is_mistake { recalled.insert(0, batch) }
+      }
+
+      if is_mistake { plant.void_washdown(washdown) }
+    }
+
+    for limit in 1..=5 {
+      expect ids_on_every_page("/batches?exposed=true&status=released&limit={limit}") == recalled
+    }
+  })
+}
+
+test "a search that's misspelled is refused, and doesn't look like a recall that found nothing" {
+  with_plant(() => {
+    for query in ["exposed=ture", "status=shipped"] {
+      expect viewer().get("/batches?{query}").status() == 400
+    }
+  })
+}
+
+test "a recall list grows when a washdown is voided, and keeps a batch that's recalled" {
   with_cookies(() => {
     (dough, washdown, vanilla) = (make("dough"), plant.wash(), make("vanilla"))
     for batch in [dough, vanilla] { expect try_release(batch).status() == 200 }
@@ -184,26 +186,7 @@ test "case 2: a recall list grows when a washdown is voided, and keeps a batch t
   })
 }
 
-test "case 3: an alert with `since` leaves out earlier runs, and covers one that's going" {
-  with_cookies(() => {
-    first = make("dough")
-    scenarios.wait(1s)
-    (second, going) = (make("dough"), begin_run("dough", "f2"))
-    raised = plant.try_alert("cookie", viewer().get("/runs/{second}").text_at("started.at"))
-    expect raised.int_at("run_count") == 2
-    expect try_release(first).status() == 200
-    expect plant.alerts_of("/batches/{second}") == [raised.text_at("id")]
-    expect not viewer().get("/batches/{second}").contains("exposed_to")
-    expect plant.needs_washdown("f2")
-    expect viewer().get("/runs/{going}").text_at("status") == "running"
-
-    expect operator().post("/runs/{going}/abandon", why).status() == 200
-    expect is_refused(plant.try_start(plant.plan("vanilla", "f2")), 409, "needs_washdown")
-    expect ids_at("/batches?alert={raised.text_at("id")}") == [second]
-  })
-}
-
-test "case 5: a recall list has a batch whose `exposed_to` names another run" {
+test "a recall list has a batch whose `exposed_to` names another run" {
   with_cookies(() => {
     (dough, praline, washdown, vanilla) =
       (make("dough"), make("praline"), plant.wash(), make("vanilla"))
@@ -232,7 +215,7 @@ test "a recall list has what followed an abandoned run or came after the alert, 
   })
 }
 
-test "case 7: an unknown alert has no recall list, even if there are no batches" {
+test "an unknown alert has no recall list, even if there are no batches" {
   with_plant(() => {
     for id in ["nothing", "x".repeat(10_000)] {
       expect viewer().get("/batches?alert={id}").status() == 404

@@ -106,6 +106,42 @@ test "if a recipe is edited as its run is planned, the run is held to what the p
   })
 }
 
+test "if an alert is raised as a run with its ingredient starts, the run is refused or covered" {
+  plant.with_cookies(() => {
+    dough = plan("dough")
+    (alert, started) =
+      simulate(only: [], () => tasks.all(() => plant.alert_on("cookie"), () => try_start(dough)))
+    if succeeded(started) {
+      expect plant.alerts_of("/runs/{dough}") == [alert] and plant.needs_washdown()
+    } else {
+      expect is_refused(started, 409, "nuts_changed") and not plant.needs_washdown()
+    }
+  })
+}
+
+test "if a run is planned as an alert is raised and its recipe edited, it goes by what came first" {
+  plant.with_cookies(() => {
+    (planned, raised, edited) = simulate(
+      only: [],
+      () => tasks.all(
+        () => planner().post("/freezers/f1/runs", `{"recipe":"dough"}`),
+        () => plant.try_alert("cookie"),
+        () => plant.person("quade").put("/recipes/dough", `{"ingredients":["milk"]}`),
+      ),
+    )
+
+    step = planned.int_at("planned.step")
+    started = try_start(planned.text_at("id"))
+    if edited.int_at("edited.step") < step {
+      expect succeeded(started)
+    } else if step < raised.int_at("raised.step") {
+      expect is_refused(started, 409, "planned_before_alert")
+    } else {
+      expect is_refused(started, 409, "nuts_changed") and started.int_at("blocked_by.size") == 1
+    }
+  })
+}
+
 test "when two leads release a batch at once, the record shows the one who succeeded" {
   with_plant(() => {
     (batch, names) = (make("vanilla"), ["quinn", "quade"])
@@ -117,41 +153,6 @@ test "when two leads release a batch at once, the record shows the one who succe
     expect viewer().get("/batches/{batch}").text_at("released.by")
       == names[if succeeded(replies[0]) { 0 } else { 1 }]
   })
-}
-
-test "whatever fails, a nut run that started is remembered, and one that finished has a batch" {
-  with_plant(() => {
-    (praline, vanilla) = (plan("praline"), plan("vanilla"))
-    (started, finished) =
-      simulate(() => (try_start(praline), operator().post("/runs/{praline}/finish", "")))
-
-    status = viewer().get("/runs/{praline}").text_at("status")
-    if succeeded(started) { expect status != "queued" }
-    if succeeded(finished) { expect status == "finished" }
-    expect viewer().get("/batches").int_at("items.size") == if status == "finished" { 1 } else { 0 }
-    expect viewer().get("/freezers/f1").json_at("needs_washdown") == "{status != "queued"}"
-    expect try_start(vanilla).status() == 409
-  })
-}
-
-test "whatever fails, a voiding and a release that are retried are each done once, and kept" {
-  with_plant(() => {
-    (batch, washdown) = (make("praline"), plant.wash())
-    _ = simulate(() => void_and_release(washdown, batch))
-    expect void_and_release(washdown, batch).all(succeeded)
-
-    power_loss()
-    start([])
-    expect viewer().get("/batches/{batch}").text_at("released.by") == "quinn"
-    expect is_refused(try_start(plan("vanilla")), 409, "needs_washdown")
-  })
-}
-
-fn void_and_release(washdown: Str, batch: Str) -> List<Reply> {
-  [
-    lead().with_header("idempotency-key", "void").post("/washdowns/{washdown}/void", why),
-    lead().with_header("idempotency-key", "release").post("/batches/{batch}/release", ""),
-  ]
 }
 
 test "if an alert is raised as a batch is released and a run starts, each is refused or traced" {
@@ -183,19 +184,6 @@ test "if an alert is raised as a batch is released and a run starts, each is ref
   })
 }
 
-test "if an alert is raised as a run with its ingredient starts, the run is refused or covered" {
-  plant.with_cookies(() => {
-    dough = plan("dough")
-    (alert, started) =
-      simulate(only: [], () => tasks.all(() => plant.alert_on("cookie"), () => try_start(dough)))
-    if succeeded(started) {
-      expect plant.alerts_of("/runs/{dough}") == [alert] and plant.needs_washdown()
-    } else {
-      expect is_refused(started, 409, "nuts_changed") and not plant.needs_washdown()
-    }
-  })
-}
-
 test "if a batch is rejected twice as it's released, it's rejected once, and never released after" {
   with_plant(() => {
     batch = make("vanilla")
@@ -214,24 +202,6 @@ test "if a batch is rejected twice as it's released, it's rejected once, and nev
     } else {
       expect shown.text_at("status") == "rejected"
     }
-  })
-}
-
-test "whatever fails, an alert is saved whole or not at all, and a retry raises it once" {
-  plant.with_cookies(() => {
-    (dough, retrier) = (make("dough"), lead().with_header("idempotency-key", "alert"))
-    body = `{"ingredient":"cookie","reason":"The supplier called."}`
-    first = simulate(() => retrier.post("/alerts", body))
-    is_saved = not plant.ids_at("/alerts").is_empty()
-    if succeeded(first) { expect is_saved }
-    expect plant.needs_washdown() == is_saved
-    expect viewer().get("/recipes/dough").json_at("contains_nuts") == "{is_saved}"
-
-    alert = retrier.post("/alerts", body).text_at("id")
-    power_loss()
-    start([])
-    expect plant.ids_at("/alerts") == [alert] and plant.is_held_by_alert(dough)
-    expect is_refused(try_start(plan("vanilla")), 409, "needs_washdown")
   })
 }
 
@@ -277,6 +247,59 @@ test "if batches are held or rejected as they're released through, the reply goe
   })
 }
 
+test "whatever fails, a nut run that started is remembered, and one that finished has a batch" {
+  with_plant(() => {
+    (praline, vanilla) = (plan("praline"), plan("vanilla"))
+    (started, finished) =
+      simulate(() => (try_start(praline), operator().post("/runs/{praline}/finish", "")))
+
+    status = viewer().get("/runs/{praline}").text_at("status")
+    if succeeded(started) { expect status != "queued" }
+    if succeeded(finished) { expect status == "finished" }
+    expect viewer().get("/batches").int_at("items.size") == if status == "finished" { 1 } else { 0 }
+    expect viewer().get("/freezers/f1").json_at("needs_washdown") == "{status != "queued"}"
+    expect try_start(vanilla).status() == 409
+  })
+}
+
+test "whatever fails, a voiding and a release that are retried are each done once, and kept" {
+  with_plant(() => {
+    (batch, washdown) = (make("praline"), plant.wash())
+    _ = simulate(() => void_and_release(washdown, batch))
+    expect void_and_release(washdown, batch).all(succeeded)
+
+    power_loss()
+    start([])
+    expect viewer().get("/batches/{batch}").text_at("released.by") == "quinn"
+    expect is_refused(try_start(plan("vanilla")), 409, "needs_washdown")
+  })
+}
+
+fn void_and_release(washdown: Str, batch: Str) -> List<Reply> {
+  [
+    lead().with_header("idempotency-key", "void").post("/washdowns/{washdown}/void", why),
+    lead().with_header("idempotency-key", "release").post("/batches/{batch}/release", ""),
+  ]
+}
+
+test "whatever fails, an alert is saved whole or not at all, and a retry raises it once" {
+  plant.with_cookies(() => {
+    (dough, retrier) = (make("dough"), lead().with_header("idempotency-key", "alert"))
+    body = `{"ingredient":"cookie","reason":"The supplier called."}`
+    first = simulate(() => retrier.post("/alerts", body))
+    is_saved = not plant.ids_at("/alerts").is_empty()
+    if succeeded(first) { expect is_saved }
+    expect plant.needs_washdown() == is_saved
+    expect viewer().get("/recipes/dough").json_at("contains_nuts") == "{is_saved}"
+
+    alert = retrier.post("/alerts", body).text_at("id")
+    power_loss()
+    start([])
+    expect plant.ids_at("/alerts") == [alert] and plant.is_held_by_alert(dough)
+    expect is_refused(try_start(plan("vanilla")), 409, "needs_washdown")
+  })
+}
+
 test "whatever fails, releasing through is saved whole or not at all, and a retry lists it all" {
   with_plant(() => {
     (a, b, c) = (make("vanilla"), make("vanilla"), make("vanilla"))
@@ -290,28 +313,5 @@ test "whatever fails, releasing through is saved whole or not at all, and a retr
     power_loss()
     start([])
     expect plant.ids_at("/batches?status=awaiting_release") == [c]
-  })
-}
-
-test "if a run is planned as an alert is raised and its recipe edited, it goes by what came first" {
-  plant.with_cookies(() => {
-    (planned, raised, edited) = simulate(
-      only: [],
-      () => tasks.all(
-        () => planner().post("/freezers/f1/runs", `{"recipe":"dough"}`),
-        () => plant.try_alert("cookie"),
-        () => plant.person("quade").put("/recipes/dough", `{"ingredients":["milk"]}`),
-      ),
-    )
-
-    step = planned.int_at("planned.step")
-    started = try_start(planned.text_at("id"))
-    if edited.int_at("edited.step") < step {
-      expect succeeded(started)
-    } else if step < raised.int_at("raised.step") {
-      expect is_refused(started, 409, "planned_before_alert")
-    } else {
-      expect is_refused(started, 409, "nuts_changed") and started.int_at("blocked_by.size") == 1
-    }
   })
 }

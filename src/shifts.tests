@@ -1,3 +1,5 @@
+// Scenes about releasing through a batch.
+
 import server/scenarios { kill, move_clock, start }
 import ./plant {
   alert_on, begin_run, cleaner, finish_run, ids_at, is_refused, lead, make, operator, person, plan,
@@ -17,7 +19,7 @@ fn shown(batch: Str) -> Text { viewer().get("/batches/{batch}").body }
 
 fn status_of(batch: Str) -> Text { viewer().get("/batches/{batch}").text_at("status") }
 
-test "case 1: the batches up to the named one are released with one stamp, and stay so" {
+test "the batches up to the named one are released with one stamp, and stay so" {
   with_plant(() => {
     (a, b, _, c, d) =
       (make("vanilla"), make("praline"), plant.wash(), make("vanilla"), make("vanilla"))
@@ -38,7 +40,7 @@ test "case 1: the batches up to the named one are released with one stamp, and s
   })
 }
 
-test "case 2: it goes by the order that they finished, and not by their plans or the clock" {
+test "batches are released in the order that they finished, and not by their plans or the clock" {
   with_plant(() => {
     (a, b, c) = (plan("vanilla"), plan("vanilla"), plan("vanilla"))
     expect plant.reorder([c, a, b]).status() == 200
@@ -53,7 +55,7 @@ test "case 2: it goes by the order that they finished, and not by their plans or
   })
 }
 
-test "case 3: other freezers, and batches that are already dealt with, stay as they are" {
+test "other freezers, and batches that are already dealt with, stay as they are" {
   with_plant(() => {
     (s, a, b, c) = (make("vanilla", "f2"), make("vanilla"), make("vanilla"), make("vanilla"))
     expect operator().post("/runs/{begin_run("vanilla")}/abandon", why).status() == 200
@@ -68,7 +70,7 @@ test "case 3: other freezers, and batches that are already dealt with, stay as t
   })
 }
 
-test "case 4: the named batch only marks where to stop" {
+test "the named batch only marks where to stop" {
   with_plant(() => {
     (a, b, c, d) = (make("vanilla"), make("vanilla"), make("vanilla"), make("vanilla"))
     expect try_release(b).status() == 200 and try_reject(d).status() == 200
@@ -78,7 +80,7 @@ test "case 4: the named batch only marks where to stop" {
   })
 }
 
-test "case 5: one request releases 200 at most, and says whether there are more" {
+test "one request releases 200 at most, and says whether there are more" {
   set_time_limit(5m)
   with_plant(() => {
     batches = List.filled_by(400, _ => make("vanilla"))
@@ -88,7 +90,7 @@ test "case 5: one request releases 200 at most, and says whether there are more"
   })
 }
 
-test "case 6: it takes a quality lead and a batch" {
+test "releasing through a batch takes a quality lead, and a batch that exists" {
   with_plant(() => {
     (a, going) = (make("vanilla"), begin_run("vanilla"))
     for other in [planner(), operator(), cleaner(), viewer()] {

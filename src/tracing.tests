@@ -1,6 +1,6 @@
 // Scenes about what a standing alert reaches.
 
-import server/scenarios { kill, start }
+import server/scenarios { kill, start, wait }
 import ./plant {
   alert_on, is_refused, make, needs_washdown, plan, try_start, try_release, try_release_anyway,
   viewer, wash, with_cookies,
@@ -39,7 +39,7 @@ test "a covered batch is held, and a release that came first stands" {
   })
 }
 
-test "case 4: edits before or after an alert don't change what it covers" {
+test "edits before or after an alert don't change what it covers" {
   with_cookies(() => {
     (dough, _, _) = (make("dough"), wash(), make("vanilla"))
     plant.write_recipe("dough", ["milk"])
@@ -56,12 +56,31 @@ test "case 4: edits before or after an alert don't change what it covers" {
   })
 }
 
+test "an alert with `since` leaves out earlier runs, and covers one that's going" {
+  with_cookies(() => {
+    first = make("dough")
+    wait(1s)
+    (second, going) = (make("dough"), plant.begin_run("dough", "f2"))
+    raised = plant.try_alert("cookie", viewer().get("/runs/{second}").text_at("started.at"))
+    expect raised.int_at("run_count") == 2
+    expect try_release(first).status() == 200
+    expect plant.alerts_of("/batches/{second}") == [raised.text_at("id")]
+    expect not viewer().get("/batches/{second}").contains("exposed_to")
+    expect needs_washdown("f2")
+    expect viewer().get("/runs/{going}").text_at("status") == "running"
+
+    expect plant.operator().post("/runs/{going}/abandon", plant.why).status() == 200
+    expect is_refused(try_start(plan("vanilla", "f2")), 409, "needs_washdown")
+    expect plant.ids_at("/batches?alert={raised.text_at("id")}") == [second]
+  })
+}
+
 // Returns the code of each of a queued run's blockers, and any run that it names.
 fn causes(run: Str) -> List<(Text, Text?)> {
   plant.blockers_of(run).map(blocker => (blocker.code, blocker.run))
 }
 
-test "case 1: an alert holds its batch, exposes the next and blocks the queue, even after a restart" {
+test "an alert holds its batch, exposes the next and blocks the queue, even after a restart" {
   with_cookies(() => {
     (dough, vanilla) = (make("dough"), make("vanilla"))
     (next_vanilla, next_dough) = (plan("vanilla"), plan("dough"))
