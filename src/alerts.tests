@@ -61,6 +61,14 @@ test "`since` takes in a run that started at that very time, and trusts the cloc
   })
 }
 
+test "`since` can have any offset, and is shown in UTC" {
+  with_cookies(() => {
+    _ = make("dough")
+    raised = try_alert("cookie", "2000-01-01T02:00:00+02:00")
+    expect raised.text_at("since") == "2000-01-01T00:00:00.000Z" and raised.int_at("run_count") == 1
+  })
+}
+
 test "an alert or a rejection that's refused changes nothing" {
   with_cookies(() => {
     dough = make("dough")

@@ -1,4 +1,4 @@
-// Scenes about what routes accept: reasons, and what may be sent with a release.
+// Scenes about what routes accept: reasons, pages, and what may be sent with a release.
 
 import json
 import unicode
@@ -107,6 +107,27 @@ const only_marks: List<Text> = ["\u{301}", "?!"]
 
 test "a reason that can't be read is refused, even if it's printed or Unicode calls it a letter" {
   try_reasons(blank: each(invisible + blank_letters + only_marks), reason: each(words))
+}
+
+test "a reason has at most 1,000 characters" {
+  with_plant(() => {
+    path = "/batches/{make("vanilla")}/reject"
+    expect lead().post(path, body_with("a".repeat(1_001))).status() == 400
+    expect lead().post(path, body_with("a".repeat(1_000))).status() == 200
+  })
+}
+
+test "a page has 50 items, unless it's asked for 1 to 200" {
+  with_plant(() => {
+    batches = List.filled_by(51, _ => make("vanilla"))
+    expect plant.ids_at("/batches") == batches[1..].reversed()
+    last_page = "/batches?from={lead().get("/batches").text_at("next")}"
+    expect plant.ids_at(last_page) == [batches[0]]
+    expect lead().get(last_page).json_at("next") == "null"
+
+    for limit in [0, 201] { expect lead().get("/batches?limit={limit}").status() == 400 }
+    expect plant.ids_at("/batches?limit=200") == batches.reversed()
+  })
 }
 
 test "a release that's sent with a body or a query is refused, and releases nothing" {

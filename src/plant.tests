@@ -7,7 +7,9 @@ import ./main
 pub const staff_file: Str = """
   pam 1 token-of-pam-for-tests
   otto 2 token-of-otto-for-tests
+  olga 2 token-of-olga-for-tests
   cleo 3 token-of-cleo-for-tests
+  carl 3 token-of-carl-for-tests
   quinn 4 token-of-quinn-for-tests
   quade 4 token-of-quade-for-tests
   vic 0 token-of-vic-for-tests

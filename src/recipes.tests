@@ -1,3 +1,4 @@
+import json
 import server/scenarios
 import ./plant { is_refused, planner, viewer, with_server }
 
@@ -33,6 +34,17 @@ test "a recipe can't be empty, name an undeclared ingredient or call itself nut-
     }
 
     expect viewer().get("/recipes/new").status() == 404
+  })
+}
+
+test "a recipe has at most 100 ingredients" {
+  with_server(() => {
+    names = List.filled_by(101, i => "part-{i}")
+    for name in names { plant.declare(name, false) }
+    for (size, status) in [(101, 400), (100, 200)] {
+      body = json.object().put("ingredients", copy names[..size]).finish()
+      expect planner().put("/recipes/long", body).status() == status
+    }
   })
 }
 

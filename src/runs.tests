@@ -57,6 +57,15 @@ test "only a running run can end, and it can't be canceled" {
   })
 }
 
+test "one operator can finish a run that another started, and the record names each" {
+  with_plant(() => {
+    run = begin_run("vanilla")
+    expect plant.person("olga").post("/runs/{run}/finish", "").status() == 200
+    shown = viewer().get("/runs/{run}")
+    expect shown.text_at("started.by") == "otto" and shown.text_at("ended.by") == "olga"
+  })
+}
+
 test "abandoning a run takes a reason, and frees its freezer" {
   with_plant(() => {
     run = begin_run("vanilla")

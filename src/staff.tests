@@ -1,6 +1,8 @@
 // Scenes in which the staff file is edited, broken and mended as the server runs. No other
 // scenes edit it.
 
+import codec
+import sha256
 import tasks
 import server/scenarios { Reply, becomes_true, remove_file, set_disk_fault, wait, write_file }
 import ./plant { is_refused, lead, make, person, try_release, viewer, why, with_plant }
@@ -47,6 +49,20 @@ test "edits to the staff file take effect without a restart" {
     save_staff(quinn: :replaced_by_rosa)
     expect becomes_true(5s, () => lead().get("/ingredients").status() == 401)
     expect person("rosa").put("/ingredients/milk", `{"contains_nuts":false}`).status() == 200
+  })
+}
+
+test "someone with two lines has one role for each token, and a line can have a token's hash" {
+  with_plant(() => {
+    token = "second-token-of-otto-for-tests"
+    write_file("staff.txt", plant.staff_file + "otto 4 sha256:{codec.hex(sha256.sha256(token))}\n")
+    wait(5s)
+    as_lead = scenarios.as_user("otto-as-lead").with_header("authorization", "Bearer {token}")
+    batch = make("vanilla")
+    expect is_refused(plant.operator().post("/batches/{batch}/release", ""), 403, "not_allowed")
+    released = as_lead.post("/batches/{batch}/release", "")
+    expect released.status() == 200 and released.text_at("released.by") == "otto"
+    expect as_lead.post("/runs/{plant.plan("vanilla")}/start", "").status() == 403
   })
 }
 
@@ -165,6 +181,20 @@ test "a lead is told just that the file needs mending, and anyone else is refuse
 
     expect is_refused(plant.planner().post("/batches/{batch}/release", ""), 403, "not_allowed")
     expect person("stranger").post("/batches/{batch}/release", "").status() == 401
+  })
+}
+
+test "a release is refused for its query or body first, then for the role, and then for the file" {
+  with_plant(() => {
+    path = "/batches/{make("vanilla")}/{each("release", "release-through")}"
+    save_staff(damage: :bad_last_line)
+    for client in [plant.planner(), lead()] {
+      expect client.post("{path}?dry_run=true", "").status() == 400
+      expect client.post(path, `{"reason": "checked"}`).status() == 400
+    }
+
+    expect is_refused(plant.planner().post(path, ""), 403, "not_allowed")
+    expect is_refused(lead().post(path, ""), 503, "staff_file_broken")
   })
 }
 

@@ -26,6 +26,15 @@ test "nothing else happens on a freezer until its washdown is signed, and that's
   })
 }
 
+test "one cleaner can sign a washdown that another began, and the record names each" {
+  with_plant(() => {
+    washdown = begin_washdown()
+    expect plant.person("carl").post("/washdowns/{washdown}/sign", "").status() == 200
+    shown = viewer().get("/washdowns/{washdown}")
+    expect shown.text_at("began.by") == "cleo" and shown.text_at("signed.by") == "carl"
+  })
+}
+
 test "a voided washdown keeps its signature, and shows who voided it and why" {
   with_plant(() => {
     washdown = plant.wash()
