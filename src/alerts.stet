@@ -8,7 +8,7 @@ import server/verbs { Verbs }
 import ./access
 import ./api { Caller, Listing, NewReason, Paging, Why }
 import ./records { Alert, Ingredient, Reason, Stamp, Withdrawal }
-import ./staff { Standing }
+import ./staff
 import ./state { State, database }
 import ./tracing
 
@@ -99,24 +99,15 @@ fn record_alert(edit state: State, edit tx: Tx, new: NewAlert) -> Response {
 
 // This is for a false alarm. The ingredient stays declared as it is.
 fn withdraw(caller: Caller, request: Request, id: Str, why: Why) -> Response {
-  staff.write(request, caller, (state, tx, standing) => {
-    record_withdrawal(edit state, tx, standing, id, why.reason)
+  staff.write(request, caller, :withdrawal, (state, tx) => {
+    record_withdrawal(edit state, tx, id, why.reason)
   })
 }
 
-fn record_withdrawal(
-  edit state: State,
-  tx: Tx,
-  standing: Standing,
-  id: Str,
-  reason: Reason,
-) -> Response {
-  // A quality lead whom the staff file lists can withdraw any alert that stands.
+fn record_withdrawal(edit state: State, tx: Tx, id: Str, reason: Reason) -> Response {
+  // A quality lead can withdraw any alert that stands.
   claim if (old state).alerts.row(id) is some(was) {
-    succeeds
-      == (access.role_of(tx.role) == :quality_lead
-        and standing is :listed
-        and was.withdrawal is none)
+    succeeds == (access.role_of(tx.role) == :quality_lead and was.withdrawal is none)
   }
 
   claim if succeeds {
@@ -124,7 +115,6 @@ fn record_withdrawal(
   }
 
   access.permit(tx, :alert)
-  standing.permit_withdrawal()
   var alert = error.found(state.alerts.get(id))
   if not alert.stands() {
     fail error.conflict("This alert has already been withdrawn.", code: "already_withdrawn")

@@ -11,7 +11,7 @@ import ./api { Caller, Listing, PageSize, Why }
 import ./gate
 import ./records { Batch, BatchStatus, Reason, Rejection, Release, Stamp, has_nuts }
 import ./safety
-import ./staff { Standing }
+import ./staff
 import ./state { State, database }
 import ./tracing
 
@@ -177,33 +177,22 @@ fn show(_: Caller, request: Request, id: Str) -> BatchView {
 fn release(caller: Caller, request: Request, id: Str, body: http.Body) -> Response {
   api.refuse_query(request)
   api.refuse_body(body)
-  staff.write(
-    request,
-    caller,
-    (state, tx, standing) => release_batch(edit state, tx, standing, id, none),
-  )
+  staff.write(request, caller, :release, (state, tx) => release_batch(edit state, tx, id, none))
 }
 
 fn release_anyway(caller: Caller, request: Request, id: Str, why: Why) -> Response {
   api.refuse_query(request)
-  staff.write(request, caller, (state, tx, standing) => {
-    release_batch(edit state, tx, standing, id, why.reason)
+  staff.write(request, caller, :release, (state, tx) => {
+    release_batch(edit state, tx, id, why.reason)
   })
 }
 
-fn release_batch(
-  edit state: State,
-  tx: Tx,
-  standing: Standing,
-  id: Str,
-  reason: Reason?,
-) -> Response {
-  // A quality lead whom the staff file lists can release any batch that's waiting and that no
-  // standing alert covers: with a reason if it's exposed, and otherwise without one.
+fn release_batch(edit state: State, tx: Tx, id: Str, reason: Reason?) -> Response {
+  // A quality lead can release any batch that's waiting and that no standing alert covers: with a
+  // reason if it's exposed, and otherwise without one.
   claim if safety.is_valid(old state) and (old state).batches.row(id) is some(was) {
     succeeds
       == (access.role_of(tx.role) == :quality_lead
-        and standing is :listed
         and was.release is none
         and was.rejection is none
         and not safety.has_covered_run(old state, id)
@@ -218,7 +207,6 @@ fn release_batch(
   }
 
   access.permit(tx, :release)
-  standing.permit_release()
   var batch = unrejected_batch(state, id)
   if batch.release is not none {
     fail error.conflict("This batch has already been released.", code: "already_released")

@@ -2,13 +2,12 @@
 
 import json { Json }
 import server/http { Request, Response }
-import server/saved_state { Tx }
 import server/verbs { Verbs }
 import ./access
 import ./api { Caller, Listing, Paging }
 import ./records { Ingredient, Stamp }
 import ./staff
-import ./state { State, database }
+import ./state { database }
 
 pub fn add_routes(edit router: http.Router<Text>) {
   router.read("GET /ingredients", list)
@@ -32,22 +31,10 @@ data Declaration is Json { contains_nuts: Bool }
 
 fn declare(caller: Caller, request: Request, name: Str, declaration: Declaration) -> Response {
   // A warning of nuts is taken whatever state the staff file is in.
-  if declaration.contains_nuts {
-    return database.write(request, caller, (state, tx) => {
-      access.permit(tx, :edit_ingredient)
-      record(edit state, tx, name, contains_nuts: true)
-    })
-  }
-
-  staff.write(request, caller, (state, tx, standing) => {
+  staff.write_if(not declaration.contains_nuts, request, caller, :nut_free, (state, tx) => {
     access.permit(tx, :edit_ingredient)
-    standing.permit_nut_free()
-    record(edit state, tx, name, contains_nuts: false)
+    ingredient = Ingredient { contains_nuts: declaration.contains_nuts, edited: state.stamp(tx) }
+    state.ingredients.put(api.new_name(name), ingredient)
+    http.json_of(200, view(name, ingredient))
   })
-}
-
-fn record(edit state: State, tx: Tx, name: Str, contains_nuts: Bool) -> Response {
-  ingredient = Ingredient { contains_nuts, edited: state.stamp(tx) }
-  state.ingredients.put(api.new_name(name), ingredient)
-  http.json_of(200, view(name, ingredient))
 }

@@ -1,7 +1,9 @@
 // An HTTP service that sequences ice cream runs on each freezer, blocks nut-free runs until a
 // signed washdown, and lets only quality leads release batches.
 //
-// NOTES.md lists what must always hold. rules.stet and safety.stet hold every change to it.
+// NOTES.md lists what must always hold. Every change to the stored data has to pass rules.stet, and
+// is proved to keep the promises in safety.stet. Neither sees the staff file, so staff.stet guards
+// the changes that go by it. Nor do they see replies, which have their claims beside the routes.
 
 import cores
 import settings { Given }
@@ -18,8 +20,14 @@ import ./recipes
 import ./runs
 import ./shifts
 import ./staff { StaffFile }
-import ./state { database }
+import ./state { State, database }
 import ./washdowns
+
+// No route can make these changes for someone whom the staff file wasn't found to list.
+claim before batches.release_batch inside staff.write { staff.refuse_unless_listed returned _ }
+claim before shifts.release_shift inside staff.write { staff.refuse_unless_listed returned _ }
+claim before alerts.record_withdrawal inside staff.write { staff.refuse_unless_listed returned _ }
+claim before State.save_recipe inside staff.write { staff.refuse_unless_listed returned _ }
 
 fn add_routes(edit router: http.Router<Text>, staff_file: Path) {
   ingredients.add_routes(edit router)

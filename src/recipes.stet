@@ -42,9 +42,8 @@ fn show(_: Caller, request: Request, name: Str) -> RecipeView {
 data NewRecipe is Json { ingredients: IngredientNames }
 
 fn save(caller: Caller, request: Request, name: Str, new: NewRecipe) -> Response {
-  staff.write(request, caller, (state, tx, standing) => {
+  staff.write(request, caller, :recipe, (state, tx) => {
     access.permit(tx, :edit_recipe)
-    standing.permit_recipe()
     if new.ingredients.find_where(each => not state.ingredients.has(each)) is some(at) {
       unknown = error.bad_request(
         "A quality lead has to declare this ingredient first.",

@@ -10,7 +10,7 @@ import ./api { Caller }
 import ./gate
 import ./records { Batch, BatchStatus, Release, Run }
 import ./safety
-import ./staff { Standing }
+import ./staff
 import ./state { State, database }
 import ./tracing
 
@@ -49,16 +49,14 @@ spec fn are_first_due(state: State, last_id: Str, ids: [Text]) -> Bool {
 fn release_through(caller: Caller, request: Request, id: Str, body: http.Body) -> Response {
   api.refuse_query(request)
   api.refuse_body(body)
-  staff.write(request, caller, (state, tx, standing) => {
-    http.json_of(200, release_shift(edit state, tx, standing, id))
+  staff.write(request, caller, :release, (state, tx) => {
+    http.json_of(200, release_shift(edit state, tx, id))
   })
 }
 
-fn release_shift(edit state: State, tx: Tx, standing: Standing, last_id: Str) -> Progress {
+fn release_shift(edit state: State, tx: Tx, last_id: Str) -> Progress {
   claim succeeds
-    == (access.role_of(tx.role) == :quality_lead
-      and standing is :listed
-      and (old state).batches.row(last_id) is not none)
+    == (access.role_of(tx.role) == :quality_lead and (old state).batches.row(last_id) is not none)
 
   // Whatever else it does, it touches no batch that finished later or on another freezer.
   claim every id: Text {
@@ -83,7 +81,6 @@ fn release_shift(edit state: State, tx: Tx, standing: Standing, last_id: Str) ->
   }
 
   access.permit(tx, :release)
-  standing.permit_release()
   if not state.batches.has(last_id) { fail error.not_found() }
 
   progress = choose(state, last_id)
