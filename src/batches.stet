@@ -9,7 +9,7 @@ import server/verbs { Verbs }
 import ./access
 import ./api { Caller, Listing, PageSize, Why }
 import ./gate
-import ./records { Batch, BatchStatus, Reason, Rejection, Release, Stamp, has_nuts }
+import ./records { Batch, BatchStatus, Reason, Rejection, Release, Stamp }
 import ./safety
 import ./staff
 import ./state { State, database }
@@ -64,14 +64,13 @@ fn view(state: State, id: Str, batch: Batch) -> BatchView {
   }
 
   run = state.run(id)
-  :ended(start, end) = run.progress else panic("only a finished run makes a batch")
   BatchView {
     id,
     freezer: run.freezer,
     recipe: run.recipe,
-    contains_nuts: has_nuts(start.mix),
+    contains_nuts: run.started_with_nuts(),
     status: batch.status(),
-    finished: end.stamp,
+    finished: run.finished(),
     exposed_to: gate.exposure(state, run)?.id,
     alerts: tracing.alerts_on(state, run),
     released: batch.release?.stamp,
@@ -212,22 +211,18 @@ fn release_batch(edit state: State, tx: Tx, id: Str, reason: Reason?) -> Respons
     fail error.conflict("This batch has already been released.", code: "already_released")
   }
 
-  run = state.run(id)
-  if tracing.alerts_on(state, run) is not none {
-    fail error.conflict(
+  match gate.hold(state, id) {
+    some(:covered) => fail error.conflict(
       "This batch is labeled nut-free, and a standing alert says that one of its ingredients had nuts.",
       code: "undeclared_nuts",
     )
-  }
-
-  exposure = gate.exposure(state, run)
-  if exposure is some(nut_run) and reason is none {
-    fail exposed_to_nuts(tracing.alerts_on(state, state.run(nut_run.id)) is not none)
-  }
-
-  // Otherwise a later voiding would look as if a lead had already weighed it.
-  if exposure is none and reason is not none {
-    fail error.conflict("This batch isn't held, so release it as usual.", code: "not_exposed")
+    some(:exposed(nut_run_id)) => if reason is none {
+      fail exposed_to_nuts(tracing.alerts_on(state, state.run(nut_run_id)) is not none)
+    }
+    // With a reason on record, a later voiding would look as if a lead had already weighed it.
+    none => if reason is not none {
+      fail error.conflict("This batch isn't held, so release it as usual.", code: "not_exposed")
+    }
   }
 
   batch.release = Release { stamp: state.stamp(tx), reason }

@@ -12,7 +12,6 @@ import ./gate
 import ./records { Freezer, Name, has_nuts }
 import ./safety
 import ./state { State, database }
-import ./tracing
 
 pub fn add_routes(edit router: http.Router<Text>) {
   router.read("GET /freezers", list)
@@ -41,7 +40,7 @@ fn summary(state: State, name: Str, freezer: Freezer) -> Summary {
     name,
     running: if freezer.activity is :running(id) { id } else { none },
     washing: if freezer.activity is :washing(id) { id } else { none },
-    needs_washdown: holds_nuts(state, name, freezer),
+    needs_washdown: gate.needs_washdown(state, name, freezer),
     queued_runs: freezer.queue.size,
   }
 }
@@ -59,7 +58,7 @@ data QueuedRun is Json {
 data FreezerView is Json { summary: format.Flat<Summary>, queue: List<QueuedRun> }
 
 fn view(state: State, name: Str, freezer: Freezer) -> FreezerView {
-  var queue = List<QueuedRun>(), follows_nuts = holds_nuts(state, name, freezer)
+  var queue = List<QueuedRun>(), follows_nuts = gate.needs_washdown(state, name, freezer)
   for id in freezer.queue {
     run = state.run(id)
     contains_nuts = has_nuts(state.mix_of(run.recipe))
@@ -75,18 +74,6 @@ fn view(state: State, name: Str, freezer: Freezer) -> FreezerView {
   }
 
   FreezerView { summary: format.Flat(summary(state, name, freezer)), queue }
-}
-
-// Returns whether a run with nuts, or one that a standing alert covers, is going on this freezer or
-// has left it unwashed.
-fn holds_nuts(state: State, name: Str, freezer: Freezer) -> Bool {
-  if freezer.activity is :running(id) {
-    run = state.run(id)
-    if run.start() is some(start) and has_nuts(start.mix) { return true }
-    if tracing.alerts_on(state, run) is not none { return true }
-  }
-
-  gate.unwashed_nut_run(state, name) is not none
 }
 
 fn list(_: Caller, request: Request, paging: Paging) -> Listing<Summary> {

@@ -1,8 +1,8 @@
-// Decides whether a queued run may start. Operators are refused, and planners are told why, by the
-// same function. Here a run that a standing alert covers counts as a run with nuts.
+// The gate's decisions: whether a queued run may start, whether a freezer needs a washdown, and
+// whether a batch is held. Here a run that a standing alert covers counts as a run with nuts.
 
 import ./plans
-import ./records { Alert, CoveredRun, NutRun, Run, has_nuts }
+import ./records { Alert, CoveredRun, Freezer, NutRun, Run, has_nuts }
 import ./safety
 import ./state { State }
 import ./tracing
@@ -15,7 +15,8 @@ pub type Blocker =
   | washdown_unsigned(washdown_id: Text)
   | needs_washdown(nut_run_id: Text)
 
-// Returns all that stops this run from starting now.
+// Returns all that stops this run from starting now. Operators are refused, and planners are told
+// why, from this one list.
 pub fn blockers(state: State, id: Str, run: Run) -> List<Blocker> {
   claim if safety.is_valid(state) and state.runs.row(id) == run {
     result.is_empty() == safety.is_ready(state, id)
@@ -47,6 +48,17 @@ pub fn blockers(state: State, id: Str, run: Run) -> List<Blocker> {
   found
 }
 
+// Returns whether a run with nuts, or one that a standing alert covers, is going on this freezer or
+// has left it unwashed.
+pub fn needs_washdown(state: State, name: Str, freezer: Freezer) -> Bool {
+  if freezer.activity is :running(id) {
+    run = state.run(id)
+    if run.started_with_nuts() or tracing.alerts_on(state, run) is not none { return true }
+  }
+
+  unwashed_nut_run(state, name) is not none
+}
+
 // Returns the last run with nuts that ended on this freezer, unless it's been washed since.
 pub fn unwashed_nut_run(state: State, freezer_name: Str) -> NutRun? {
   claim if safety.is_valid(state) and safety.is_idle(state, freezer_name) {
@@ -65,6 +77,29 @@ pub fn unwashed_nut_run(state: State, freezer_name: Str) -> NutRun? {
   } else {
     nut_run
   }
+}
+
+// A lead's reason can only get past an exposure, so a batch that's both counts as covered.
+pub type Hold = covered | exposed(nut_run_id: Text)
+
+// Returns why this batch is held, or none if it isn't.
+pub fn hold(state: State, id: Str) -> Hold? {
+  claim if safety.is_valid(state) { (result is not none) == safety.is_held(state, id) }
+
+  run = state.run(id)
+  if tracing.alerts_on(state, run) is not none { return :covered }
+  nut_run = try exposure(state, run)
+  :exposed(nut_run.id)
+}
+
+// The same question, for going through thousands of batches in one change. A long line of held
+// batches is nearly all exposed, so asking that first reads the alerts once for each. `hold` would
+// read them twice, and run out of time.
+pub fn is_held(state: State, id: Str) -> Bool {
+  claim if safety.is_valid(state) { result == safety.is_held(state, id) }
+
+  run = state.run(id)
+  exposure(state, run) is not none or tracing.alerts_on(state, run) is not none
 }
 
 // Returns the run whose nuts may have got into this nut-free one. That happens when every washdown

@@ -74,6 +74,16 @@ pub fn Run.start(self) -> Start? {
   }
 }
 
+pub fn Run.started_with_nuts(self) -> Bool {
+  @progress is :running(start) | :ended(start, _) and has_nuts(start.mix)
+}
+
+// Returns who finished this run and when. It's only for a run that has made a batch.
+pub fn Run.finished(self) -> read Stamp {
+  :ended(_, end) = @progress else panic("only a finished run makes a batch")
+  end.stamp
+}
+
 // A washdown has its freezer to itself from when it's begun until it's signed or voided.
 pub data Washdown { freezer: Text, began: Stamp, signed: Stamp? = none, voided: Voiding? = none }
 pub data Voiding { stamp: Stamp, reason: Reason }

@@ -161,6 +161,12 @@ pub spec fn has_covered_run(state: State, id: Str) -> Bool {
   state.runs.row(id)?.start() is some(start) and is_covered(state, start)
 }
 
+// A batch that's held can't get a plain release. This says nothing of whether it's been released or
+// rejected already.
+pub spec fn is_held(state: State, id: Str) -> Bool {
+  is_exposed(state, id) or has_covered_run(state, id)
+}
+
 // Both runs have ended, on the same freezer, and the first didn't end after the second.
 pub spec fn ended_by(state: State, id: Str, last_id: Str) -> Bool {
   state.runs.row(id) is some(run)

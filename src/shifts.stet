@@ -8,11 +8,10 @@ import server/verbs { Verbs }
 import ./access
 import ./api { Caller }
 import ./gate
-import ./records { Batch, BatchStatus, Release, Run }
+import ./records { Batch, BatchStatus, Release }
 import ./safety
 import ./staff
 import ./state { State, database }
-import ./tracing
 
 pub fn add_routes(edit router: http.Router<Text>) {
   router.write("POST /batches/:id/release-through", release_through)
@@ -27,9 +26,7 @@ spec fn is_waiting(state: State, id: Str, last_id: Str) -> Bool {
 }
 
 spec fn is_due(state: State, id: Str, last_id: Str) -> Bool {
-  is_waiting(state, id, last_id)
-    and not safety.is_exposed(state, id)
-    and not safety.has_covered_run(state, id)
+  is_waiting(state, id, last_id) and not safety.is_held(state, id)
 }
 
 // `ids` has the batches that are due, in the order that they finished, or the first 200 of them.
@@ -91,7 +88,10 @@ fn release_shift(edit state: State, tx: Tx, last_id: Str) -> Progress {
 
 // Looking for a hold reads every alert, so this stops as soon as it knows that there's more.
 fn choose(state: State, last_id: Str) -> Progress {
-  claim every id in result.released { is_waiting(state, id, last_id) and not is_held(state, id) }
+  claim every id in result.released {
+    is_waiting(state, id, last_id) and not gate.is_held(state, id)
+  }
+
   claim if safety.is_valid(state) {
     are_first_due(state, last_id, result.released)
       and result.more == any id: Text { is_due(state, id, last_id) and not result.released.has(id) }
@@ -99,7 +99,7 @@ fn choose(state: State, last_id: Str) -> Progress {
 
   var released = List<Text>()
   for batch in waiting_through(state, last_id) {
-    if is_held(state, batch.id) { continue }
+    if gate.is_held(state, batch.id) { continue }
     if released.size == max_releases { return Progress { released, more: true } }
     released.push(batch.id)
   }
@@ -142,27 +142,11 @@ fn waiting_through(state: State, last_id: Str) -> List<Waiting> {
     }
 
     run = state.run(row.key())
-    if run.freezer == last.freezer and finished_step(run) <= finished_step(last) {
-      found.push(Waiting { id: row.key(), finished_step: finished_step(run) })
+    if run.freezer == last.freezer and run.finished().step <= last.finished().step {
+      found.push(Waiting { id: row.key(), finished_step: run.finished().step })
     }
   }
 
   found.sort_by(batch => batch.finished_step)
   found
-}
-
-// A batch that's exposed or covered is `awaiting_release` too, but a single release would refuse
-// it.
-fn is_held(state: State, id: Str) -> Bool {
-  claim if safety.is_valid(state) {
-    result == (safety.is_exposed(state, id) or safety.has_covered_run(state, id))
-  }
-
-  run = state.run(id)
-  gate.exposure(state, run) is not none or tracing.alerts_on(state, run) is not none
-}
-
-fn finished_step(run: Run) -> Int {
-  :ended(_, end) = run.progress else panic("only a finished run makes a batch")
-  end.stamp.step
 }
