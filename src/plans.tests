@@ -191,7 +191,7 @@ type Action =
 
 type Actions = List<Action> where it.size <= 20
 
-data Waiting {
+data QueuedRun {
   id: Text,
   flavor: Flavor,
   planned_foods: List<Food>,
@@ -202,7 +202,7 @@ data Waiting {
 type Model {
   recipes: List<List<Food>> = [[:cookie], []],  // by Flavor, apart from the milk
   has_nuts: List<Bool> = [false, false, true],  // by Food
-  runs: List<Waiting> = [],
+  runs: List<QueuedRun> = [],
   alerts: List<Text> = [],
   freezers: Int = 0,
 }
@@ -211,7 +211,7 @@ fn Model.calls_for_nuts(self, flavor: Flavor) -> Bool {
   @recipes[Int(flavor)].any(food => @has_nuts[Int(food)])
 }
 
-fn Model.reasons(self, run: Waiting) -> List<Text> {
+fn Model.reasons(self, run: QueuedRun) -> List<Text> {
   var codes = List<Text>()
   if run.planned_with_nuts != @calls_for_nuts(run.flavor) { codes.push("nuts_changed") }
   if not run.alerts.is_empty() { codes.push("planned_before_alert") }
@@ -223,7 +223,7 @@ fn Model.act(edit self, action: Action) {
     :plan(flavor) => {
       @freezers += 1
       plant.add_freezer("own-{@freezers}")
-      @runs.push(Waiting {
+      @runs.push(QueuedRun {
         id: plan(flavor.name, "own-{@freezers}"),
         flavor,
         planned_foods: @recipes[Int(flavor)],

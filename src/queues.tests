@@ -24,11 +24,11 @@ type Action =
 
 type Actions = List<Action> where it.size <= 16
 
-data Waiting { id: Text, flavor: Flavor, planned_with_nuts: Bool, is_before_alert: Bool = false }
+data QueuedRun { id: Text, flavor: Flavor, planned_with_nuts: Bool, is_before_alert: Bool = false }
 
 type Model {
-  queue: List<Waiting> = [],
-  running: Waiting? = none,
+  queue: List<QueuedRun> = [],
+  running: QueuedRun? = none,
   washing: Text? = none,
   is_dirty: Bool = false,  // A run with nuts has ended, and no washdown has been signed since.
   is_used: Bool = false,   // The same for any run.
@@ -62,7 +62,7 @@ fn Model.act(edit self, action: Action) {
   match action {
     :plan(flavor) => {
       planned_with_nuts = @has_nuts(flavor)
-      @queue.push(Waiting { id: plant.plan(flavor.name), flavor, planned_with_nuts })
+      @queue.push(QueuedRun { id: plant.plan(flavor.name), flavor, planned_with_nuts })
     }
     :edit_recipe(flavor) => {
       has_pecan = not @has_pecan[Int(flavor)]

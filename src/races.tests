@@ -87,7 +87,7 @@ test "if nuts are added to a recipe as its run starts, the run is refused or sta
   })
 }
 
-test "if a recipe is edited as its run is planned, the run is held to what the planner was shown" {
+test "if a recipe is edited as its run is planned, the run is kept to what the planner was shown" {
   with_plant(() => {
     (_, planned) = simulate(
       only: [],

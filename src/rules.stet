@@ -102,7 +102,7 @@ pub fn leads_release_batches(before: State, after: State, tx: Tx) -> Bool {
   })
 }
 
-pub fn exposed_batches_are_held(before: State, after: State) -> Bool {
+pub fn exposed_batches_need_reasons(before: State, after: State) -> Bool {
   after.batches.all_changes(before.batches, (id, was, now) => {
     if was?.release is none and now?.release is some(release) and release.reason is none {
       after.runs.get(id) is some(run) and gate.exposure(after, run) is none
@@ -120,13 +120,13 @@ pub fn leads_reject_batches(before: State, after: State, tx: Tx) -> Bool {
   })
 }
 
-pub fn rejected_batches_are_held(before: State, after: State) -> Bool {
+pub fn rejected_batches_stay_unreleased(before: State, after: State) -> Bool {
   after.batches.all_changes(before.batches, (_, was, now) => {
     now?.rejection is none or now?.release == was?.release
   })
 }
 
-pub fn covered_batches_are_held(before: State, after: State) -> Bool {
+pub fn covered_batches_stay_unreleased(before: State, after: State) -> Bool {
   after.batches.all_changes(before.batches, (id, was, now) => {
     now?.release == was?.release
       or (after.runs.get(id) is some(run) and tracing.alerts_on(after, run) is none)
@@ -191,9 +191,9 @@ pub fn queues_match_runs(before: State, after: State) -> Bool {
     if was?.queue == freezer.queue { return true }
     ids = Set.of(freezer.queue)
     if ids.size != freezer.queue.size { return false }
-    if not freezer.queue.all(id => is_waiting(after, id, name)) { return false }
+    if not freezer.queue.all(id => is_queued_on(after, id, name)) { return false }
     earlier = was else return true
-    earlier.queue.all(id => ids.has(id) or not is_waiting(after, id, name))
+    earlier.queue.all(id => ids.has(id) or not is_queued_on(after, id, name))
   })
 }
 
@@ -262,7 +262,7 @@ fn is_going(state: State, activity: Activity, freezer_name: Str) -> Bool {
 
 fn is_open(washdown: Washdown) -> Bool { washdown.signed is none and washdown.voided is none }
 
-fn is_waiting(state: State, id: Str, freezer_name: Str) -> Bool {
+fn is_queued_on(state: State, id: Str, freezer_name: Str) -> Bool {
   state.runs.get(id) is some(run) and run.progress is :queued and run.freezer == freezer_name
 }
 

@@ -96,11 +96,20 @@ pub spec fn no_release_follows_nuts(before: State, after: State) -> Bool {
   }
 }
 
-// No batch is released while a standing alert covers it, or once it has been rejected.
-pub spec fn no_held_batch_is_released(before: State, after: State) -> Bool {
+// No batch is released while a standing alert covers it.
+pub spec fn no_covered_batch_is_released(before: State, after: State) -> Bool {
   every id: Text {
     if before.batches.row(id)?.release is none and after.batches.row(id)?.release is not none {
-      before.batches.row(id)?.rejection is none and not has_covered_run(before, id)
+      not has_covered_run(before, id)
+    }
+  }
+}
+
+// No batch is released once it has been rejected.
+pub spec fn no_rejected_batch_is_released(before: State, after: State) -> Bool {
+  every id: Text {
+    if before.batches.row(id)?.release is none and after.batches.row(id)?.release is not none {
+      before.batches.row(id)?.rejection is none
     }
   }
 }

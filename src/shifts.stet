@@ -19,14 +19,14 @@ pub fn add_routes(edit router: http.Router<Text>) {
 
 const max_releases = 200
 
-data Progress is Json { released: List<Text>, more: Bool }
+data ShiftRelease is Json { released: List<Text>, more: Bool }
 
-spec fn is_waiting(state: State, id: Str, last_id: Str) -> Bool {
+spec fn awaits_release(state: State, id: Str, last_id: Str) -> Bool {
   state.batches.row(id) == (Batch {}) and safety.ended_by(state, id, last_id)
 }
 
 spec fn is_due(state: State, id: Str, last_id: Str) -> Bool {
-  is_waiting(state, id, last_id) and not safety.is_held(state, id)
+  awaits_release(state, id, last_id) and not safety.is_held(state, id)
 }
 
 // `ids` has the batches that are due, in the order that they finished, or the first 200 of them.
@@ -51,7 +51,7 @@ fn release_through(caller: Caller, request: Request, id: Str, body: http.Body) -
   })
 }
 
-fn release_shift(edit state: State, tx: Tx, last_id: Str) -> Progress {
+fn release_shift(edit state: State, tx: Tx, last_id: Str) -> ShiftRelease {
   claim succeeds
     == (access.role_of(tx.role) == :quality_lead and (old state).batches.row(last_id) is not none)
 
@@ -80,16 +80,16 @@ fn release_shift(edit state: State, tx: Tx, last_id: Str) -> Progress {
   access.permit(tx, :release)
   if not state.batches.has(last_id) { fail error.not_found() }
 
-  progress = choose(state, last_id)
+  chosen = choose(state, last_id)
   release = Release { stamp: state.stamp(tx) }
-  for id in progress.released { state.batches.put(id, Batch { release }) }
-  progress
+  for id in chosen.released { state.batches.put(id, Batch { release }) }
+  chosen
 }
 
 // Looking for a hold reads every alert, so this stops as soon as it knows that there's more.
-fn choose(state: State, last_id: Str) -> Progress {
+fn choose(state: State, last_id: Str) -> ShiftRelease {
   claim every id in result.released {
-    is_waiting(state, id, last_id) and not gate.is_held(state, id)
+    awaits_release(state, id, last_id) and not gate.is_held(state, id)
   }
 
   claim if safety.is_valid(state) {
@@ -100,21 +100,21 @@ fn choose(state: State, last_id: Str) -> Progress {
   var released = List<Text>()
   for batch in waiting_through(state, last_id) {
     if gate.is_held(state, batch.id) { continue }
-    if released.size == max_releases { return Progress { released, more: true } }
+    if released.size == max_releases { return ShiftRelease { released, more: true } }
     released.push(batch.id)
   }
 
-  Progress { released, more: false }
+  ShiftRelease { released, more: false }
 }
 
-data Waiting { id: Text, finished_step: Int }
+data WaitingBatch { id: Text, finished_step: Int }
 
 // Returns the batches that are waiting, up to this one on its freezer, in the order that they
 // finished. Their ids only give the order that they were planned.
-fn waiting_through(state: State, last_id: Str) -> List<Waiting> {
-  claim every batch in result { is_waiting(state, batch.id, last_id) }
+fn waiting_through(state: State, last_id: Str) -> List<WaitingBatch> {
+  claim every batch in result { awaits_release(state, batch.id, last_id) }
   claim every id: Text {
-    if is_waiting(state, id, last_id) {
+    if awaits_release(state, id, last_id) {
       any batch in result { batch.id == id }
     }
   }
@@ -125,10 +125,10 @@ fn waiting_through(state: State, last_id: Str) -> List<Waiting> {
   }
 
   last = state.run(last_id)
-  var found = List<Waiting>()
+  var found = List<WaitingBatch>()
   for row in state.batches.all_with_key(it => it.status, BatchStatus.awaiting_release.name) {
     invariant every batch in found {
-      is_waiting(state, batch.id, last_id)
+      awaits_release(state, batch.id, last_id)
         and state.runs.row(batch.id)?.progress is some(:ended(_, end))
         and end.stamp.step == batch.finished_step
         and _rest.rows_left().get(batch.id) is none
@@ -136,14 +136,14 @@ fn waiting_through(state: State, last_id: Str) -> List<Waiting> {
 
     invariant found.all_distinct(batch => batch.id)
     invariant every id: Text {
-      if is_waiting(state, id, last_id) {
+      if awaits_release(state, id, last_id) {
         _rest.rows_left().get(id) is not none or any batch in found { batch.id == id }
       }
     }
 
     run = state.run(row.key())
     if run.freezer == last.freezer and run.finished().step <= last.finished().step {
-      found.push(Waiting { id: row.key(), finished_step: run.finished().step })
+      found.push(WaitingBatch { id: row.key(), finished_step: run.finished().step })
     }
   }
 

@@ -144,11 +144,11 @@ pub State is saved_state.Stored {
     )
     proved require leads_release_batches
 
-    exposed_batches_are_held = tx.keeps_rule(
+    exposed_batches_need_reasons = tx.keeps_rule(
       "an exposed batch is only released with a reason",
-      rules.exposed_batches_are_held(before, after),
+      rules.exposed_batches_need_reasons(before, after),
     )
-    proved require exposed_batches_are_held
+    proved require exposed_batches_need_reasons
 
     leads_reject_batches = tx.keeps_rule(
       "only a quality lead rejects a batch, in their own name and for good",
@@ -156,17 +156,17 @@ pub State is saved_state.Stored {
     )
     proved require leads_reject_batches
 
-    rejected_batches_are_held = tx.keeps_rule(
+    rejected_batches_stay_unreleased = tx.keeps_rule(
       "a rejected batch is never released",
-      rules.rejected_batches_are_held(before, after),
+      rules.rejected_batches_stay_unreleased(before, after),
     )
-    proved require rejected_batches_are_held
+    proved require rejected_batches_stay_unreleased
 
-    covered_batches_are_held = tx.keeps_rule(
+    covered_batches_stay_unreleased = tx.keeps_rule(
       "a batch is never released while a standing alert covers it",
-      rules.covered_batches_are_held(before, after),
+      rules.covered_batches_stay_unreleased(before, after),
     )
-    proved require covered_batches_are_held
+    proved require covered_batches_stay_unreleased
 
     leads_keep_alerts = tx.keeps_rule(
       "only a quality lead raises or withdraws an alert, in their own name, and its record is only added to",
@@ -244,7 +244,14 @@ pub State is saved_state.Stored {
       proved require if safety.is_valid(before) { activities_match_work }
       proved require if safety.is_valid(before) { safety.no_start_follows_nuts(before, after) }
       proved require if safety.is_valid(before) { safety.no_release_follows_nuts(before, after) }
-      proved require if safety.is_valid(before) { safety.no_held_batch_is_released(before, after) }
+      proved require if safety.is_valid(before) {
+        safety.no_covered_batch_is_released(before, after)
+      }
+
+      proved require if safety.is_valid(before) {
+        safety.no_rejected_batch_is_released(before, after)
+      }
+
       proved require if safety.is_valid(before) { safety.no_blocked_run_starts(before, after) }
       proved require if safety.is_valid(before) { safety.no_edit_changes_the_past(before, after) }
     }
