@@ -1,78 +1,124 @@
-// Runs the built server at its limits: the longest names, the largest recipes and a full queue of
-// blocked runs. Then it kills the server, and checks that the freezer is still blocked, that an
-// edit blocks the whole queue, that an alert does too, and that a broken staff file stops a
-// release. Last, it fills the server's memory, and checks that a washdown can still be voided.
+// Runs the built server at its limits: the longest names and reasons, the largest recipes, a full
+// queue and full memory. Each check in `main` goes on from where the one before it left the plant.
+
 import exec
-import io
-import json { Json }
-import settings
-import web
+import json
+import ./harness { Page, cleaner, declare, lead, planner, post, put, queue_of, with_json }
 
 const queue_size = 500
 const recipe_size = 100
 
-fn start() -> exec.Child {
-  program = settings.program("PROGRAM") else panic("PROGRAM isn't set")
-  options = exec.Start {
-    output: :pipe,
-    error: :inherit,
-    settings: [exec.EnvVar { name: "STET_MEMORY", value: "128M" }],
-    overrides: exec.any_environment(),
-  }
-
-  :started(server) = exec.start(program, options) else panic("the server didn't start")
-  if Exec.stream(server, :output)?.next() is none { panic("the server didn't start") }
-  server
-}
-
-fn token(role: Int) -> Text { "token-for-the-role-{role}" }
-
-fn client(role: Int) -> web.Client {
-  url = settings.url("URL") else panic("URL isn't set")
-  web.Client { site: web.site(url), auth: web.bearer_from_secret(token(role), url) }
-}
-
 fn longest(name: Str) -> Text { name.pad_end(64, 'x') }
 
-fn with_json(method: Literal, body: Str) -> web.Request {
-  web.Request { method, body: :bytes("application/json", body) }
+const freezer: Text = longest("freezer")
+const longest_reason: Text = "𠀀".repeat(1_000)
+
+fn because(reason: Str) -> Text { json.object().put("reason", reason).finish() }
+
+fn ingredients_of(flavor: Str) -> List<Text> {
+  List.filled_by(recipe_size, i => longest("{flavor}-{i}"))
 }
 
-fn put(client: web.Client, path: Url, body: Str) {
-  _ = client.request(path, with_json("PUT", body))
+fn recipe_of(flavor: Str) -> Text {
+  json.object().put("ingredients", ingredients_of(flavor)).finish()
 }
 
-data Row is Json { id: Text }
-data Blocker is Json { code: Text }
-data Queued is Json { id: Text, blocked_by: List<Blocker> }
-data Freezer is Json { queue: List<Queued> }
-data Page is Json { items: List<json.RawJson> }
+const last_in_vanilla: Text = ingredients_of("vanilla")[recipe_size - 1]
 
-fn post(client: web.Client, path: Url) -> Text { client.post_json<Row>(path, "\{}").id }
+fn start() -> exec.Child {
+  memory = exec.EnvVar { name: "STET_MEMORY", value: "128M" }
+  harness.start(exec.Start { error: :inherit, settings: [memory] })
+}
 
-fn add_recipe(lead: web.Client, name: Str, contains_nuts: Bool) {
-  ingredients = List.filled_by(recipe_size, i => longest("{name}-{i}"))
-  for each in ingredients {
-    put(lead, "/ingredients/{each}", json.object().put("contains_nuts", contains_nuts).finish())
+fn add_recipe(flavor: Str, contains_nuts: Bool) {
+  for name in ingredients_of(flavor) { declare(name, contains_nuts) }
+  put(lead(), "/recipes/{longest(flavor)}", recipe_of(flavor))
+}
+
+// Begins a washdown, signs it and returns its id.
+fn wash() -> Text {
+  washdown = post(cleaner(), "/freezers/{freezer}/washdowns")
+  post(cleaner(), "/washdowns/{washdown}/sign")
+}
+
+// Makes a batch of praline, voids the washdown after it, and returns the batch's id.
+fn leave_nuts_on_freezer() -> Text {
+  praline = harness.plan(freezer, longest("praline"))
+  harness.start_and_finish(praline)
+  _ = post(lead(), "/washdowns/{wash()}/void", because(longest_reason))
+  praline
+}
+
+// Fills the queue with vanilla, reverses it, and returns its order.
+fn fill_queue() -> List<Text> {
+  var order = List<Text>()
+  for _ in 0..queue_size { order.insert(0, harness.plan(freezer, longest("vanilla"))) }
+  put(planner(), "/freezers/{freezer}/queue", json.object().put("runs", order).finish())
+  order
+}
+
+fn check_full_queue_takes_no_more() {
+  one_more = json.object().put("recipe", longest("vanilla")).finish()
+  if planner().send("/freezers/{freezer}/runs", with_json("POST", one_more)).status() != 409 {
+    panic("a full queue took another run")
+  }
+}
+
+fn check_largest_page_is_sent() {
+  if planner().get_json<Page>("/freezers/{freezer}/runs?limit=200").items.is_empty() {
+    panic("no runs are listed")
+  }
+}
+
+fn check_queue_and_nuts_are_remembered(order: [Text]) {
+  queue = queue_of(freezer)
+  if queue.map(run => run.id) != order { panic("the queue isn't the full one that was saved") }
+  if not queue.all(run => run.blocked_by[0].code == "needs_washdown") {
+    panic("the nuts are forgotten")
+  }
+}
+
+fn check_edit_blocks_queue() {
+  declare(last_in_vanilla, contains_nuts: true)
+  if queue_of(freezer).count(run => run.blocked_by[0].code == "nuts_changed") != queue_size {
+    panic("a run that was planned nut-free isn't blocked")
   }
 
-  put(lead, "/recipes/{longest(name)}", json.object().put("ingredients", ingredients).finish())
+  declare(last_in_vanilla, contains_nuts: false)
 }
 
-fn plan(planner: web.Client, freezer: Str, recipe: Str) -> Text {
-  planner.post_json<Row>(
-    "/freezers/{freezer}/runs",
-    json.object().put("recipe", longest(recipe)).finish(),
-  ).id
+// By now, one vanilla has left the queue for the alert to cover.
+fn check_alert_blocks_queue() {
+  body = json.object().put("ingredient", last_in_vanilla).put("reason", longest_reason).finish()
+  alert = post(lead(), "/alerts", body)
+  declare(last_in_vanilla, contains_nuts: false)
+  codes: List<Text> = ["planned_before_alert", "needs_washdown"]
+  blocked =
+    queue_of(freezer).count(run => run.blocked_by.first_items(2).map(each => each.code) == codes)
+  if blocked != queue_size - 1 { panic("an alert didn't block the queue") }
+  _ = post(lead(), "/alerts/{alert}/withdraw", because(longest_reason))
+}
+
+fn check_rejection_takes_longest_reason(batch: Str) {
+  _ = post(lead(), "/batches/{batch}/reject", because(longest_reason))
+}
+
+fn check_release_waits_for_staff_file(batch: Str) {
+  harness.save_staff(has_bad_line: true)
+  if lead().send("/batches/{batch}/release", with_json("POST", "\{}")).status() != 503 {
+    panic("a broken staff file didn't stop a release")
+  }
+
+  harness.save_staff()
+  _ = post(lead(), "/batches/{batch}/release")
 }
 
 // The first refusal isn't enough, since the server may then free a little.
-fn fill_memory(planner: web.Client) {
-  ingredients = List.filled_by(recipe_size, i => longest("vanilla-{i}"))
-  body = json.object().put("ingredients", ingredients).finish()
+fn fill_memory() {
+  body = recipe_of("vanilla")
   var refusals_in_a_row = 0
   for i in 0..30_000 {
-    status = planner.send("/recipes/filler-{i}", with_json("PUT", body)).status()
+    status = planner().send("/recipes/filler-{i}", with_json("PUT", body)).status()
     match status {
       200 => refusals_in_a_row = 0
       507 => refusals_in_a_row += 1
@@ -85,93 +131,36 @@ fn fill_memory(planner: web.Client) {
   panic("memory never filled")
 }
 
-fn main() {
-  staff = [1, 2, 3, 4].map(role => "person-{role} {role} {token(role)}\n").join("")
-  io.save("staff.txt", staff)
-  var server = start()
-  (planner, operator, cleaner, lead) = (client(1), client(2), client(3), client(4))
-  freezer = longest("freezer")
-  _ = planner.post_json<Freezer>("/freezers", json.object().put("name", freezer).finish())
-  add_recipe(lead, "praline", true)
-  add_recipe(lead, "vanilla", false)
-
-  praline = plan(planner, freezer, "praline")
-  _ = post(operator, "/runs/{praline}/start")
-  _ = post(operator, "/runs/{praline}/finish")
-  washdown = post(cleaner, "/freezers/{freezer}/washdowns")
-  _ = post(cleaner, "/washdowns/{washdown}/sign")
-  _ = lead.post_json<Row>(
-    "/washdowns/{washdown}/void",
-    json.object().put("reason", "𠀀".repeat(1_000)).finish(),
-  )
-
-  var order = List<Text>()
-  for _ in 0..queue_size { order.insert(0, plan(planner, freezer, "vanilla")) }
-  put(planner, "/freezers/{freezer}/queue", json.object().put("runs", order).finish())
-  one_more = json.object().put("recipe", longest("vanilla")).finish()
-  if planner.send("/freezers/{freezer}/runs", with_json("POST", one_more)).status() != 409 {
-    panic("a full queue took another run")
-  }
-
-  if planner.get_json<Page>("/freezers/{freezer}/runs?limit=200").items.is_empty() {
-    panic("no runs are listed")
-  }
-
-  _ = exec.stop(server, :kill, 0s)
-  server = start()
-  queue = planner.get_json<Freezer>("/freezers/{freezer}").queue
-  if queue.map(run => run.id) != order { panic("the queue isn't the full one that was saved") }
-  if not queue.all(run => run.blocked_by[0].code == "needs_washdown") {
-    panic("the nuts are forgotten")
-  }
-
-  last_ingredient = longest("vanilla-{recipe_size - 1}")
-  put(lead, "/ingredients/{last_ingredient}", `{"contains_nuts":true}`)
-  changed = planner.get_json<Freezer>("/freezers/{freezer}").queue
-  if changed.count(run => run.blocked_by[0].code == "nuts_changed") != queue_size {
-    panic("a run that was planned nut-free isn't blocked")
-  }
-
-  put(lead, "/ingredients/{last_ingredient}", `{"contains_nuts":false}`)
-  second = post(cleaner, "/freezers/{freezer}/washdowns")
-  _ = post(cleaner, "/washdowns/{second}/sign")
-  _ = post(operator, "/runs/{order[0]}/start")
-  _ = post(operator, "/runs/{order[0]}/finish")
-
-  longest_reason = json.object().put("reason", "𠀀".repeat(1_000)).finish()
-  alert = lead.post_json<Row>(
-    "/alerts",
-    json.object().put("ingredient", last_ingredient).put("reason", "𠀀".repeat(1_000)).finish(),
-  ).id
-
-  put(lead, "/ingredients/{last_ingredient}", `{"contains_nuts":false}`)
-  alerted = planner.get_json<Freezer>("/freezers/{freezer}").queue
-  codes: List<Text> = ["planned_before_alert", "needs_washdown"]
-  if alerted.count(run => run.blocked_by.first_items(2).map(each => each.code) == codes)
-      != queue_size - 1 {
-    panic("an alert didn't block the queue")
-  }
-
-  _ = lead.post_json<Row>("/alerts/{alert}/withdraw", longest_reason)
-  _ = lead.post_json<Row>("/batches/{praline}/reject", longest_reason)
-
-  io.save("staff.txt", staff + "newcomer 2\n")
-  if lead.send("/batches/{order[0]}/release", with_json("POST", "\{}")).status() != 503 {
-    panic("a broken staff file didn't stop a release")
-  }
-
-  io.save("staff.txt", staff)
-  _ = post(lead, "/batches/{order[0]}/release")
-
-  fill_memory(planner)
-  _ = lead.post_json<Row>(
-    "/washdowns/{second}/void",
-    json.object().put("reason", "x".repeat(1_000)).finish(),
-  )
-
-  if planner.get_json<Page>("/batches?exposed=true&status=released").items.size != 1 {
+// One batch that relied on this washdown has been released.
+fn check_voiding_works_when_memory_is_full(washdown: Str) {
+  fill_memory()
+  _ = post(lead(), "/washdowns/{washdown}/void", because("x".repeat(1_000)))
+  if planner().get_json<Page>("/batches?exposed=true&status=released").items.size != 1 {
     panic("the exposed batch isn't listed for a recall")
   }
+}
 
-  if exec.stop(server, :term, 10s) is not :exited(0) { panic("the server didn't stop cleanly") }
+fn main() {
+  harness.save_staff()
+  var server = start()
+  harness.add_freezer(freezer)
+  add_recipe("praline", contains_nuts: true)
+  add_recipe("vanilla", contains_nuts: false)
+  praline = leave_nuts_on_freezer()
+  order = fill_queue()
+  check_full_queue_takes_no_more()
+  check_largest_page_is_sent()
+
+  harness.kill(server)
+  server = start()
+  check_queue_and_nuts_are_remembered(order)
+  check_edit_blocks_queue()
+
+  (washdown, vanilla) = (wash(), order[0])
+  harness.start_and_finish(vanilla)
+  check_alert_blocks_queue()
+  check_rejection_takes_longest_reason(praline)
+  check_release_waits_for_staff_file(vanilla)
+  check_voiding_works_when_memory_is_full(washdown)
+  harness.stop(server)
 }
