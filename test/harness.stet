@@ -7,7 +7,7 @@ import json { Json }
 import settings
 import web
 
-// The roles are planner, operator, cleaner and quality lead.
+// Roles 1 to 4 are planner, operator, cleaner and quality lead.
 pub table Person | role: Int {
   pam            | 1
   otto           | 2
