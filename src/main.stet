@@ -23,7 +23,7 @@ import ./staff { StaffFile }
 import ./state { State, database }
 import ./washdowns
 
-// No route can make these changes for someone whom the staff file wasn't found to list.
+// No route can call these for someone whom the staff file wasn't found to list.
 claim before batches.release_batch inside staff.write { staff.refuse_unless_listed returned _ }
 claim before shifts.release_shift inside staff.write { staff.refuse_unless_listed returned _ }
 claim before alerts.record_withdrawal inside staff.write { staff.refuse_unless_listed returned _ }
