@@ -98,7 +98,17 @@ fn choose(state: State, last_id: Str) -> ShiftRelease {
   }
 
   var released = List<Text>()
-  for batch in waiting_through(state, last_id) {
+  waiting = waiting_through(state, last_id)
+  for at, batch in waiting {
+    // `released` is just the batches so far that aren't held, so it comes before all the rest.
+    invariant every id in released {
+      any earlier in 0..at { waiting[earlier].id == id }
+    }
+
+    invariant every earlier in 0..at {
+      gate.is_held(state, waiting[earlier].id) or released.has(waiting[earlier].id)
+    }
+
     if gate.is_held(state, batch.id) { continue }
     if released.size == max_releases { return ShiftRelease { released, more: true } }
     released.push(batch.id)
