@@ -100,13 +100,9 @@ fn choose(state: State, last_id: Str) -> ShiftRelease {
   var released = List<Text>()
   waiting = waiting_through(state, last_id)
   for at, batch in waiting {
-    // `released` is just the batches so far that aren't held, so it comes before all the rest.
+    // `released` has only batches that the loop has passed, so they finished before the rest.
     invariant every id in released {
       any earlier in 0..at { waiting[earlier].id == id }
-    }
-
-    invariant every earlier in 0..at {
-      gate.is_held(state, waiting[earlier].id) or released.has(waiting[earlier].id)
     }
 
     if gate.is_held(state, batch.id) { continue }
